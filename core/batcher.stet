@@ -1,0 +1,88 @@
+// Gathers writes, and decides when the next shared flush starts and what goes in it.
+
+must only panic explicitly
+
+import ./group { Position }
+
+pub type Limit = Int where it >= 1
+
+// One flush runs at a time, and writes gather behind it. Once the disk is free, the next starts if
+// it's full or its oldest write has waited for max_delay.
+pub data FlushPolicy {
+  max_delay: Duration = 0s,
+  max_bytes: Limit = 4 << 20,  // A single write that's larger gets a flush of its own.
+  max_writes: Limit = Int.max_value(),
+}
+
+// Tells one flush from another, even if an earlier gate started it.
+pub data FlushId { term: Int, last: Position }
+
+// Writes to add to the local log and sync. They have the positions from first to id.last.
+pub data Flush { id: FlushId, first: Position, writes: List<List<u8>> }
+
+// The flush that was reported has already ended, or isn't this gate's.
+pub data NotRunning { id: FlushId }
+
+pub NotRunning is Shown {
+  fn text(self) -> Text {
+    "no flush through write {@id.last} of term {@id.term} is running"
+  }
+}
+
+type Queued { bytes: List<u8>, due: MonotonicTime }
+
+pub type Batcher {
+  policy: FlushPolicy,
+  term: Int,
+  queue: Deque<Queued> = Deque(),
+  pub readonly queued_bytes: Int = 0,
+  started_through: Position,
+  pub readonly running: FlushId? = none,
+}
+
+// The first write that's added has the position that follows `after`.
+pub fn Batcher.new(policy: FlushPolicy, term: Int, after: Position) -> Batcher {
+  Batcher { policy, term, started_through: after }
+}
+
+pub fn Batcher.add(edit self, take bytes: List<u8>, now: MonotonicTime) {
+  @queued_bytes += bytes.size
+  @queue.push_back(Queued { bytes, due: now + @policy.max_delay })
+}
+
+// When the next flush should start. It's none if one is running, or there's nothing to flush.
+pub fn Batcher.due(self) -> MonotonicTime? {
+  if @running is not none { return none }
+  oldest = try @queue.first()
+  is_full = @queued_bytes >= @policy.max_bytes or @queue.size >= @policy.max_writes
+  if is_full { MonotonicTime.distant_past() } else { oldest.due }
+}
+
+pub fn Batcher.start(edit self, now: MonotonicTime) -> Flush? {
+  due = try @due()
+  if now < due { return none }
+
+  var writes = List<List<u8>>(), room: Int = @policy.max_bytes
+  while writes.size < @policy.max_writes and @queue.first() is some(next) {
+    decreases @queue.size
+
+    if next.bytes.size > room and not writes.is_empty() { break }
+    queued = @queue.pop_front() else panic("the queue has a first write")
+    room -= queued.bytes.size
+    @queued_bytes -= queued.bytes.size
+    writes.push(take queued.bytes)
+  }
+
+  last = @started_through.checked_add(writes.size) else panic("every write has a position")
+  flush = Flush { id: FlushId { term: @term, last }, first: @started_through + 1, writes }
+  @started_through = last
+  @running = flush.id
+  flush
+}
+
+// Frees the disk for the next flush.
+pub fn Batcher.end(edit self, id: FlushId) fails NotRunning {
+  // A repeated report would otherwise be taken for the end of the flush that came next.
+  if @running != id { fail NotRunning { id } }
+  @running = none
+}
