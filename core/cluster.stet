@@ -1,0 +1,71 @@
+// Knows who the replicas are, and how far each one's log is on disk.
+
+must only panic explicitly
+
+import ./group { Group, Position, Progress, Requirement, holds }
+
+// One connection to a replica. Reports have to name it, so that one which was delayed can't vouch
+// for a disk that has been wiped since.
+pub data Session { term: Int, replica: Text, number: Int }
+
+pub type BadReplica = not_a_member(Text) | is_local(Text)
+
+pub BadReplica is Shown {
+  fn text(self) -> Text {
+    match self {
+      :not_a_member(name) => "{name} isn't a member of the group"
+      :is_local(name) => "{name} is this node, whose copy only counts by its flushes"
+    }
+  }
+}
+
+pub type Cluster {
+  term: Int,
+  pub readonly local: Text,
+  pub readonly group: Group,
+  pub readonly progress: Progress = Map(),
+  sessions: Map<Text, Int> = Map(),  // The number of each replica's current session.
+  sessions_opened: Int = 0,
+}
+
+pub fn Cluster.new(term: Int, take local: Text, take group: Group) -> Cluster {
+  Cluster { term, local, group }
+}
+
+pub fn Cluster.can_meet(self, requirement: Requirement) -> Bool { @group.can_meet(requirement) }
+
+// Whether the copies of a write that exist now are the ones that it asked for.
+pub fn Cluster.meets(self, requirement: Requirement, position: Position) -> Bool {
+  if requirement.local and not holds(@progress, @local, position) { return false }
+  @group.meets(requirement, position, @progress)
+}
+
+pub fn Cluster.record_flush(edit self, through: Position) { @progress[@local] = through }
+
+// Replaces the replica's session. Nothing that it reported before counts any longer.
+pub fn Cluster.connect(edit self, replica: Str) -> Session fails BadReplica {
+  if replica == @local { fail :is_local(replica) }
+  if not @group.has(replica) { fail :not_a_member(replica) }
+
+  @sessions_opened += 1
+  @sessions[replica] = @sessions_opened
+  @progress.swap_remove(replica)
+  Session { term: @term, replica, number: @sessions_opened }
+}
+
+pub fn Cluster.disconnect(edit self, session: Session) {
+  if not @is_current(session) { return }
+  @sessions.swap_remove(session.replica)
+  @progress.swap_remove(session.replica)
+}
+
+pub fn Cluster.is_current(self, session: Session) -> Bool {
+  session.term == @term and @sessions.get(session.replica) == session.number
+}
+
+// Reports may overtake each other, so a lower one changes nothing.
+pub fn Cluster.record_report(edit self, session: Session, through: Position) {
+  if @is_current(session) and not holds(@progress, session.replica, through) {
+    @progress[session.replica] = through
+  }
+}
