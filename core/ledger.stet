@@ -1,0 +1,70 @@
+// Remembers what each write is waiting for, until it's safe. It knows nothing of replies, so a
+// write whose caller has timed out goes on holding up the reads that saw it.
+
+must only panic explicitly
+
+import ./cluster { Cluster }
+import ./group { Position, Requirement }
+
+// The writes that share a requirement. They become safe in order, whatever other lanes wait for.
+type Lane { latest: Position, met_through: Position = 0 }
+
+pub type Ledger {
+  // Every write up to here is safe.
+  pub readonly safe_through: Position = 0,
+  pub readonly last: Position = 0,
+  // What each later write is waiting for, or none once it's safe.
+  window: Deque<Requirement?> = Deque(),
+  lanes: Map<Requirement, Lane> = Map(),
+} where last == safe_through + window.size
+
+pub fn Ledger.new() -> Ledger { Ledger {} }
+
+pub fn Ledger.add(edit self, requirement: Requirement) -> Position {
+  require @last < Int.max_value()
+
+  @window.push_back(requirement)
+  @last += 1
+  @lanes.get_or_insert(requirement, Lane { latest: @last }).latest = @last
+  @last
+}
+
+// Marks the writes whose requirements are now met as safe, and returns their positions.
+pub fn Ledger.advance(edit self, cluster: Cluster) -> List<Position> {
+  var newly_safe = List<Position>()
+  for requirement, edit lane in @lanes {
+    from = max(lane.met_through, @safe_through)
+    through = furthest_met(cluster, requirement, from, lane.latest)
+    for at in from - @safe_through..through - @safe_through {
+      if @window[at] == requirement {
+        @window[at] = none
+        newly_safe.push(@safe_through + at + 1)
+      }
+    }
+
+    if through > from { lane.met_through = through }
+  }
+
+  while @window.size > 0 and @window[0] is none {
+    @window.pop_front()
+    @safe_through += 1
+  }
+
+  newly_safe
+}
+
+// The last position after `from`, and up to `to`, that meets the requirement, or else `from`.
+fn furthest_met(
+  cluster: Cluster,
+  requirement: Requirement,
+  from: Position,
+  to: Position,
+) -> Position {
+  var low = from, high = to
+  while low < high {
+    middle = high - (high - low) / 2
+    if cluster.meets(requirement, middle) { low = middle } else { high = middle - 1 }
+  }
+
+  low
+}
