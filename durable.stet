@@ -1,4 +1,183 @@
 // Gathers writes into shared flushes, and holds each reply until the copies that it asked for are
 // safe.
+//
+// A Gate does no I/O and reads no clock. Its owner tells it what has happened, and then does what
+// `start_flush` and `release` say, until `next_wake`. demo/main.stet shows the whole loop.
 
 pub module
+
+must only panic explicitly
+
+import ./core/batcher { Batcher }
+import ./core/cluster { Cluster }
+import ./core/group
+import ./core/held { Held }
+import ./core/ledger { Ledger }
+
+pub type Position = group.Position
+pub type Requirement = group.Requirement
+pub type Replica = group.Replica
+pub type Group = group.Group
+pub type BadGroup = group.BadGroup
+pub type FlushPolicy = batcher.FlushPolicy
+pub type Limit = batcher.Limit
+pub type Flush = batcher.Flush
+pub type FlushId = batcher.FlushId
+pub type NotRunning = batcher.NotRunning
+pub type Session = cluster.Session
+pub type BadReplica = cluster.BadReplica
+pub type Reply<Caller: Owned, Answer: Owned> = held.Reply<Caller, Answer>
+pub type Ticket = held.Ticket
+
+pub const local_flush: Requirement = Requirement { local: true }
+pub const majority: Requirement = Requirement { majority: true }
+pub const two_zones: Requirement = Requirement { zones: 2 }
+
+// Only a safe outcome has the answer, so there's no way to send one that isn't. An unknown outcome
+// isn't a failure, since the write may be saved already, or later.
+pub type Outcome<Answer: Owned> = safe(Answer) | unknown(Reason)
+
+pub type Reason = timed_out
+
+pub data Release<Caller: Owned, Answer: Owned> {
+  caller: Caller,
+  ticket: Ticket,
+  outcome: Outcome<Answer>,
+}
+
+// Why a write wasn't taken. It's certain to have had no effect.
+pub type Refusal = asks_for_no_copy | group_too_small | out_of_positions
+
+pub Refusal is Shown {
+  fn text(self) -> Text {
+    match self {
+      :asks_for_no_copy => "the requirement doesn't ask for any durable copy"
+      :group_too_small => "the requirement asks for more copies or zones than the group has"
+      :out_of_positions => "the log has no positions left"
+    }
+  }
+}
+
+// A position that no write has been given yet.
+pub data NotAppended { position: Position, last: Position }
+
+pub NotAppended is Shown {
+  fn text(self) -> Text {
+    "there's no write {@position}, since the log ends at {@last}"
+  }
+}
+
+// Caller is where a reply goes, such as a request's id, and Answer is what it says on success.
+pub type Gate<Caller: Owned, Answer: Owned> {
+  cluster: Cluster,
+  batcher: Batcher,
+  ledger: Ledger,
+  held: Held<Caller, Answer>,
+}
+
+// A gate for an empty log. `local` is this node's name, and its copy counts as a member's if the
+// group lists it.
+pub fn Gate.new(
+  local: Str,
+  take members: Group,
+  policy: FlushPolicy = FlushPolicy {},
+) -> Gate<Caller, Answer> {
+  Gate {
+    cluster: Cluster.new(0, local, members),
+    batcher: Batcher.new(policy, 0, 0),
+    ledger: Ledger.new(),
+    held: Held.new(),
+  }
+}
+
+// The position of the latest write.
+pub fn Gate.last(self) -> Position { @ledger.last }
+
+// Every write up to this position is safe. Some later ones may be too.
+pub fn Gate.safe_through(self) -> Position { @ledger.safe_through }
+
+pub fn Gate.held_replies(self) -> Size { @held.replies.size }
+
+// The size of the writes that no flush has taken yet. A service can shed load by it.
+pub fn Gate.queued_bytes(self) -> Int { @batcher.queued_bytes }
+
+// Why `append` would refuse a write, if it would.
+pub fn Gate.refusal(self, requirement: Requirement) -> Refusal? {
+  if requirement == Requirement {} { return :asks_for_no_copy }
+
+  // It would never be safe, and would hold up every later read.
+  if not @cluster.can_meet(requirement) { return :group_too_small }
+  if @last() == Int.max_value() { return :out_of_positions }
+  none
+}
+
+// Queues a write for the next flush, holds its reply if it has one, and returns its position.
+pub fn Gate.append(
+  edit self,
+  take write: List<u8>,
+  requirement: Requirement,
+  take reply: Reply<Caller, Answer>?,
+  now: MonotonicTime,
+) -> Position fails Refusal {
+  if @refusal(requirement) is some(refusal) { fail refusal }
+
+  position = @ledger.add(requirement)
+  @batcher.add(write, now)
+  if take reply is some(waiting) { @held.put(Ticket { position }, waiting) }
+  position
+}
+
+// Returns a flush if one should start now. Add its writes to the local log, sync the log, and then
+// say how it went. No other flush starts until then.
+pub fn Gate.start_flush(edit self, now: MonotonicTime) -> Flush? { @batcher.start(now) }
+
+pub fn Gate.flush_succeeded(edit self, id: FlushId) fails NotRunning {
+  @batcher.end(id)
+  @cluster.record_flush(id.last)
+}
+
+// Starts a session with a replica. Call it for each new connection, since the replica may have lost
+// its disk in between. Its earlier session ends, and its copies count again once it reports them.
+pub fn Gate.connect(edit self, replica: Str) -> Session fails BadReplica {
+  @cluster.connect(replica)
+}
+
+// Stops counting a session's copies, as when its replica has failed.
+pub fn Gate.disconnect(edit self, session: Session) { @cluster.disconnect(session) }
+
+// Records that a replica has every write of this log up to `through` on disk. A report is ignored
+// if its session has ended.
+pub fn Gate.report(edit self, session: Session, through: Position) fails NotAppended {
+  if not @cluster.is_current(session) { return }
+
+  // The replica has some other log, and believing it would vouch for writes that it never saw.
+  if through > @last() { fail NotAppended { position: through, last: @last() } }
+  @cluster.record_report(session, through)
+}
+
+// Returns every reply that can leave: those that are safe, and then those that are out of time.
+pub fn Gate.release(edit self, now: MonotonicTime) -> List<Release<Caller, Answer>> {
+  var releases = List<Release<Caller, Answer>>()
+  for position in @ledger.advance(@cluster) {
+    ticket = Ticket { position }
+    if @held.remove(ticket) is some(reply) {
+      releases.push(Release { caller: reply.caller, ticket, outcome: :safe(reply.answer) })
+    }
+  }
+
+  while @held.first_to_expire() is some((deadline, ticket)) and deadline <= now {
+    decreases @held.replies.size
+
+    reply = @held.remove(ticket) else panic("every deadline has a reply")
+    releases.push(Release { caller: reply.caller, ticket, outcome: :unknown(:timed_out) })
+  }
+
+  releases
+}
+
+// Once `start_flush` and `release` have been called, this is when to call them again if nothing
+// else happens first.
+pub fn Gate.next_wake(self) -> MonotonicTime {
+  flush = @batcher.due() else MonotonicTime.distant_future()
+  if @held.first_to_expire() is some((deadline, _)) { min(flush, deadline) } else { flush }
+}
