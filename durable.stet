@@ -73,6 +73,7 @@ pub type Gate<Caller: Owned, Answer: Owned> {
   batcher: Batcher,
   ledger: Ledger,
   held: Held<Caller, Answer>,
+  reads_taken: Size = 0,
 }
 
 // A gate for an empty log. `local` is this node's name, and its copy counts as a member's if the
@@ -127,6 +128,22 @@ pub fn Gate.append(
   position
 }
 
+// Holds a read's reply until every write up to `saw` has met its own requirement. `saw` is the
+// latest write that the answer depends on, and `last()` is always a safe choice. Remember that
+// "not found" depends on the write that deleted the key.
+pub fn Gate.hold_read(
+  edit self,
+  saw: Position,
+  take reply: Reply<Caller, Answer>,
+) -> ignorable Ticket fails NotAppended {
+  if saw > @last() { fail NotAppended { position: saw, last: @last() } }
+
+  @reads_taken += 1
+  ticket = Ticket { position: saw, read_number: @reads_taken }
+  @held.put(ticket, reply)
+  ticket
+}
+
 // Returns a flush if one should start now. Add its writes to the local log, sync the log, and then
 // say how it went. No other flush starts until then.
 pub fn Gate.start_flush(edit self, now: MonotonicTime) -> Flush? { @batcher.start(now) }
@@ -155,7 +172,8 @@ pub fn Gate.report(edit self, session: Session, through: Position) fails NotAppe
   @cluster.record_report(session, through)
 }
 
-// Returns every reply that can leave: those that are safe, and then those that are out of time.
+// Returns every reply that can leave: safe writes, then safe reads, then those that are out of
+// time. A reply can overtake an earlier one that's waiting for something else.
 pub fn Gate.release(edit self, now: MonotonicTime) -> List<Release<Caller, Answer>> {
   var releases = List<Release<Caller, Answer>>()
   for position in @ledger.advance(@cluster) {
@@ -163,6 +181,13 @@ pub fn Gate.release(edit self, now: MonotonicTime) -> List<Release<Caller, Answe
     if @held.remove(ticket) is some(reply) {
       releases.push(Release { caller: reply.caller, ticket, outcome: :safe(reply.answer) })
     }
+  }
+
+  while @held.first_read() is some(ticket) and ticket.position <= @safe_through() {
+    decreases @held.replies.size
+
+    reply = @held.remove(ticket) else panic("every read has a reply")
+    releases.push(Release { caller: reply.caller, ticket, outcome: :safe(reply.answer) })
   }
 
   while @held.first_to_expire() is some((deadline, ticket)) and deadline <= now {

@@ -121,3 +121,60 @@ test "a requirement that's empty or can't be met is refused, and leaves no write
   expect write(edit gate, "ann", Requirement { copies: 4 }) fails :group_too_small
   expect gate.last() == 0 and gate.start_flush(at(0s)) is none and sent(edit gate, 2h) == ""
 }
+
+test "a read leaves with the last write that it saw, and doesn't wait for later ones" {
+  var gate = three_nodes()
+  write(edit gate, "ann", majority)
+  write(edit gate, "bo", majority)
+  gate.hold_read(2, reply_to("saw2", 1h))
+  gate.hold_read(1, reply_to("saw1", 1h))
+  gate.hold_read(0, reply_to("saw0", 1h))
+  flush_all(edit gate)
+  expect sent(edit gate) == "saw0:ok"
+
+  west = gate.connect("west1")
+  gate.report(west, 1)
+  expect sent(edit gate) == "ann:ok saw1:ok"
+  gate.report(west, 2)
+  expect sent(edit gate) == "bo:ok saw2:ok"
+}
+
+test "a read waits for an earlier write that asked for more than the last one did" {
+  var gate = three_nodes()
+  write(edit gate, "ann", two_zones)
+  write(edit gate, "bo", local_flush)
+  gate.hold_read(2, reply_to("reader", 1h))
+  flush_all(edit gate)
+  expect sent(edit gate) == "bo:ok"
+  gate.report(gate.connect("west1"), 1)
+  expect sent(edit gate) == "ann:ok reader:ok"
+}
+
+test "a write holds up reads even if it has timed out, or never had a reply" {
+  var gate = three_nodes()
+  reply = each(none, some(reply_to("ann", 1s)))
+  gate.hold_read(gate.append(['x'], majority, reply, at(0s)), reply_to("reader", 1h))
+  flush_all(edit gate)
+  expect sent(edit gate, 1s) == if reply is none { "" } else { "ann:timed_out" }
+  expect sent(edit gate, 2s) == ""
+  gate.report(gate.connect("west1"), 1)
+  expect sent(edit gate, 3s) == "reader:ok"
+}
+
+test "a read that times out leaves without its data" {
+  var gate = three_nodes()
+  write(edit gate, "ann", majority)
+  ticket = gate.hold_read(1, Reply { caller: "reader", answer: "unsafe data", deadline: at(1s) })
+  expect gate.release(at(1s))
+    == [Release { caller: "reader", ticket, outcome: :unknown(:timed_out) }]
+
+  flush_all(edit gate)
+  gate.report(gate.connect("west1"), 1)
+  expect sent(edit gate, 2s) == "ann:ok"
+}
+
+test "a read can't have seen a write that hasn't been made" {
+  var gate = three_nodes()
+  expect gate.hold_read(1, reply_to("reader", 1s)) fails NotAppended { position: 1, last: 0 }
+  expect gate.held_replies() == 0
+}
