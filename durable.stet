@@ -37,7 +37,7 @@ pub const two_zones: Requirement = Requirement { zones: 2 }
 // isn't a failure, since the write may be saved already, or later.
 pub type Outcome<Answer: Owned> = safe(Answer) | unknown(Reason)
 
-pub type Reason = timed_out
+pub type Reason = timed_out | flush_failed | stopped
 
 pub data Release<Caller: Owned, Answer: Owned> {
   caller: Caller,
@@ -46,7 +46,7 @@ pub data Release<Caller: Owned, Answer: Owned> {
 }
 
 // Why a write wasn't taken. It's certain to have had no effect.
-pub type Refusal = asks_for_no_copy | group_too_small | out_of_positions
+pub type Refusal = asks_for_no_copy | group_too_small | out_of_positions | stopped
 
 pub Refusal is Shown {
   fn text(self) -> Text {
@@ -54,6 +54,7 @@ pub Refusal is Shown {
       :asks_for_no_copy => "the requirement doesn't ask for any durable copy"
       :group_too_small => "the requirement asks for more copies or zones than the group has"
       :out_of_positions => "the log has no positions left"
+      :stopped => "the gate has stopped"
     }
   }
 }
@@ -74,6 +75,7 @@ pub type Gate<Caller: Owned, Answer: Owned> {
   ledger: Ledger,
   held: Held<Caller, Answer>,
   reads_taken: Size = 0,
+  pub readonly stop_reason: Reason? = none,
 }
 
 // A gate for an empty log. `local` is this node's name, and its copy counts as a member's if the
@@ -104,6 +106,7 @@ pub fn Gate.queued_bytes(self) -> Int { @batcher.queued_bytes }
 
 // Why `append` would refuse a write, if it would.
 pub fn Gate.refusal(self, requirement: Requirement) -> Refusal? {
+  if @stop_reason is not none { return :stopped }
   if requirement == Requirement {} { return :asks_for_no_copy }
 
   // It would never be safe, and would hold up every later read.
@@ -146,12 +149,25 @@ pub fn Gate.hold_read(
 
 // Returns a flush if one should start now. Add its writes to the local log, sync the log, and then
 // say how it went. No other flush starts until then.
-pub fn Gate.start_flush(edit self, now: MonotonicTime) -> Flush? { @batcher.start(now) }
+pub fn Gate.start_flush(edit self, now: MonotonicTime) -> Flush? {
+  if @stop_reason is none { @batcher.start(now) } else { none }
+}
 
 pub fn Gate.flush_succeeded(edit self, id: FlushId) fails NotRunning {
   @batcher.end(id)
   @cluster.record_flush(id.last)
 }
+
+// Stops the gate. After a failed sync, the system may have dropped the data and yet let the next
+// sync succeed, so trying again proves nothing. Recover the log, and make a new gate.
+pub fn Gate.flush_failed(edit self, id: FlushId) fails NotRunning {
+  @batcher.end(id)
+  @stop_reason = @stop_reason else :flush_failed
+}
+
+// Call this when the node shuts down or stops leading. From then on, writes are refused, no flush
+// starts, and `release` gives every reply an unknown outcome.
+pub fn Gate.stop(edit self) { @stop_reason = @stop_reason else :stopped }
 
 // Starts a session with a replica. Call it for each new connection, since the replica may have lost
 // its disk in between. Its earlier session ends, and its copies count again once it reports them.
@@ -176,33 +192,56 @@ pub fn Gate.report(edit self, session: Session, through: Position) fails NotAppe
 // time. A reply can overtake an earlier one that's waiting for something else.
 pub fn Gate.release(edit self, now: MonotonicTime) -> List<Release<Caller, Answer>> {
   var releases = List<Release<Caller, Answer>>()
+
+  // Another leader may be cutting the logs short, so copies that were reported prove nothing.
+  if @stop_reason is some(reason) {
+    @give_up_through(MonotonicTime.distant_future(), reason, edit releases)
+  } else {
+    @release_safe_writes(edit releases)
+    @release_safe_reads(edit releases)
+    @give_up_through(now, :timed_out, edit releases)
+  }
+
+  releases
+}
+
+fn Gate.release_safe_writes(edit self, edit releases: List<Release<Caller, Answer>>) {
   for position in @ledger.advance(@cluster) {
     ticket = Ticket { position }
     if @held.remove(ticket) is some(reply) {
       releases.push(Release { caller: reply.caller, ticket, outcome: :safe(reply.answer) })
     }
   }
+}
 
+fn Gate.release_safe_reads(edit self, edit releases: List<Release<Caller, Answer>>) {
   while @held.first_read() is some(ticket) and ticket.position <= @safe_through() {
     decreases @held.replies.size
 
     reply = @held.remove(ticket) else panic("every read has a reply")
     releases.push(Release { caller: reply.caller, ticket, outcome: :safe(reply.answer) })
   }
+}
 
-  while @held.first_to_expire() is some((deadline, ticket)) and deadline <= now {
+fn Gate.give_up_through(
+  edit self,
+  time: MonotonicTime,
+  reason: Reason,
+  edit releases: List<Release<Caller, Answer>>,
+) {
+  while @held.first_to_expire() is some((deadline, ticket)) and deadline <= time {
     decreases @held.replies.size
 
     reply = @held.remove(ticket) else panic("every deadline has a reply")
-    releases.push(Release { caller: reply.caller, ticket, outcome: :unknown(:timed_out) })
+    releases.push(Release { caller: reply.caller, ticket, outcome: :unknown(reason) })
   }
-
-  releases
 }
 
 // Once `start_flush` and `release` have been called, this is when to call them again if nothing
 // else happens first.
 pub fn Gate.next_wake(self) -> MonotonicTime {
+  if @stop_reason is not none { return MonotonicTime.distant_future() }
+
   flush = @batcher.due() else MonotonicTime.distant_future()
   if @held.first_to_expire() is some((deadline, _)) { min(flush, deadline) } else { flush }
 }

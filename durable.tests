@@ -178,3 +178,36 @@ test "a read can't have seen a write that hasn't been made" {
   expect gate.hold_read(1, reply_to("reader", 1s)) fails NotAppended { position: 1, last: 0 }
   expect gate.held_replies() == 0
 }
+
+test "after a failed flush, nothing is ever reported as safe" {
+  var gate = three_nodes()
+  write(edit gate, "ann", local_flush)
+  flush = gate.start_flush(at(0s)) else panic("it's due")
+  write(edit gate, "bo", local_flush)
+  gate.hold_read(1, Reply { caller: "reader", answer: "ok" })
+
+  gate.flush_failed(flush.id)
+  expect gate.flush_succeeded(flush.id) fails NotRunning { .. }
+  expect gate.start_flush(at(0s)) is none
+  expect sent(edit gate) == "ann:flush_failed bo:flush_failed reader:flush_failed"
+  expect write(edit gate, "cy", local_flush) fails :stopped
+  expect gate.next_wake() == MonotonicTime.distant_future()
+}
+
+test "a failure of some other flush doesn't stop the gate" {
+  var gate = three_nodes()
+  expect gate.flush_failed(FlushId { term: 0, last: 1 }) fails NotRunning { .. }
+  expect gate.stop_reason is none
+}
+
+test "a gate that has stopped believes no copies, and holds no reads" {
+  var gate = three_nodes()
+  write(edit gate, "ann", majority)
+  flush_all(edit gate)
+  gate.report(gate.connect("west1"), 1)
+  gate.stop()
+  expect sent(edit gate) == "ann:stopped" and gate.safe_through() == 0
+
+  gate.hold_read(1, reply_to("reader", 1h))
+  expect sent(edit gate) == "reader:stopped"
+}
