@@ -9,7 +9,7 @@ pub module
 must only panic explicitly
 
 import ./core/batcher { Batcher }
-import ./core/cluster { Cluster }
+import ./core/cluster { Change, Cluster }
 import ./core/group
 import ./core/held { Held }
 import ./core/ledger { Ledger }
@@ -55,6 +55,19 @@ pub Refusal is Shown {
       :group_too_small => "the requirement asks for more copies or zones than the group has"
       :out_of_positions => "the log has no positions left"
       :stopped => "the gate has stopped"
+    }
+  }
+}
+
+pub type BadChange = already_changing | not_changing | strands_a_write | not_caught_up
+
+pub BadChange is Shown {
+  fn text(self) -> Text {
+    match self {
+      :already_changing => "a membership change is already under way"
+      :not_changing => "no membership change is under way"
+      :strands_a_write => "a write is waiting for more copies or zones than the new group has"
+      :not_caught_up => "the replicas haven't caught up yet"
     }
   }
 }
@@ -186,6 +199,39 @@ pub fn Gate.report(edit self, session: Session, through: Position) fails NotAppe
   // The replica has some other log, and believing it would vouch for writes that it never saw.
   if through > @last() { fail NotAppended { position: through, last: @last() } }
   @cluster.record_report(session, through)
+}
+
+// Starts a move to another group, whose members may now connect. Until it ends, a requirement has
+// to be met in both groups. If your protocol logs the change, append that entry after this call,
+// and wait until it's safe before you finish.
+pub fn Gate.begin_change(edit self, take incoming: Group) fails BadChange {
+  if @is_changing() { fail :already_changing }
+
+  // That write would never be safe, and would hold up every later read.
+  if not @ledger.fits(incoming) { fail :strands_a_write }
+  @cluster.begin_change(Change { incoming, began_after: @last() })
+}
+
+pub fn Gate.is_changing(self) -> Bool { @cluster.change is not none }
+
+// Whether the old group can be let go. A majority of each group needs the writes from before the
+// change, and the new one needs the copies that callers were promised.
+pub fn Gate.can_finish_change(self) -> Bool {
+  change = @cluster.change else return false
+  @cluster.meets(majority, change.began_after) and @ledger.is_handed_over(change, @cluster.progress)
+}
+
+// Leaves only the new group. Don't shut the old replicas down until this has succeeded.
+pub fn Gate.finish_change(edit self) fails BadChange {
+  change = @cluster.change else fail :not_changing
+  if not @can_finish_change() { fail :not_caught_up }
+  @cluster.end_change(change.incoming)
+}
+
+// Goes back to the old group, as when the new replicas have failed.
+pub fn Gate.cancel_change(edit self) fails BadChange {
+  if not @is_changing() { fail :not_changing }
+  @cluster.end_change(@cluster.group)
 }
 
 // Returns every reply that can leave: safe writes, then safe reads, then those that are out of

@@ -211,3 +211,96 @@ test "a gate that has stopped believes no copies, and holds no reads" {
   gate.hold_read(1, reply_to("reader", 1h))
   expect sent(edit gate) == "reader:stopped"
 }
+
+fn report_all(edit gate: TestGate, replicas: Str, through: Position) {
+  for replica in replicas.words() { gate.report(gate.connect(replica), through) }
+}
+
+test "during a change, a majority of only one group isn't enough" {
+  var gate = three_nodes()
+  write(edit gate, "before", majority)
+  gate.begin_change(group_of("north1 north2 north3"))
+  write(edit gate, "during", majority)
+  flush_all(edit gate)
+
+  (first, second) = each(("east2 west1", "north1 north2"), ("north1 north2 north3", "west1"))
+  report_all(edit gate, first, 2)
+  expect sent(edit gate) == ""
+  report_all(edit gate, second, 2)
+  expect sent(edit gate) == "before:ok during:ok"
+}
+
+test "a replica that's in both groups counts in both" {
+  var gate = three_nodes()
+  gate.begin_change(group_of("east1 west1 west2"))
+  write(edit gate, "ann", majority)
+  flush_all(edit gate)
+  report_all(edit gate, "west1", 1)
+  expect sent(edit gate) == "ann:ok"
+}
+
+test "the old group isn't let go until the new one has what callers were promised" {
+  var gate = three_nodes()
+  write(edit gate, "ann", two_zones)
+  flush_all(edit gate)
+  report_all(edit gate, "west1", 1)
+  expect sent(edit gate) == "ann:ok"
+
+  gate.begin_change(group_of("east1 east2 north1"))
+  expect gate.finish_change() fails :not_caught_up
+  report_all(edit gate, "east2", 1)  // That's a majority, but all in one zone.
+  expect gate.finish_change() fails :not_caught_up
+  report_all(edit gate, "north1", 1)
+  gate.finish_change()
+  expect not gate.is_changing() and gate.connect("west1") fails :not_a_member("west1")
+}
+
+test "a new replica that loses its disk has to catch up again before the change ends" {
+  var gate = three_nodes()
+  gate.begin_change(group_of("north1"))
+  write(edit gate, "ann", majority)
+  report_all(edit gate, "east2 west1 north1", 1)
+  expect sent(edit gate) == "ann:ok" and gate.can_finish_change()
+  _ = gate.connect("north1")
+  expect not gate.can_finish_change()
+}
+
+test "a replica that leaves and comes back starts from nothing" {
+  var gate = three_nodes()
+  gate.begin_change(group_of("east1 east2"))
+  write(edit gate, "ann", majority)
+  west = gate.connect("west1")
+  gate.report(west, 1)
+  gate.finish_change()
+
+  gate.begin_change(group_of("east1 east2 west1"))
+  gate.report(west, 1)
+  report_all(edit gate, "east2", 1)
+  expect not gate.cluster.progress.has("west1")
+}
+
+test "a canceled change needs only the old group again" {
+  var gate = three_nodes()
+  gate.begin_change(group_of("north1"))
+  write(edit gate, "ann", majority)
+  report_all(edit gate, "east2 west1", 1)
+  expect sent(edit gate) == ""
+  gate.cancel_change()
+  expect sent(edit gate) == "ann:ok"
+  expect gate.cancel_change() fails :not_changing
+  expect gate.finish_change() fails :not_changing
+}
+
+test "a group can shrink, but not under a write that needs it" {
+  var gate = three_nodes()
+  write(edit gate, "ann", two_zones)
+  expect gate.begin_change(group_of("east1")) fails :strands_a_write
+  flush_all(edit gate)
+  report_all(edit gate, "west1", 1)
+  expect sent(edit gate) == "ann:ok"
+
+  gate.begin_change(group_of("east1"))
+  expect gate.begin_change(group_of("east2")) fails :already_changing
+  expect write(edit gate, "bo", two_zones) fails :group_too_small
+  expect gate.finish_change() succeeds
+}

@@ -19,10 +19,14 @@ pub BadReplica is Shown {
   }
 }
 
+// A move to another group. `began_after` was the latest write when it began.
+pub data Change { incoming: Group, began_after: Position }
+
 pub type Cluster {
   term: Int,
   pub readonly local: Text,
   pub readonly group: Group,
+  pub readonly change: Change? = none,
   pub readonly progress: Progress = Map(),
   sessions: Map<Text, Int> = Map(),  // The number of each replica's current session.
   sessions_opened: Int = 0,
@@ -32,11 +36,23 @@ pub fn Cluster.new(term: Int, take local: Text, take group: Group) -> Cluster {
   Cluster { term, local, group }
 }
 
-pub fn Cluster.can_meet(self, requirement: Requirement) -> Bool { @group.can_meet(requirement) }
+fn Cluster.has_member(self, name: Str) -> Bool {
+  @group.has(name) or (@change is some(change) and change.incoming.has(name))
+}
 
-// Whether the copies of a write that exist now are the ones that it asked for.
+pub fn Cluster.can_meet(self, requirement: Requirement) -> Bool {
+  if @change is some(change) and not change.incoming.can_meet(requirement) { return false }
+  @group.can_meet(requirement)
+}
+
+// Whether the copies of a write that exist now are the ones that it asked for. During a change,
+// either group may be the one that's left, so each has to have them.
 pub fn Cluster.meets(self, requirement: Requirement, position: Position) -> Bool {
   if requirement.local and not holds(@progress, @local, position) { return false }
+  if @change is some(change) and not change.incoming.meets(requirement, position, @progress) {
+    return false
+  }
+
   @group.meets(requirement, position, @progress)
 }
 
@@ -45,7 +61,7 @@ pub fn Cluster.record_flush(edit self, through: Position) { @progress[@local] = 
 // Replaces the replica's session. Nothing that it reported before counts any longer.
 pub fn Cluster.connect(edit self, replica: Str) -> Session fails BadReplica {
   if replica == @local { fail :is_local(replica) }
-  if not @group.has(replica) { fail :not_a_member(replica) }
+  if not @has_member(replica) { fail :not_a_member(replica) }
 
   @sessions_opened += 1
   @sessions[replica] = @sessions_opened
@@ -68,4 +84,14 @@ pub fn Cluster.record_report(edit self, session: Session, through: Position) {
   if @is_current(session) and not holds(@progress, session.replica, through) {
     @progress[session.replica] = through
   }
+}
+
+pub fn Cluster.begin_change(edit self, take change: Change) { @change = change }
+
+// Leaves just this group, and ends the sessions of replicas that aren't in it.
+pub fn Cluster.end_change(edit self, take remaining: Group) {
+  @sessions.retain((name, _) => remaining.has(name))
+  @progress.retain((name, _) => name == @local or remaining.has(name))
+  @group = remaining
+  @change = none
 }

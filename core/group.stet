@@ -53,6 +53,15 @@ pub fn Group.can_meet(self, requirement: Requirement) -> Bool {
   requirement.copies <= @members.size and requirement.zones <= @zones.size
 }
 
+// As much of the requirement as this group is large enough for.
+pub fn Group.nearest(self, requirement: Requirement) -> Requirement {
+  Requirement {
+    ..requirement,
+    copies: min(requirement.copies, @members.size),
+    zones: min(requirement.zones, @zones.size),
+  }
+}
+
 // Whether the members' copies of a write are enough. A local flush is no concern of a group's.
 pub fn Group.meets(self, requirement: Requirement, position: Position, progress: Progress) -> Bool {
   copies = @members.count(member => holds(progress, member.name, position))
@@ -69,5 +78,5 @@ fn Group.holds_in(self, zone: Str, position: Position, progress: Progress) -> Bo
 
 // A log has no gaps, so a replica that has reached a position has all the writes up to it.
 pub fn holds(progress: Progress, name: Str, position: Position) -> Bool {
-  progress.get(name) is some(through) and position <= through
+  position <= (progress.get(name) else 0)
 }

@@ -3,8 +3,8 @@
 
 must only panic explicitly
 
-import ./cluster { Cluster }
-import ./group { Position, Requirement }
+import ./cluster { Change, Cluster }
+import ./group { Group, Position, Progress, Requirement }
 
 // The writes that share a requirement. They become safe in order, whatever other lanes wait for.
 type Lane { latest: Position, met_through: Position = 0 }
@@ -51,6 +51,20 @@ pub fn Ledger.advance(edit self, cluster: Cluster) -> List<Position> {
   }
 
   newly_safe
+}
+
+// Whether the group is large enough for every write that's still waiting.
+pub fn Ledger.fits(self, group: Group) -> Bool {
+  @lanes.all((requirement, lane) => lane.met_through == lane.latest or group.can_meet(requirement))
+}
+
+// Whether the incoming group has the copies that were asked for, as far as its size allows, of the
+// writes that came before the change and of those that have become safe since.
+pub fn Ledger.is_handed_over(self, change: Change, progress: Progress) -> Bool {
+  @lanes.all((requirement, lane) => {
+    owed = max(lane.met_through, min(lane.latest, change.began_after))
+    change.incoming.meets(change.incoming.nearest(requirement), owed, progress)
+  })
 }
 
 // The last position after `from`, and up to `to`, that meets the requirement, or else `from`.
