@@ -45,6 +45,19 @@ pub data Release<Caller: Owned, Answer: Owned> {
   outcome: Outcome<Answer>,
 }
 
+// Tells a gate's sessions and flushes from those of earlier gates for the same log, so each has to
+// have a new one. A leader's term will do. `Gate.new` uses 0.
+pub type Term = Int where it >= 1
+
+// How to carry on with a log. Nobody knows whether its last writes were ever safe, so the gate
+// appends a marker, and treats them as safe only once that is. Raft's leaders do the same.
+pub data Takeover {
+  term: Term,
+  last: Position,  // Where the log ends. It has to be on the local disk by the first flush's end.
+  marker: List<u8>,  // A write that changes nothing.
+  requirement: Requirement,  // The most that any write in the log may have asked for.
+}
+
 // Why a write wasn't taken. It's certain to have had no effect.
 pub type Refusal = asks_for_no_copy | group_too_small | out_of_positions | stopped
 
@@ -98,10 +111,35 @@ pub fn Gate.new(
   take members: Group,
   policy: FlushPolicy = FlushPolicy {},
 ) -> Gate<Caller, Answer> {
+  Gate.starting_after(0, 0, local, members, policy)
+}
+
+// A gate for a log that has writes already, as after a restart or an election. If a membership
+// change was under way, pass the old group, and call `begin_change` next.
+pub fn Gate.resume(
+  local: Str,
+  take members: Group,
+  take takeover: Takeover,
+  now: MonotonicTime,
+  policy: FlushPolicy = FlushPolicy {},
+) -> Gate<Caller, Answer> fails Refusal {
+  var gate =
+    Gate<Caller, Answer>.starting_after(takeover.last, takeover.term, local, members, policy)
+  _ = gate.append(take takeover.marker, takeover.requirement, none, now)
+  gate
+}
+
+fn Gate.starting_after(
+  last: Position,
+  term: Int,
+  local: Str,
+  take members: Group,
+  policy: FlushPolicy,
+) -> Gate<Caller, Answer> {
   Gate {
-    cluster: Cluster.new(0, local, members),
-    batcher: Batcher.new(policy, 0, 0),
-    ledger: Ledger.new(),
+    cluster: Cluster.new(term, local, members),
+    batcher: Batcher.new(policy, term, last),
+    ledger: Ledger.new(last),
     held: Held.new(),
   }
 }
@@ -110,7 +148,7 @@ pub fn Gate.new(
 pub fn Gate.last(self) -> Position { @ledger.last }
 
 // Every write up to this position is safe. Some later ones may be too.
-pub fn Gate.safe_through(self) -> Position { @ledger.safe_through }
+pub fn Gate.safe_through(self) -> Position { @ledger.safe_through() }
 
 pub fn Gate.held_replies(self) -> Size { @held.replies.size }
 

@@ -304,3 +304,55 @@ test "a group can shrink, but not under a write that needs it" {
   expect write(edit gate, "bo", two_zones) fails :group_too_small
   expect gate.finish_change() succeeds
 }
+
+fn resumed(last: Position, requirement: Requirement) -> TestGate {
+  takeover = Takeover { term: 1, last, marker: ['m'], requirement }
+  Gate.resume("east1", group_of("east1 east2 west1"), takeover, at(0s))
+}
+
+test "recovered writes aren't shown until the marker after them is safe" {
+  var gate = resumed(40, majority)
+  gate.hold_read(7, reply_to("reader", 1h))
+  write(edit gate, "ann", local_flush)
+  flush = gate.start_flush(at(0s)) else panic("it's due")
+  expect flush.first == 41 and flush.writes.map(bytes => bytes.utf8_lossy()) == ["m", "ann"]
+
+  gate.flush_succeeded(flush.id)
+  report_all(edit gate, "east2 west1", 40)
+  expect sent(edit gate) == "ann:ok" and gate.safe_through() == 0
+  report_all(edit gate, "west1", 41)
+  expect sent(edit gate) == "reader:ok" and gate.safe_through() == 42
+}
+
+test "a resumed gate isn't fooled by the reports of the one before it" {
+  var earlier = three_nodes(), gate = resumed(0, majority)
+  write(edit earlier, "ann", majority)
+  old_flush = earlier.start_flush(at(0s)) else panic("it's due")
+  old_session = earlier.connect("west1")
+
+  expect gate.start_flush(at(0s))?.id.last == old_flush.id.last
+  expect gate.flush_succeeded(old_flush.id) fails NotRunning { .. }
+  _ = gate.connect("west1")
+  gate.report(old_session, 1)
+  report_all(edit gate, "east2", 1)
+  expect sent(edit gate) == "" and gate.safe_through() == 0
+}
+
+test "recovered writes are handed over before a change ends" {
+  var gate = resumed(40, two_zones)
+  gate.begin_change(group_of("east1 east2 north1"))
+  flush_all(edit gate)
+  report_all(edit gate, "east2", 41)
+  expect not gate.can_finish_change()
+  report_all(edit gate, "north1", 41)
+  expect gate.can_finish_change()
+}
+
+test "the last position can be used, and then writes are refused" {
+  var gate = resumed(Int.max_value() - 2, local_flush)
+  write(edit gate, "ann", local_flush)
+  expect write(edit gate, "bo", local_flush) fails :out_of_positions
+  flush_all(edit gate)
+  expect sent(edit gate) == "ann:ok" and gate.safe_through() == Int.max_value()
+  expect resumed(Int.max_value(), local_flush) fails :out_of_positions
+}

@@ -10,15 +10,23 @@ import ./group { Group, Position, Progress, Requirement }
 type Lane { latest: Position, met_through: Position = 0 }
 
 pub type Ledger {
-  // Every write up to here is safe.
-  pub readonly safe_through: Position = 0,
-  pub readonly last: Position = 0,
-  // What each later write is waiting for, or none once it's safe.
+  // The writes up to here were in the log already. They're safe once the next one is.
+  recovered: Position,
+  pub readonly last: Position,
+  // What each write after window_after is waiting for, or none once it's safe.
+  window_after: Position,
   window: Deque<Requirement?> = Deque(),
   lanes: Map<Requirement, Lane> = Map(),
-} where last == safe_through + window.size
+} where last == window_after + window.size
 
-pub fn Ledger.new() -> Ledger { Ledger {} }
+pub fn Ledger.new(recovered: Position) -> Ledger {
+  Ledger { recovered, last: recovered, window_after: recovered }
+}
+
+// Every write up to here is safe.
+pub fn Ledger.safe_through(self) -> Position {
+  if @window_after > @recovered { @window_after } else { 0 }
+}
 
 pub fn Ledger.add(edit self, requirement: Requirement) -> Position {
   require @last < Int.max_value()
@@ -33,12 +41,12 @@ pub fn Ledger.add(edit self, requirement: Requirement) -> Position {
 pub fn Ledger.advance(edit self, cluster: Cluster) -> List<Position> {
   var newly_safe = List<Position>()
   for requirement, edit lane in @lanes {
-    from = max(lane.met_through, @safe_through)
+    from = max(lane.met_through, @window_after)
     through = furthest_met(cluster, requirement, from, lane.latest)
-    for at in from - @safe_through..through - @safe_through {
+    for at in from - @window_after..through - @window_after {
       if @window[at] == requirement {
         @window[at] = none
-        newly_safe.push(@safe_through + at + 1)
+        newly_safe.push(@window_after + at + 1)
       }
     }
 
@@ -47,7 +55,7 @@ pub fn Ledger.advance(edit self, cluster: Cluster) -> List<Position> {
 
   while @window.size > 0 and @window[0] is none {
     @window.pop_front()
-    @safe_through += 1
+    @window_after += 1
   }
 
   newly_safe

@@ -8,7 +8,7 @@ fn three_nodes() -> Cluster {
 }
 
 fn ledger_of(requirements: [Requirement]) -> Ledger {
-  var ledger = Ledger.new()
+  var ledger = Ledger.new(0)
   for requirement in requirements { _ = ledger.add(requirement) }
   ledger
 }
@@ -17,13 +17,13 @@ test "a local write doesn't wait behind one that needs a majority, but the safe 
   var cluster = three_nodes(), ledger = ledger_of([local, majority, local, majority])
   expect ledger.advance(cluster).is_empty()
   cluster.record_flush(4)
-  expect ledger.advance(cluster) == [1, 3] and ledger.safe_through == 1
+  expect ledger.advance(cluster) == [1, 3] and ledger.safe_through() == 1
 
   b = cluster.connect("b")
   cluster.record_report(b, 2)
-  expect ledger.advance(cluster) == [2] and ledger.safe_through == 3
+  expect ledger.advance(cluster) == [2] and ledger.safe_through() == 3
   cluster.record_report(b, 4)
-  expect ledger.advance(cluster) == [4] and ledger.safe_through == 4
+  expect ledger.advance(cluster) == [4] and ledger.safe_through() == 4
   expect ledger.advance(cluster).is_empty() and ledger.window.is_empty()
 }
 
@@ -43,5 +43,5 @@ test "a lost copy leaves safe writes safe, and doesn't count for the others" {
 
   cluster.disconnect(b)
   cluster.record_flush(2)
-  expect ledger.advance(cluster).is_empty() and ledger.safe_through == 1
+  expect ledger.advance(cluster).is_empty() and ledger.safe_through() == 1
 }
