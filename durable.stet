@@ -247,6 +247,7 @@ pub fn Gate.begin_change(edit self, take incoming: Group) fails BadChange {
 
   // That write would never be safe, and would hold up every later read.
   if not @ledger.fits(incoming) { fail :strands_a_write }
+  @ledger.begin_handover()
   @cluster.begin_change(Change { incoming, began_after: @last() })
 }
 
@@ -256,7 +257,8 @@ pub fn Gate.is_changing(self) -> Bool { @cluster.change is not none }
 // change, and the new one needs the copies that callers were promised.
 pub fn Gate.can_finish_change(self) -> Bool {
   change = @cluster.change else return false
-  @cluster.meets(majority, change.began_after) and @ledger.is_handed_over(change, @cluster.progress)
+  @cluster.meets(majority, change.began_after)
+    and @ledger.is_handed_over(change.incoming, @cluster.progress)
 }
 
 // Leaves only the new group. Don't shut the old replicas down until this has succeeded.

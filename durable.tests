@@ -356,3 +356,12 @@ test "the last position can be used, and then writes are refused" {
   expect sent(edit gate) == "ann:ok" and gate.safe_through() == Int.max_value()
   expect resumed(Int.max_value(), local_flush) fails :out_of_positions
 }
+
+test "a write that's made during a change and is still waiting doesn't hold the change up" {
+  var gate = three_nodes()
+  write(edit gate, "ann", majority)
+  gate.begin_change(group_of("east2 west1 north1"))
+  write(edit gate, "bo", Requirement { copies: 3 })
+  report_all(edit gate, "east2 west1", 2)
+  expect gate.can_finish_change()
+}

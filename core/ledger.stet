@@ -3,11 +3,16 @@
 
 must only panic explicitly
 
-import ./cluster { Change, Cluster }
+import ./cluster { Cluster }
 import ./group { Group, Position, Progress, Requirement }
 
 // The writes that share a requirement. They become safe in order, whatever other lanes wait for.
-type Lane { latest: Position, met_through: Position = 0 }
+type Lane {
+  latest: Position,
+  met_through: Position = 0,
+  // The latest write that's safe, or came before a membership change. The new group has to have it.
+  owed: Position = 0,
+}
 
 pub type Ledger {
   // The writes up to here were in the log already. They're safe once the next one is.
@@ -45,8 +50,10 @@ pub fn Ledger.advance(edit self, cluster: Cluster) -> List<Position> {
     through = furthest_met(cluster, requirement, from, lane.latest)
     for at in from - @window_after..through - @window_after {
       if @window[at] == requirement {
+        position = @window_after + at + 1
         @window[at] = none
-        newly_safe.push(@window_after + at + 1)
+        newly_safe.push(position)
+        lane.owed = max(lane.owed, position)
       }
     }
 
@@ -66,13 +73,16 @@ pub fn Ledger.fits(self, group: Group) -> Bool {
   @lanes.all((requirement, lane) => lane.met_through == lane.latest or group.can_meet(requirement))
 }
 
+pub fn Ledger.begin_handover(edit self) {
+  for _, edit lane in @lanes { lane.owed = lane.latest }
+}
+
 // Whether the incoming group has the copies that were asked for, as far as its size allows, of the
 // writes that came before the change and of those that have become safe since.
-pub fn Ledger.is_handed_over(self, change: Change, progress: Progress) -> Bool {
-  @lanes.all((requirement, lane) => {
-    owed = max(lane.met_through, min(lane.latest, change.began_after))
-    change.incoming.meets(change.incoming.nearest(requirement), owed, progress)
-  })
+pub fn Ledger.is_handed_over(self, incoming: Group, progress: Progress) -> Bool {
+  @lanes.all(
+    (requirement, lane) => incoming.meets(incoming.nearest(requirement), lane.owed, progress)
+  )
 }
 
 // The last position after `from`, and up to `to`, that meets the requirement, or else `from`.

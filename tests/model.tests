@@ -1,0 +1,301 @@
+// Runs a gate beside a slow model that keeps everything in plain lists and rechecks all of it at
+// each step. The model calls none of the package's code.
+
+import arrays
+import durable { Gate, Group, Position, Replica, Reply, Requirement, Session, Takeover }
+import random
+
+// Node 0 is the local one.
+type Node = Int where 0 <= it < 5
+type Few = Int where 0 <= it <= 3
+
+const zone_of: List<Text> = ["east", "east", "west", "west", "north"]
+
+// A Few that picks a position counts back from the end of the log.
+type Step =
+  | append(Bool, Bool, Few, Few, Few?)  // The requirement's four parts, and a reply's timeout.
+  | hold_read(Few, Few)
+  | start_flush
+  | end_flush
+  | connect(Node)
+  | disconnect(Node)
+  | report(Node, Few)
+  | report_on_old_session(Few)
+  | begin_change([Bool; 5])
+  | finish_change
+  | cancel_change
+  | wait
+  | release
+
+data Write { requirement: Requirement, is_safe: Bool = false }
+data Waiter { caller: Int, position: Int, is_read: Bool, deadline: Int }
+
+type Model {
+  recovered: Int,
+  writes: List<Write> = [],  // Those that follow the recovered ones.
+  waiters: List<Waiter> = [],
+  on_disk: List<Int> = [0, 0, 0, 0, 0],
+  groups: List<List<Node>> = [[0, 1, 2]],  // There are two during a change.
+  change_began_after: Int = 0,
+}
+
+fn Model.last(self) -> Int { @recovered + @writes.size }
+
+fn zone_count(nodes: [Node]) -> Int { Set.of(nodes.map(node => zone_of[node])).size }
+
+fn is_large_enough(group: [Node], requirement: Requirement) -> Bool {
+  group.size >= requirement.copies and zone_count(group) >= requirement.zones
+}
+
+fn Model.is_met_in(self, group: [Node], requirement: Requirement, position: Int) -> Bool {
+  holders = group.filter(node => @on_disk[node] >= position)
+  is_large_enough(holders, requirement)
+    and (not requirement.majority or 2 * holders.size > group.size)
+}
+
+fn Model.is_safe(self, position: Int) -> Bool { @writes[max(position - @recovered - 1, 0)].is_safe }
+
+fn Model.is_safe_through(self, position: Int) -> Bool {
+  for each_write in 1..=position {
+    if not @is_safe(each_write) { return false }
+  }
+
+  true
+}
+
+// Each caller that's answered now, and whether the answer is a success.
+fn Model.release(edit self, now: Int) -> List<(Int, Bool)> {
+  for at in 0..@writes.size {
+    requirement = @writes[at].requirement
+    position = @recovered + at + 1
+    is_flushed = @on_disk[0] >= position
+    is_copied = @groups.all(group => @is_met_in(group, requirement, position))
+    if is_copied and (is_flushed or not requirement.local) { @writes[at].is_safe = true }
+  }
+
+  var answered = List<(Int, Bool)>(), left = List<Waiter>()
+  for waiter in @waiters {
+    is_safe = if waiter.is_read {
+      @is_safe_through(waiter.position)
+    } else {
+      @is_safe(waiter.position)
+    }
+
+    if is_safe or now >= waiter.deadline {
+      answered.push((waiter.caller, is_safe))
+    } else {
+      left.push(waiter)
+    }
+  }
+
+  @waiters = left
+  answered
+}
+
+fn Model.can_finish_change(self) -> Bool {
+  [_, incoming] = @groups else return false
+  began = @change_began_after
+  if not @groups.all(group => @is_met_in(group, Requirement { majority: true }, began)) {
+    return false
+  }
+
+  for at, write in @writes {
+    position = @recovered + at + 1
+    owed = Requirement {
+      majority: write.requirement.majority,
+      copies: min(write.requirement.copies, incoming.size),
+      zones: min(write.requirement.zones, zone_count(incoming)),
+    }
+
+    if (write.is_safe or position <= began) and not @is_met_in(incoming, owed, position) {
+      return false
+    }
+  }
+
+  true
+}
+
+type Pair {
+  gate: Gate<Int, Int>,
+  model: Model,
+  sessions: Map<Node, Session> = Map(),
+  old_sessions: List<Session> = [],
+  flush: durable.FlushId? = none,
+  now: Int = 0,
+  callers: Int = 0,
+}
+
+fn at_second(second: Int) -> MonotonicTime { MonotonicTime.distant_past() + 1s * second }
+
+fn group_of(nodes: [Node]) -> Group {
+  Group.new(nodes.map(node => Replica { name: "{node}", zone: zone_of[node] }))
+}
+
+fn Pair.new(recovered: Few) -> Pair {
+  var model = Model { recovered }
+  if recovered == 0 {
+    return Pair { gate: Gate.new("0", group_of([0, 1, 2])), model }
+  }
+
+  model.writes.push(Write { requirement: durable.majority })
+  takeover = Takeover { term: 1, last: recovered, marker: [], requirement: durable.majority }
+  Pair { gate: Gate.resume("0", group_of([0, 1, 2]), takeover, at_second(0)), model }
+}
+
+fn Pair.position(self, back: Few) -> Position { max(@model.last() - back, 0) }
+
+fn Pair.new_reply(edit self, position: Int, is_read: Bool, timeout: Few) -> Reply<Int, Int> {
+  @callers += 1
+  deadline = @now + timeout * timeout
+  @model.waiters.push(Waiter { caller: @callers, position, is_read, deadline })
+  Reply { caller: @callers, answer: -@callers, deadline: at_second(deadline) }
+}
+
+fn Pair.append(edit self, requirement: Requirement, timeout: Few?) {
+  is_possible = @model.groups.all(group => is_large_enough(group, requirement))
+  if not is_possible or requirement == Requirement {} {
+    expect @gate.append([], requirement, none, at_second(@now)) fails _
+    return
+  }
+
+  @model.writes.push(Write { requirement })
+  reply = if timeout is some(time) { some(@new_reply(@model.last(), false, time)) } else { none }
+  expect @gate.append([], requirement, reply, at_second(@now)) == @model.last()
+}
+
+fn Pair.end_session(edit self, node: Node) {
+  session = @sessions.swap_remove(node) else return
+  @old_sessions.push(session)
+  @model.on_disk[node] = 0
+}
+
+fn Pair.connect(edit self, node: Node) {
+  if node == 0 or not @model.groups.any(group => group.has(node)) {
+    expect @gate.connect("{node}") fails _
+    return
+  }
+
+  @end_session(node)
+  @sessions[node] = @gate.connect("{node}")
+}
+
+fn Pair.begin_change(edit self, incoming: List<Node>) {
+  if incoming.is_empty() { return }
+  strands = @model.writes.any(
+    write => not write.is_safe and not is_large_enough(incoming, write.requirement)
+  )
+  if strands or @model.groups.size == 2 {
+    expect @gate.begin_change(group_of(incoming)) fails _
+    return
+  }
+
+  @gate.begin_change(group_of(incoming))
+  @model.groups.push(incoming)
+  @model.change_began_after = @model.last()
+}
+
+fn Pair.drop_group(edit self, at: Int) {
+  @model.groups.remove(at)
+  for node in @sessions.keys() {
+    if not @model.groups[0].has(node) { @end_session(node) }
+  }
+}
+
+fn Pair.release(edit self) {
+  releases = @gate.release(at_second(@now))
+  answered = releases.map(release => (release.caller, release.outcome == :safe(-release.caller)))
+  expect answered.sorted() == @model.release(@now)
+  expect releases.all(release => release.outcome is :safe(_) | :unknown(:timed_out))
+
+  through = @gate.safe_through()
+  expect @model.is_safe_through(through)
+  expect through == @model.last() or not @model.is_safe(through + 1)
+  expect @model.waiters.all(waiter => @gate.next_wake() <= at_second(waiter.deadline))
+}
+
+fn Pair.run(edit self, step: Step) {
+  match step {
+    :append(local, majority, copies, zones, timeout) =>
+      @append(Requirement { local, majority, copies, zones }, timeout)
+    :hold_read(back, timeout) => {
+      reply = @new_reply(@position(back), true, timeout)
+      @gate.hold_read(@position(back), reply)
+    }
+    :start_flush => {
+      started = @gate.start_flush(at_second(@now))
+      is_due = @flush is none and @model.last() > max(@model.on_disk[0], @model.recovered)
+      expect started?.id.last == if is_due { some(@model.last()) } else { none }
+      if started is some(flush) { @flush = flush.id }
+    }
+    :end_flush => if @flush.take() is some(id) {
+      @gate.flush_succeeded(id)
+      @model.on_disk[0] = id.last
+    }
+    :connect(node) => @connect(node)
+    :disconnect(node) => if @sessions.get(node) is some(session) {
+      @gate.disconnect(session)
+      @end_session(node)
+    }
+    :report(node, back) => {
+      if not @sessions.has(node) { @connect(node) }
+      if @sessions.get(node) is some(session) {
+        @gate.report(session, @position(back))
+        @model.on_disk[node] = max(@model.on_disk[node], @position(back))
+      }
+    }
+    :report_on_old_session(back) => if @old_sessions.get(@old_sessions.size - 1 - back)
+        is some(session) {
+      @gate.report(session, @position(0))
+    }
+    :begin_change(chosen) =>
+      @begin_change(List.filled_by(5, node => Node(node)).filter(node => chosen[node]))
+    :finish_change => if @model.can_finish_change() {
+      @gate.finish_change()
+      @drop_group(0)
+    } else {
+      expect @gate.finish_change() fails _
+    }
+    :cancel_change => if @model.groups.size == 2 {
+      @gate.cancel_change()
+      @drop_group(1)
+    }
+    :wait => @now += 1
+    :release => @release()
+  }
+
+  expect @gate.can_finish_change() == @model.can_finish_change()
+  expect @gate.held_replies() == @model.waiters.size
+}
+
+test "a gate agrees with the model" (recovered: Few, steps: List<Step>) {
+  var pair = Pair(recovered)
+  for step in steps { pair.run(step) }
+  pair.release()
+}
+
+// Generated steps seldom get a write to a majority, so these are weighted toward progress.
+fn likely_step(edit rng: random.Rng) -> Step {
+  node = Node(rng.below(5))
+  few = Few(rng.below(4))
+  timeout = Few(rng.below(4))
+  match rng.below(30) {
+    0..=1 => :append(true, false, 0, 0, timeout)
+    2..=3 => :append(few == 0, true, 0, 0, if few == 1 { none } else { timeout })
+    4 => :append(false, node == 0, few, Few(rng.below(4)), timeout)
+    5..=7 => :hold_read(few, timeout)
+    8..=9 => :start_flush
+    10..=11 => :end_flush
+    12 => if few == 0 { :connect(node) } else { :disconnect(node) }
+    13..=20 => :report(node, few / 2)
+    21 => :report_on_old_session(few)
+    22 => :begin_change(arrays.map([0; 5], _ => rng.below(3) > 0))
+    23 => if few == 0 { :cancel_change } else { :finish_change }
+    24 => :wait
+    else => :release
+  }
+}
+
+test "a gate agrees with the model over a long, busy run" (recovered: Few, seed: u32) {
+  var pair = Pair(recovered), rng = random.new(seed)
+  for _ in 0..300 { pair.run(likely_step(edit rng)) }
+}
