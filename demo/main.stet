@@ -1,0 +1,119 @@
+// The leader of a small key-value store. A real one would get its events from sockets, a disk and a
+// timer. Here they come from a script, so that every run prints the same story.
+
+import durable { FlushId, Gate, Group, Position, Replica, Reply, Requirement, Session }
+
+const timeout = 100ms
+
+type Event =
+  | put(Text, Text, Text, Requirement)  // The caller, a key, its value and the copies to wait for.
+  | get(Text, Text)
+  | disk_synced
+  | connected(Text)
+  | replica_synced(Text, Position)
+  | disconnected(Text)
+  | move_to(List<Replica>)
+  | timer
+
+// A value remembers which write stored it, since that's what a read of it has to wait for.
+data Stored { value: Text, position: Position }
+
+type Leader {
+  gate: Gate<Text, Text>,
+  values: Map<Text, Stored> = Map(),
+  sessions: Map<Text, Session> = Map(),  // A real server keeps each with its connection.
+  flush: FlushId? = none,
+}
+
+fn Leader.put(
+  edit self,
+  caller: Str,
+  key: Str,
+  value: Str,
+  requirement: Requirement,
+  now: MonotonicTime,
+) {
+  reply = Reply<Text, Text> { caller, answer: "saved", deadline: now + timeout }
+  position = @gate.append(concat([key, "=", value]), requirement, reply, now) catch refusal {
+    Console.print("  -> {caller}: refused, as {refusal}")
+    return
+  }
+
+  // The value can be stored at once, since the gate holds every read of it.
+  @values[key] = Stored { value, position }
+}
+
+fn Leader.get(edit self, caller: Str, key: Str, now: MonotonicTime) {
+  found = @values.get(key) else Stored { value: "not found", position: @gate.last() }
+  @gate.hold_read(found.position, Reply { caller, answer: found.value, deadline: now + timeout })
+}
+
+fn Leader.handle(edit self, event: Event, now: MonotonicTime) {
+  match event {
+    :put(caller, key, value, requirement) => @put(caller, key, value, requirement, now)
+    :get(caller, key) => @get(caller, key, now)
+    :disk_synced => if @flush.take() is some(id) { @gate.flush_succeeded(id) }
+    :connected(name) => @sessions[name] = @gate.connect(name)
+    :replica_synced(name, through) => @gate.report(@sessions[name], through)
+    :disconnected(name) => @gate.disconnect(@sessions[name])
+    :move_to(members) => @gate.begin_change(Group.new(members))
+    :timer => {}
+  }
+}
+
+// This has to run after each event, or each batch of them, and again at `gate.next_wake()`.
+fn Leader.act(edit self, now: MonotonicTime) {
+  if @gate.start_flush(now) is some(flush) {
+    // A real leader would send these to its replicas, and write and sync them in another task.
+    Console.print("  flushing writes {flush.first} to {flush.id.last}")
+    @flush = flush.id
+  }
+
+  if @gate.can_finish_change() {
+    @gate.finish_change()
+    Console.print("  the membership change has finished")
+  }
+
+  for release in @gate.release(now) {
+    match release.outcome {
+      :safe(answer) => Console.print("  -> {release.caller}: {answer}")
+      :unknown(reason) => Console.print("  -> {release.caller}: outcome unknown ({reason.name})")
+    }
+  }
+}
+
+fn replica(name: Str, zone: Str) -> Replica { Replica { name, zone } }
+
+fn story() -> List<(Text, Event)> {
+  [
+    ("b connects", :connected("b")),
+    ("c connects", :connected("c")),
+    ("ann puts tea, for a local flush", :put("ann", "tea", "green", durable.local_flush)),
+    ("bo puts jam, for a majority", :put("bo", "jam", "plum", durable.majority)),
+    ("cy puts bun, for two zones", :put("cy", "bun", "rye", durable.two_zones)),
+    ("di gets jam", :get("di", "jam")),
+    ("the disk syncs", :disk_synced),
+    ("the disk syncs", :disk_synced),
+    ("b has 3 writes", :replica_synced("b", 3)),
+    ("c, the only replica in the west, fails", :disconnected("c")),
+    ("time passes", :timer),
+    (
+      "d is to replace c",
+      :move_to([replica("a", "east"), replica("b", "east"), replica("d", "west")]),
+    ),
+    ("ed gets bun", :get("ed", "bun")),
+    ("d connects", :connected("d")),
+    ("d has 3 writes", :replica_synced("d", 3)),
+  ]
+}
+
+fn main() {
+  members = Group.new([replica("a", "east"), replica("b", "east"), replica("c", "west")])
+  var leader = Leader { gate: Gate.new("a", members) }, now = Clock.monotonic()
+  for (caption, event) in story() {
+    Console.print(caption)
+    now = if event is :timer { leader.gate.next_wake() } else { now + 1ms }
+    leader.handle(event, now)
+    leader.act(now)
+  }
+}
