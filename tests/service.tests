@@ -1,0 +1,161 @@
+// A service whose callers, disk and replicas are tasks that run at the same time. It's judged by
+// what's really on the disks when each reply leaves, and not by what the gate was told.
+
+import durable { Flush, Gate, Group, Position, Replica, Reply, Requirement, Session }
+import sim
+import tasks
+
+const names: List<Text> = ["a", "b", "c"]
+const requirements: List<Requirement> = [durable.local_flush, durable.majority, durable.two_zones]
+
+// The answer to each request is the position that it wrote or read.
+type Service {
+  gate: Gate<Text, Position>,
+  asked_for: List<Requirement> = [],
+  // How far each disk has ever got. A write that was safe stays so, though a copy is later wiped.
+  synced: List<Position> = [0, 0, 0],
+  answered: List<Text> = [],
+  unknown: Int = 0,
+  broken_promises: List<Text> = [],
+}
+
+shared port Leader = Service {
+  put,
+  get,
+  start_flush,
+  end_flush,
+  connect,
+  sync,
+  report,
+  last,
+  release,
+  totals,
+}
+
+fn Service.new() -> Service {
+  members = names.map(name => Replica { name, zone: if name == "c" { "west" } else { "east" } })
+  Service { gate: Gate.new("a", Group.new(members)) }
+}
+
+fn Service.put(
+  edit self,
+  caller: Str,
+  requirement: Requirement,
+  now: MonotonicTime,
+  timeout: Duration,
+) {
+  reply = Reply<Text, Position> { caller, answer: @gate.last() + 1, deadline: now + timeout }
+  _ = @gate.append([], requirement, reply, now) catch _ { panic("the group can meet it") }
+  @asked_for.push(requirement)
+}
+
+fn Service.get(edit self, caller: Str, deadline: MonotonicTime) {
+  reply = Reply<Text, Position> { caller, answer: @gate.last(), deadline }
+  _ = @gate.hold_read(@gate.last(), reply) catch _ { panic("the last write exists") }
+}
+
+fn Service.start_flush(edit self, now: MonotonicTime) -> Flush? { @gate.start_flush(now) }
+
+fn Service.end_flush(edit self, flush: Flush) {
+  @synced[0] = flush.id.last
+  @gate.flush_succeeded(flush.id) catch _ { panic("it's running") }
+}
+
+fn Service.connect(edit self, node: Int) -> Session {
+  @gate.connect(names[node]) catch _ { panic("it's a member") }
+}
+
+fn Service.sync(edit self, node: Int, through: Position) { @synced[node] = through }
+
+fn Service.report(edit self, session: Session, through: Position) {
+  @gate.report(session, through) catch _ { panic("the write exists") }
+}
+
+fn Service.last(self) -> Position { @gate.last() }
+
+fn Service.is_on_disks(self, position: Int) -> Bool {
+  (a, b, c) = (@synced[0] >= position, @synced[1] >= position, @synced[2] >= position)
+  requirement = @asked_for[position - 1]
+  if requirement.local {
+    a
+  } else if requirement.majority {
+    Int(a) + Int(b) + Int(c) >= 2
+  } else {
+    (a or b) and c
+  }
+}
+
+fn Service.release(edit self, now: MonotonicTime) {
+  for release in @gate.release(now) {
+    @answered.push(release.caller)
+    :safe(position) = release.outcome else {
+      @unknown += 1
+      continue
+    }
+
+    first = if release.caller.starts_with("get") { 1 } else { position }
+    for write in first..=position {
+      if not @is_on_disks(write) { @broken_promises.push(release.caller) }
+    }
+  }
+}
+
+fn Service.totals(self) -> (List<Text>, Int, List<Text>) { (@answered, @unknown, @broken_promises) }
+
+fn pause() { _ = tasks.sleep(1ms * sim.one_of([0, 1, 2, 5])) }
+
+fn call(client: Int, timeout: Duration) {
+  for round in 0..3 {
+    pause()
+    Leader.put(
+      "put {client} {round}",
+      requirements[(client + round) % 3],
+      Clock.monotonic(),
+      timeout,
+    )
+    pause()
+    Leader.get("get {client} {round}", Clock.monotonic() + timeout)
+  }
+}
+
+fn run_disk() {
+  loop {
+    if tasks.sleep(1ms) is not :woke { return }
+    flush = Leader.start_flush(Clock.monotonic()) else continue
+    pause()
+    Leader.end_flush(flush)
+  }
+}
+
+fn run_replica(node: Int) {
+  var session = Leader.connect(node)
+  while tasks.sleep(1ms) is :woke {
+    through = Leader.last()
+    pause()
+    Leader.sync(node, through)
+    pause()
+    Leader.report(session, through)
+    if sim.one_of([false, false, false, true]) { session = Leader.connect(node) }
+  }
+}
+
+fn answer_all() {
+  while Leader.totals().0.size < 18 and tasks.sleep(1ms) is :woke {
+    Leader.release(Clock.monotonic())
+  }
+}
+
+test "callers at the same time are each answered once, and never too soon" with Leader = Service() {
+  timeout = each(4ms, 1h)
+  simulate(only: [], () => {
+    _ = tasks.cancel_when(
+      () => tasks.all(() => tasks.map_index(3, client => call(client, timeout)), answer_all),
+      () => tasks.all(run_disk, () => run_replica(1), () => run_replica(2)),
+    )
+  })
+
+  (answered, unknown, broken_promises) = Leader.totals()
+  expect answered.size == 18 and Set.of(answered).size == 18
+  expect broken_promises.is_empty()
+  expect timeout == 4ms or unknown == 0
+}
