@@ -31,19 +31,42 @@ pub type Progress = Map<Text, Position>
 
 // The replicas whose copies count.
 pub type Group { pub readonly members: List<Replica>, zones: List<Text> }
-
-pub fn Group.new(members: [Replica]) -> Group fails BadGroup {
-  if members.is_empty() { fail :empty }
-
-  var group = Group { members: [], zones: [] }
-  for member in members {
-    // Its one disk would be counted as two copies.
-    if group.has(member.name) { fail :listed_twice(member.name) }
-    group.members.push(member)
-    if not group.zones.has(member.zone) { group.zones.push(member.zone) }
+  claim @members.size > 0
+  claim every i in 0..@members.size {
+    every j in 0..i { @members[i].name != @members[j].name }
   }
 
-  group
+  // The zones are those of the members, each listed once.
+  claim every i in 0..@zones.size {
+    every j in 0..i { @zones[i] != @zones[j] }
+  }
+  claim every member in @members { @zones.has(member.zone) }
+  claim every zone in @zones { @members.any(member => member.zone == zone) }
+
+pub fn Group.new(members: [Replica]) -> Group fails BadGroup {
+  claim if succeeds { result.members == members }
+
+  if members.is_empty() { fail :empty }
+
+  var zones = List<Text>()
+  for at, member in members {
+    invariant every i in 0..at {
+      every j in 0..i { members[i].name != members[j].name }
+    }
+
+    invariant every i in 0..zones.size {
+      every j in 0..i { zones[i] != zones[j] }
+    }
+
+    invariant every i in 0..at { zones.has(members[i].zone) }
+    invariant every zone in zones { members.any(other => other.zone == zone) }
+
+    // Its one disk would be counted as two copies.
+    if members[..at].any(other => other.name == member.name) { fail :listed_twice(member.name) }
+    if not zones.has(member.zone) { zones.push(member.zone) }
+  }
+
+  Group { members, zones }
 }
 
 pub fn Group.has(self, name: Str) -> Bool { @members.any(member => member.name == name) }
@@ -64,6 +87,8 @@ pub fn Group.nearest(self, requirement: Requirement) -> Requirement {
 
 // Whether the members' copies of a write are enough. A local flush is no concern of a group's.
 pub fn Group.meets(self, requirement: Requirement, position: Position, progress: Progress) -> Bool {
+  claim result == @is_met(requirement, position, progress)
+
   copies = @members.count(member => holds(progress, member.name, position))
   if copies < requirement.copies { return false }
   if requirement.majority and copies <= @members.size / 2 { return false }
@@ -79,4 +104,78 @@ fn Group.holds_in(self, zone: Str, position: Position, progress: Progress) -> Bo
 // A log has no gaps, so a replica that has reached a position has all the writes up to it.
 pub fn holds(progress: Progress, name: Str, position: Position) -> Bool {
   position <= (progress.get(name) else 0)
+}
+
+// The claims are written in these terms, which share no code with the functions above.
+
+pub spec fn has_copy(progress: Progress, name: Str, position: Int) -> Bool {
+  position <= 0 or (progress.get(name) is some(through) and through >= position)
+}
+
+pub spec fn Group.copies_of(self, position: Int, progress: Progress) -> Int {
+  @members.count(member => has_copy(progress, member.name, position))
+}
+
+pub spec fn Group.has_copy_in(self, zone: Str, position: Int, progress: Progress) -> Bool {
+  any member in @members {
+    member.zone == zone and has_copy(progress, member.name, position)
+  }
+}
+
+pub spec fn Group.zones_with(self, position: Int, progress: Progress) -> Int {
+  @zones.count(zone => @has_copy_in(zone, position, progress))
+}
+
+pub spec fn Group.is_met(
+  self,
+  requirement: Requirement,
+  position: Int,
+  progress: Progress,
+) -> Bool {
+  @copies_of(position, progress) >= requirement.copies
+    and (not requirement.majority or 2 * @copies_of(position, progress) > @members.size)
+    and @zones_with(position, progress) >= requirement.zones
+}
+
+// Whichever minority of the members is lost, a write that had a majority still has a copy.
+pub proof fn majority_outlives_a_minority(
+  group: Group,
+  requirement: Requirement,
+  position: Position,
+  progress: Progress,
+  lost: Set<Text>,
+) {
+  require requirement.majority, group.is_met(requirement, position, progress)
+  require 2 * group.members.count(member => lost.has(member.name)) <= group.members.size
+
+  claim any member in group.members {
+    has_copy(progress, member.name, position) and not lost.has(member.name)
+  }
+}
+
+// Whichever zone is lost, a write that had two zones still has a copy.
+pub proof fn two_zones_outlive_one(
+  group: Group,
+  requirement: Requirement,
+  position: Position,
+  progress: Progress,
+  lost: Text,
+) {
+  require requirement.zones >= 2, group.is_met(requirement, position, progress)
+
+  claim any member in group.members {
+    has_copy(progress, member.name, position) and member.zone != lost
+  }
+}
+
+pub proof fn earlier_is_met(
+  group: Group,
+  requirement: Requirement,
+  earlier: Int,
+  later: Int,
+  progress: Progress,
+) {
+  claim if earlier <= later and group.is_met(requirement, later, progress) {
+    group.is_met(requirement, earlier, progress)
+  }
 }
