@@ -36,9 +36,10 @@ pub type Batcher {
   term: Int,
   queue: Deque<Queued> = Deque(),
   pub readonly queued_bytes: Int = 0,
-  started_through: Position,
+  pub readonly started_through: Position,
   pub readonly running: FlushId? = none,
 }
+  claim @queued_bytes == @queue.items().sum(queued => queued.bytes.size)
 
 // The first write that's added has the position that follows `after`.
 pub fn Batcher.new(policy: FlushPolicy, term: Int, after: Position) -> Batcher {
@@ -46,7 +47,9 @@ pub fn Batcher.new(policy: FlushPolicy, term: Int, after: Position) -> Batcher {
 }
 
 pub fn Batcher.add(edit self, take bytes: List<u8>, now: MonotonicTime) {
-  @queued_bytes += bytes.size
+  claim @unflushed() == (old self).unflushed() + [old bytes]
+
+  @queued_bytes = @queued_bytes.checked_add(bytes.size) else panic("the writes fit in memory")
   @queue.push_back(Queued { bytes, due: now + @policy.max_delay })
 }
 
@@ -59,12 +62,29 @@ pub fn Batcher.due(self) -> MonotonicTime? {
 }
 
 pub fn Batcher.start(edit self, now: MonotonicTime) -> Flush? {
+  // Each write goes into one flush, in order, and only one flush runs at a time.
+  claim if result is some(flush) {
+    flush.writes + @unflushed() == (old self).unflushed()
+      and flush.writes.size > 0
+      and flush.first == old @started_through + 1
+      and flush.id.last == @started_through
+      and @started_through == old @started_through + flush.writes.size
+      and old @running is none
+      and @running == flush.id
+  } else {
+    identical(self, old self)
+  }
+
+  claim (result is not none) == ((old self).due() is some(time) and time <= now)
+
   due = try @due()
   if now < due { return none }
 
   var writes = List<List<u8>>(), room: Int = @policy.max_bytes
   while writes.size < @policy.max_writes and @queue.first() is some(next) {
     decreases @queue.size
+    invariant @queued_bytes == @queue.items().sum(queued => queued.bytes.size)
+    invariant writes + @queue.items().map(queued => queued.bytes) == (old self).unflushed()
 
     if next.bytes.size > room and not writes.is_empty() { break }
     queued = @queue.pop_front() else panic("the queue has a first write")
@@ -82,7 +102,13 @@ pub fn Batcher.start(edit self, now: MonotonicTime) -> Flush? {
 
 // Frees the disk for the next flush.
 pub fn Batcher.end(edit self, id: FlushId) fails NotRunning {
+  claim fails == (old @running != id)
+  claim identical(self, Batcher { ..old self, running: if fails { old @running } else { none } })
+
   // A repeated report would otherwise be taken for the end of the flush that came next.
   if @running != id { fail NotRunning { id } }
   @running = none
 }
+
+// The writes that no flush has taken yet.
+pub spec fn Batcher.unflushed(self) -> [List<u8>] { @queue.items().map(queued => queued.bytes) }

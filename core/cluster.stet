@@ -2,7 +2,7 @@
 
 must only panic explicitly
 
-import ./group { Group, Position, Progress, Requirement, holds }
+import ./group { Group, Position, Progress, Requirement, has_copy, holds }
 
 // One connection to a replica. Reports have to name it, so that one which was delayed can't vouch
 // for a disk that has been wiped since.
@@ -48,6 +48,8 @@ pub fn Cluster.can_meet(self, requirement: Requirement) -> Bool {
 // Whether the copies of a write that exist now are the ones that it asked for. During a change,
 // either group may be the one that's left, so each has to have them.
 pub fn Cluster.meets(self, requirement: Requirement, position: Position) -> Bool {
+  claim result == @is_met(requirement, position)
+
   if requirement.local and not holds(@progress, @local, position) { return false }
   if @change is some(change) and not change.incoming.meets(requirement, position, @progress) {
     return false
@@ -94,4 +96,21 @@ pub fn Cluster.end_change(edit self, take remaining: Group) {
   @progress.retain((name, _) => name == @local or remaining.has(name))
   @group = remaining
   @change = none
+}
+
+pub spec fn Cluster.is_met(self, requirement: Requirement, position: Int) -> Bool {
+  (not requirement.local or has_copy(@progress, @local, position))
+    and @group.is_met(requirement, position, @progress)
+    and if @change is some(change) { change.incoming.is_met(requirement, position, @progress) }
+}
+
+pub proof fn earlier_is_met(cluster: Cluster, requirement: Requirement, earlier: Int, later: Int) {
+  claim if earlier <= later and cluster.is_met(requirement, later) {
+    cluster.is_met(requirement, earlier)
+  }
+
+  group.earlier_is_met(cluster.group, requirement, earlier, later, cluster.progress)
+  if cluster.change is some(change) {
+    group.earlier_is_met(change.incoming, requirement, earlier, later, cluster.progress)
+  }
 }

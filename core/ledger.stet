@@ -3,7 +3,7 @@
 
 must only panic explicitly
 
-import ./cluster { Cluster }
+import ./cluster { Cluster, earlier_is_met }
 import ./group { Group, Position, Progress, Requirement }
 
 // The writes that share a requirement. They become safe in order, whatever other lanes wait for.
@@ -23,6 +23,17 @@ pub type Ledger {
   window: Deque<Requirement?> = Deque(),
   lanes: Map<Requirement, Lane> = Map(),
 } where last == window_after + window.size
+  claim @recovered <= @window_after
+
+  // Every write that's waiting is in the part of its lane that `advance` looks at.
+  claim every _, lane in @lanes { lane.latest <= @last }
+  claim every at, slot in @window.items() {
+    if slot is some(requirement) {
+      @lanes.get(requirement) is some(lane)
+        and lane.met_through < @window_after + at + 1 <= lane.latest
+    }
+  }
+  claim every _, lane in @lanes { lane.met_through <= lane.latest }
 
 pub fn Ledger.new(recovered: Position) -> Ledger {
   Ledger { recovered, last: recovered, window_after: recovered }
@@ -30,11 +41,19 @@ pub fn Ledger.new(recovered: Position) -> Ledger {
 
 // Every write up to here is safe.
 pub fn Ledger.safe_through(self) -> Position {
+  claim result <= @last
+  claim every position in 1..=result { @is_safe(position) }
+
   if @window_after > @recovered { @window_after } else { 0 }
 }
 
 pub fn Ledger.add(edit self, requirement: Requirement) -> Position {
   require @last < Int.max_value()
+
+  claim result == @last and @last == old @last + 1 and @waiting_for(result) == requirement
+  claim every position: Position {
+    position == result or @waiting_for(position) == (old self).waiting_for(position)
+  }
 
   @window.push_back(requirement)
   @last += 1
@@ -44,28 +63,132 @@ pub fn Ledger.add(edit self, requirement: Requirement) -> Position {
 
 // Marks the writes whose requirements are now met as safe, and returns their positions.
 pub fn Ledger.advance(edit self, cluster: Cluster) -> List<Position> {
-  var newly_safe = List<Position>()
-  for requirement, edit lane in @lanes {
-    from = max(lane.met_through, @window_after)
-    through = furthest_met(cluster, requirement, from, lane.latest)
-    for at in from - @window_after..through - @window_after {
-      if @window[at] == requirement {
-        position = @window_after + at + 1
-        @window[at] = none
-        newly_safe.push(position)
-        lane.owed = max(lane.owed, position)
-      }
-    }
+  claim @last == old @last and @recovered == old @recovered
+  claim @safe_through() == @last or not @is_safe(@safe_through() + 1)
 
-    if through > from { lane.met_through = through }
+  // A write stops waiting exactly if its requirement is met.
+  claim every position: Position {
+    @waiting_for(position) == (old self).waiting_in(cluster, position)
   }
 
-  while @window.size > 0 and @window[0] is none {
-    @window.pop_front()
-    @window_after += 1
+  claim every position: Position {
+    result.has(position)
+      == ((old self).waiting_for(position) is not none and @waiting_for(position) is none)
+  }
+
+  newly_safe = @mark_safe(cluster)
+  @drop_safe_prefix()
+  newly_safe
+}
+
+fn Ledger.mark_safe(edit self, cluster: Cluster) -> List<Position> {
+  claim @window_after == old @window_after and @last == old @last and @recovered == old @recovered
+  claim every position: Position {
+    @waiting_for(position) == (old self).waiting_in(cluster, position)
+  }
+
+  claim every position: Position {
+    result.has(position)
+      == ((old self).waiting_for(position) is not none and @waiting_for(position) is none)
+  }
+
+  var newly_safe = List<Position>()
+  for index in 0..@lanes.size {
+    invariant @window_after == old @window_after
+      and @last == old @last
+      and @recovered == old @recovered
+    invariant @lanes.size == old @lanes.size
+    invariant every i in 0..@lanes.size { @lanes.key_at(i) == (old @lanes).key_at(i) }
+    invariant every position: Position {
+      @waiting_for(position)
+        == if (old self).waiting_for(position) is some(requirement)
+            and (old @lanes).position(requirement) is some(i)
+            and i < index {
+              (old self).waiting_in(cluster, position)
+            } else {
+              (old self).waiting_for(position)
+            }
+    }
+
+    invariant every position: Position {
+      newly_safe.has(position)
+        == ((old self).waiting_for(position) is not none and @waiting_for(position) is none)
+    }
+
+    @mark_lane(@lanes.key_at(index), cluster, edit newly_safe)
   }
 
   newly_safe
+}
+
+fn Ledger.mark_lane(
+  edit self,
+  requirement: Requirement,
+  cluster: Cluster,
+  edit newly_safe: List<Position>,
+) {
+  require @lanes.has(requirement)
+
+  claim @window_after == old @window_after and @last == old @last and @recovered == old @recovered
+  claim @lanes.size == old @lanes.size
+  claim every i in 0..@lanes.size { @lanes.key_at(i) == (old @lanes).key_at(i) }
+  claim every position: Position {
+    @waiting_for(position)
+      == if (old self).waiting_for(position) == requirement {
+        (old self).waiting_in(cluster, position)
+      } else {
+        (old self).waiting_for(position)
+      }
+  }
+
+  claim every position: Position {
+    newly_safe.has(position)
+      == ((old newly_safe).has(position)
+        or ((old self).waiting_for(position) is not none and @waiting_for(position) is none))
+  }
+
+  edit lane = @lanes[requirement]
+  from = max(lane.met_through, @window_after)
+  through = furthest_met(cluster, requirement, from, lane.latest)
+  spec before = @window.items()
+  for at in from - @window_after..through - @window_after {
+    invariant @window.size == before.size
+    invariant every i, slot in before {
+      @window.items()[i]
+        == if from - @window_after <= i < at and slot == requirement { none } else { slot }
+    }
+
+    invariant every position: Position {
+      newly_safe.has(position)
+        == ((old newly_safe).has(position)
+          or (from < position <= @window_after + at
+            and before[position - @window_after - 1] == requirement))
+    }
+
+    if @window[at] == requirement {
+      position = @window_after + at + 1
+      @window[at] = none
+      newly_safe.push(position)
+      lane.owed = max(lane.owed, position)
+    }
+  }
+
+  if through > from { lane.met_through = through }
+}
+
+fn Ledger.drop_safe_prefix(edit self) {
+  claim @last == old @last and @recovered == old @recovered
+  claim every position: Position { @waiting_for(position) == (old self).waiting_for(position) }
+  claim @window_after == @last or @waiting_for(@window_after + 1) is not none
+
+  while @window.size > 0 and @window[0] is none {
+    invariant old @window_after <= @window_after <= @last
+    invariant @window.items() == (old @window).items()[@window_after - old @window_after..]
+    invariant every i in 0..@window_after - old @window_after { (old @window).items()[i] is none }
+
+    @window.pop_front()
+    @window_after += 1
+  }
 }
 
 // Whether the group is large enough for every write that's still waiting.
@@ -92,11 +215,54 @@ fn furthest_met(
   from: Position,
   to: Position,
 ) -> Position {
+  claim from <= result <= max(from, to)
+  claim every position in from + 1..=to {
+    cluster.is_met(requirement, position) == (position <= result)
+  }
+
   var low = from, high = to
   while low < high {
+    invariant from <= low <= max(from, high) and high <= to
+    invariant every position in from + 1..=low { cluster.is_met(requirement, position) }
+    invariant every position in high + 1..=to { not cluster.is_met(requirement, position) }
+
     middle = high - (high - low) / 2
+    prove every position in from + 1..=to {
+      if position <= middle {
+        if cluster.is_met(requirement, middle) { cluster.is_met(requirement, position) }
+      } else {
+        if cluster.is_met(requirement, position) { cluster.is_met(requirement, middle) }
+      }
+    } by {
+      earlier_is_met(cluster, requirement, position, middle)
+      earlier_is_met(cluster, requirement, middle, position)
+    }
+
     if cluster.meets(requirement, middle) { low = middle } else { high = middle - 1 }
   }
 
   low
+}
+
+// What a write that was added is still waiting for, if anything.
+pub spec fn Ledger.waiting_for(self, position: Int) -> Requirement? {
+  if @window_after < position <= @last {
+    @window.items()[position - @window_after - 1]
+  } else {
+    none
+  }
+}
+
+// The same, once the cluster's copies have been taken into account.
+pub spec fn Ledger.waiting_in(self, cluster: Cluster, position: Int) -> Requirement? {
+  if @waiting_for(position) is some(requirement) and cluster.is_met(requirement, position) {
+    none
+  } else {
+    @waiting_for(position)
+  }
+}
+
+// A recovered write is as safe as the first one that was added.
+pub spec fn Ledger.is_safe(self, position: Int) -> Bool {
+  max(position, @recovered + 1) <= @last and @waiting_for(max(position, @recovered + 1)) is none
 }
