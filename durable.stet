@@ -11,7 +11,7 @@ must only panic explicitly
 import ./core/batcher { Batcher }
 import ./core/cluster { Change, Cluster }
 import ./core/group
-import ./core/held { Held }
+import ./core/held { Held, is_handed_back }
 import ./core/ledger { Ledger }
 
 pub type Position = group.Position
@@ -28,22 +28,13 @@ pub type Session = cluster.Session
 pub type BadReplica = cluster.BadReplica
 pub type Reply<Caller: Owned, Answer: Owned> = held.Reply<Caller, Answer>
 pub type Ticket = held.Ticket
+pub type Release<Caller: Owned, Answer: Owned> = held.Release<Caller, Answer>
+pub type Outcome<Answer: Owned> = held.Outcome<Answer>
+pub type Reason = held.Reason
 
 pub const local_flush: Requirement = Requirement { local: true }
 pub const majority: Requirement = Requirement { majority: true }
 pub const two_zones: Requirement = Requirement { zones: 2 }
-
-// Only a safe outcome has the answer, so there's no way to send one that isn't. An unknown outcome
-// isn't a failure, since the write may be saved already, or later.
-pub type Outcome<Answer: Owned> = safe(Answer) | unknown(Reason)
-
-pub type Reason = timed_out | flush_failed | stopped
-
-pub data Release<Caller: Owned, Answer: Owned> {
-  caller: Caller,
-  ticket: Ticket,
-  outcome: Outcome<Answer>,
-}
 
 // Tells a gate's sessions and flushes from those of earlier gates for the same log, so each has to
 // have a new one. A leader's term will do. `Gate.new` uses 0.
@@ -103,6 +94,28 @@ pub type Gate<Caller: Owned, Answer: Owned> {
   reads_taken: Size = 0,
   pub readonly stop_reason: Reason? = none,
 }
+  claim every ticket, _ in @held.replies {
+    if ticket.is_read() {
+      ticket.read_number <= @reads_taken
+    } else {
+      @ledger.waiting_for(ticket.position) is not none
+    }
+  }
+
+  // Only `release` lets a reply go.
+  claim every pub method except [release] {
+    every ticket, reply in old @held.replies { identical(@held.replies.get(ticket), some(reply)) }
+  }
+
+  // A write waits for the requirement that it was given, until that's met.
+  claim every pub method {
+    every position: Position {
+      if (old @ledger).waiting_for(position) is some(requirement) {
+        @ledger.waiting_for(position) == requirement
+          or (@ledger.is_safe(position) and @cluster.is_met(requirement, position))
+      }
+    }
+  }
 
 // A gate for an empty log. `local` is this node's name, and its copy counts as a member's if the
 // group lists it.
@@ -174,6 +187,15 @@ pub fn Gate.append(
   take reply: Reply<Caller, Answer>?,
   now: MonotonicTime,
 ) -> Position fails Refusal {
+  claim fails == ((old self).refusal(requirement) is not none)
+  claim if fails { identical(self, old self) }
+  claim if succeeds {
+    result == old @ledger.last + 1
+      and @ledger.waiting_for(result) == requirement
+      and @batcher.unflushed() == (old @batcher).unflushed() + [old write]
+      and identical(@held.replies.get(Ticket { position: result }), old reply)
+  }
+
   if @refusal(requirement) is some(refusal) { fail refusal }
 
   position = @ledger.add(requirement)
@@ -190,6 +212,13 @@ pub fn Gate.hold_read(
   saw: Position,
   take reply: Reply<Caller, Answer>,
 ) -> ignorable Ticket fails NotAppended {
+  claim fails == (saw > @ledger.last)
+  claim if succeeds {
+    result.is_read()
+      and result.position == saw
+      and identical(@held.replies.get(result), some(old reply))
+  }
+
   if saw > @last() { fail NotAppended { position: saw, last: @last() } }
 
   @reads_taken += 1
@@ -277,50 +306,43 @@ pub fn Gate.cancel_change(edit self) fails BadChange {
 // Returns every reply that can leave: safe writes, then safe reads, then those that are out of
 // time. A reply can overtake an earlier one that's waiting for something else.
 pub fn Gate.release(edit self, now: MonotonicTime) -> List<Release<Caller, Answer>> {
-  var releases = List<Release<Caller, Answer>>()
+  // No reply is lost, repeated or mixed up with another.
+  claim is_handed_back(old @held.replies, @held.replies, result)
 
-  // Another leader may be cutting the logs short, so copies that were reported prove nothing.
-  if @stop_reason is some(reason) {
-    @give_up_through(MonotonicTime.distant_future(), reason, edit releases)
-  } else {
-    @release_safe_writes(edit releases)
-    @release_safe_reads(edit releases)
-    @give_up_through(now, :timed_out, edit releases)
-  }
-
-  releases
-}
-
-fn Gate.release_safe_writes(edit self, edit releases: List<Release<Caller, Answer>>) {
-  for position in @ledger.advance(@cluster) {
-    ticket = Ticket { position }
-    if @held.remove(ticket) is some(reply) {
-      releases.push(Release { caller: reply.caller, ticket, outcome: :safe(reply.answer) })
+  // An answer leaves only if it's safe. Any other outcome means that it's late, or the gate
+  // stopped.
+  claim every release in result {
+    match release.outcome {
+      :safe(_) => @stop_reason is none and @is_safe(release.ticket)
+      :unknown(reason) => if @stop_reason is some(cause) {
+        reason == cause
+      } else {
+        reason == :timed_out
+          and not @is_safe(release.ticket)
+          and (old @held.replies).get(release.ticket) is some(reply)
+          and reply.deadline <= now
+      }
     }
   }
-}
 
-fn Gate.release_safe_reads(edit self, edit releases: List<Release<Caller, Answer>>) {
-  while @held.first_read() is some(ticket) and ticket.position <= @safe_through() {
-    decreases @held.replies.size
-
-    reply = @held.remove(ticket) else panic("every read has a reply")
-    releases.push(Release { caller: reply.caller, ticket, outcome: :safe(reply.answer) })
+  // Nothing is held for longer than it has to be.
+  claim every ticket, reply in @held.replies {
+    @stop_reason is none and not @is_safe(ticket) and now < reply.deadline
   }
-}
 
-fn Gate.give_up_through(
-  edit self,
-  time: MonotonicTime,
-  reason: Reason,
-  edit releases: List<Release<Caller, Answer>>,
-) {
-  while @held.first_to_expire() is some((deadline, ticket)) and deadline <= time {
-    decreases @held.replies.size
-
-    reply = @held.remove(ticket) else panic("every deadline has a reply")
-    releases.push(Release { caller: reply.caller, ticket, outcome: :unknown(reason) })
+  claim every position: Position {
+    if @stop_reason is none and @ledger.waiting_for(position) is some(requirement) {
+      not @cluster.is_met(requirement, position)
+    }
   }
+
+  // Another leader may be cutting the logs short, so copies that were reported prove nothing.
+  if @stop_reason is some(reason) { return @held.give_up(MonotonicTime.distant_future(), reason) }
+
+  newly_safe = @ledger.advance(@cluster)
+  var releases = @held.release_safe(newly_safe, @ledger.safe_through())
+  releases.append(@held.give_up(now, :timed_out))
+  releases
 }
 
 // Once `start_flush` and `release` have been called, this is when to call them again if nothing
@@ -329,5 +351,14 @@ pub fn Gate.next_wake(self) -> MonotonicTime {
   if @stop_reason is not none { return MonotonicTime.distant_future() }
 
   flush = @batcher.due() else MonotonicTime.distant_future()
-  if @held.first_to_expire() is some((deadline, _)) { min(flush, deadline) } else { flush }
+  if @held.first_deadline() is some(deadline) { min(flush, deadline) } else { flush }
+}
+
+// A write's reply needs that write to be safe, and a read's needs every write that it saw.
+pub spec fn Gate.is_safe(self, ticket: Ticket) -> Bool {
+  if ticket.is_read() {
+    every position in 1..=ticket.position { @ledger.is_safe(position) }
+  } else {
+    @ledger.is_safe(ticket.position)
+  }
 }
