@@ -102,6 +102,31 @@ pub type Gate<Caller: Owned, Answer: Owned> {
     }
   }
 
+  // The batcher and the ledger give each write the same position.
+  claim @batcher.started_through + @batcher.unflushed().size == @ledger.last
+
+  // Only a report or a flush adds a copy, and a session that has ended never counts again.
+  claim every pub method except [report, flush_succeeded] {
+    every name: Text {
+      every position: Position {
+        if @cluster.counts_copy(name, position) { (old @cluster).counts_copy(name, position) }
+      }
+    }
+  }
+
+  claim every pub method {
+    every session: Session {
+      if (old @cluster).has_ended(session) { @cluster.has_ended(session) }
+    }
+  }
+
+  claim every pub method { old @stop_reason is none or @stop_reason == old @stop_reason }
+  claim every pub method { @ledger.keeps_debts_of(old @ledger) }
+  claim every pub method except [begin_change, finish_change, cancel_change] {
+    identical(@cluster.group, old @cluster.group)
+      and identical(@cluster.change, old @cluster.change)
+  }
+
   // Only `release` lets a reply go.
   claim every pub method except [release] {
     every ticket, reply in old @held.replies { identical(@held.replies.get(ticket), some(reply)) }
@@ -136,6 +161,11 @@ pub fn Gate.resume(
   now: MonotonicTime,
   policy: FlushPolicy = FlushPolicy {},
 ) -> Gate<Caller, Answer> fails Refusal {
+  claim if succeeds {
+    result.ledger.waiting_for(takeover.last + 1) == takeover.requirement
+      and every position in 1..=takeover.last { not result.ledger.is_safe(position) }
+  }
+
   var gate =
     Gate<Caller, Answer>.starting_after(takeover.last, takeover.term, local, members, policy)
   _ = gate.append(take takeover.marker, takeover.requirement, none, now)
@@ -170,6 +200,12 @@ pub fn Gate.queued_bytes(self) -> Int { @batcher.queued_bytes }
 
 // Why `append` would refuse a write, if it would.
 pub fn Gate.refusal(self, requirement: Requirement) -> Refusal? {
+  claim (result is none)
+    == (@stop_reason is none
+      and (requirement.local or requirement.majority or requirement.copies + requirement.zones > 0)
+      and @cluster.can_meet(requirement)
+      and @ledger.last < Int.max_value())
+
   if @stop_reason is not none { return :stopped }
   if requirement == Requirement {} { return :asks_for_no_copy }
 
@@ -230,10 +266,32 @@ pub fn Gate.hold_read(
 // Returns a flush if one should start now. Add its writes to the local log, sync the log, and then
 // say how it went. No other flush starts until then.
 pub fn Gate.start_flush(edit self, now: MonotonicTime) -> Flush? {
+  claim if result is some(flush) {
+    flush.writes + @batcher.unflushed() == (old @batcher).unflushed()
+      and flush.first == @ledger.last - (old @batcher).unflushed().size + 1
+      and flush.id.last == flush.first + flush.writes.size - 1
+      and old @batcher.running is none
+      and @batcher.running == flush.id
+  } else {
+    identical(self, old self)
+  }
+
   if @stop_reason is none { @batcher.start(now) } else { none }
 }
 
 pub fn Gate.flush_succeeded(edit self, id: FlushId) fails NotRunning {
+  claim succeeds == (old @batcher.running == id)
+  claim every name: Text {
+    every position: Position {
+      @cluster.counts_copy(name, position)
+        == if succeeds and name == @cluster.local {
+          position <= id.last
+        } else {
+          (old @cluster).counts_copy(name, position)
+        }
+    }
+  }
+
   @batcher.end(id)
   @cluster.record_flush(id.last)
 }
@@ -241,26 +299,60 @@ pub fn Gate.flush_succeeded(edit self, id: FlushId) fails NotRunning {
 // Stops the gate. After a failed sync, the system may have dropped the data and yet let the next
 // sync succeed, so trying again proves nothing. Recover the log, and make a new gate.
 pub fn Gate.flush_failed(edit self, id: FlushId) fails NotRunning {
+  claim if old @batcher.running == id { @stop_reason is not none }
+
   @batcher.end(id)
   @stop_reason = @stop_reason else :flush_failed
 }
 
 // Call this when the node shuts down or stops leading. From then on, writes are refused, no flush
 // starts, and `release` gives every reply an unknown outcome.
-pub fn Gate.stop(edit self) { @stop_reason = @stop_reason else :stopped }
+pub fn Gate.stop(edit self) {
+  claim @stop_reason is not none
+
+  @stop_reason = @stop_reason else :stopped
+}
 
 // Starts a session with a replica. Call it for each new connection, since the replica may have lost
 // its disk in between. Its earlier session ends, and its copies count again once it reports them.
 pub fn Gate.connect(edit self, replica: Str) -> Session fails BadReplica {
+  claim if succeeds {
+    @cluster.is_current(result)
+      and result.replica == replica
+      and not @cluster.counts_copy(replica, 1)
+  }
+
+  claim every earlier: Session {
+    if succeeds and earlier.replica == replica and (old @cluster).is_current(earlier) {
+      @cluster.has_ended(earlier)
+    }
+  }
+
   @cluster.connect(replica)
 }
 
 // Stops counting a session's copies, as when its replica has failed.
-pub fn Gate.disconnect(edit self, session: Session) { @cluster.disconnect(session) }
+pub fn Gate.disconnect(edit self, session: Session) {
+  claim if (old @cluster).is_current(session) {
+    @cluster.has_ended(session) and not @cluster.counts_copy(session.replica, 1)
+  }
+
+  @cluster.disconnect(session)
+}
 
 // Records that a replica has every write of this log up to `through` on disk. A report is ignored
 // if its session has ended.
 pub fn Gate.report(edit self, session: Session, through: Position) fails NotAppended {
+  spec is_believed = (old @cluster).is_current(session) and through <= old @ledger.last
+
+  claim every name: Text {
+    every position: Position {
+      @cluster.counts_copy(name, position)
+        == ((old @cluster).counts_copy(name, position)
+          or (is_believed and name == session.replica and position <= through))
+    }
+  }
+
   if not @cluster.is_current(session) { return }
 
   // The replica has some other log, and believing it would vouch for writes that it never saw.
@@ -272,6 +364,14 @@ pub fn Gate.report(edit self, session: Session, through: Position) fails NotAppe
 // to be met in both groups. If your protocol logs the change, append that entry after this call,
 // and wait until it's safe before you finish.
 pub fn Gate.begin_change(edit self, take incoming: Group) fails BadChange {
+  claim if fails { identical(self, old self) }
+  claim if succeeds {
+    identical(@cluster.group, old @cluster.group)
+      and @cluster.change is some(change)
+      and identical(change.incoming, old incoming)
+      and change.began_after == @ledger.last
+  }
+
   if @is_changing() { fail :already_changing }
 
   // That write would never be safe, and would hold up every later read.
@@ -292,6 +392,23 @@ pub fn Gate.can_finish_change(self) -> Bool {
 
 // Leaves only the new group. Don't shut the old replicas down until this has succeeded.
 pub fn Gate.finish_change(edit self) fails BadChange {
+  claim if fails { identical(self, old self) }
+  claim if succeeds {
+    old @cluster.change is some(ended)
+      and (old @cluster).is_met(majority, ended.began_after)
+      and identical(@cluster.group, ended.incoming)
+      and @cluster.change is none
+  }
+
+  // Nothing that a caller was promised is left behind on the old replicas.
+  claim every requirement: Requirement {
+    every position: Position {
+      if succeeds and @ledger.owes(requirement, position) and @cluster.group.can_meet(requirement) {
+        @cluster.group.is_met(requirement, position, old @cluster.progress)
+      }
+    }
+  }
+
   change = @cluster.change else fail :not_changing
   if not @can_finish_change() { fail :not_caught_up }
   @cluster.end_change(change.incoming)
@@ -299,6 +416,8 @@ pub fn Gate.finish_change(edit self) fails BadChange {
 
 // Goes back to the old group, as when the new replicas have failed.
 pub fn Gate.cancel_change(edit self) fails BadChange {
+  claim identical(@cluster.group, old @cluster.group) and @cluster.change is none
+
   if not @is_changing() { fail :not_changing }
   @cluster.end_change(@cluster.group)
 }
@@ -348,6 +467,8 @@ pub fn Gate.release(edit self, now: MonotonicTime) -> List<Release<Caller, Answe
 // Once `start_flush` and `release` have been called, this is when to call them again if nothing
 // else happens first.
 pub fn Gate.next_wake(self) -> MonotonicTime {
+  claim every _, reply in @held.replies { @stop_reason is not none or result <= reply.deadline }
+
   if @stop_reason is not none { return MonotonicTime.distant_future() }
 
   flush = @batcher.due() else MonotonicTime.distant_future()

@@ -40,6 +40,7 @@ pub type Batcher {
   pub readonly running: FlushId? = none,
 }
   claim @queued_bytes == @queue.items().sum(queued => queued.bytes.size)
+  claim if @running is some(id) { id.last == @started_through }
 
 // The first write that's added has the position that follows `after`.
 pub fn Batcher.new(policy: FlushPolicy, term: Int, after: Position) -> Batcher {

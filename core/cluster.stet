@@ -29,8 +29,9 @@ pub type Cluster {
   pub readonly change: Change? = none,
   pub readonly progress: Progress = Map(),
   sessions: Map<Text, Int> = Map(),  // The number of each replica's current session.
-  sessions_opened: Int = 0,
+  sessions_opened: Size = 0,
 }
+  claim every name, number in @sessions { name != @local and number <= @sessions_opened }
 
 pub fn Cluster.new(term: Int, take local: Text, take group: Group) -> Cluster {
   Cluster { term, local, group }
@@ -113,4 +114,13 @@ pub proof fn earlier_is_met(cluster: Cluster, requirement: Requirement, earlier:
   if cluster.change is some(change) {
     group.earlier_is_met(change.incoming, requirement, earlier, later, cluster.progress)
   }
+}
+
+pub spec fn Cluster.counts_copy(self, name: Str, position: Int) -> Bool {
+  has_copy(@progress, name, position)
+}
+
+// Whether a session's number has been given out, and is no longer good.
+pub spec fn Cluster.has_ended(self, session: Session) -> Bool {
+  session.number <= @sessions_opened and not @is_current(session)
 }

@@ -44,6 +44,11 @@ pub type Group { pub readonly members: List<Replica>, zones: List<Text> }
   claim every zone in @zones { @members.any(member => member.zone == zone) }
 
 pub fn Group.new(members: [Replica]) -> Group fails BadGroup {
+  claim succeeds
+    == (members.size > 0 and every i in 0..members.size {
+      every j in 0..i { members[i].name != members[j].name }
+    })
+
   claim if succeeds { result.members == members }
 
   if members.is_empty() { fail :empty }
@@ -78,6 +83,8 @@ pub fn Group.can_meet(self, requirement: Requirement) -> Bool {
 
 // As much of the requirement as this group is large enough for.
 pub fn Group.nearest(self, requirement: Requirement) -> Requirement {
+  claim if @can_meet(requirement) { result == requirement }
+
   Requirement {
     ..requirement,
     copies: min(requirement.copies, @members.size),
@@ -175,6 +182,7 @@ pub proof fn earlier_is_met(
   later: Int,
   progress: Progress,
 ) {
+  about group.is_met(requirement, earlier, progress), group.is_met(requirement, later, progress)
   claim if earlier <= later and group.is_met(requirement, later, progress) {
     group.is_met(requirement, earlier, progress)
   }

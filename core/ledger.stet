@@ -33,7 +33,7 @@ pub type Ledger {
         and lane.met_through < @window_after + at + 1 <= lane.latest
     }
   }
-  claim every _, lane in @lanes { lane.met_through <= lane.latest }
+  claim every _, lane in @lanes { lane.met_through <= lane.latest and lane.owed <= lane.latest }
 
 pub fn Ledger.new(recovered: Position) -> Ledger {
   Ledger { recovered, last: recovered, window_after: recovered }
@@ -76,6 +76,8 @@ pub fn Ledger.advance(edit self, cluster: Cluster) -> List<Position> {
       == ((old self).waiting_for(position) is not none and @waiting_for(position) is none)
   }
 
+  claim @keeps_debts_of(old self)
+
   newly_safe = @mark_safe(cluster)
   @drop_safe_prefix()
   newly_safe
@@ -92,8 +94,11 @@ fn Ledger.mark_safe(edit self, cluster: Cluster) -> List<Position> {
       == ((old self).waiting_for(position) is not none and @waiting_for(position) is none)
   }
 
+  claim @keeps_debts_of(old self)
+
   var newly_safe = List<Position>()
   for index in 0..@lanes.size {
+    invariant @keeps_debts_of(old self)
     invariant @window_after == old @window_after
       and @last == old @last
       and @recovered == old @recovered
@@ -147,12 +152,19 @@ fn Ledger.mark_lane(
         or ((old self).waiting_for(position) is not none and @waiting_for(position) is none))
   }
 
+  claim @keeps_debts_of(old self)
+
   edit lane = @lanes[requirement]
   from = max(lane.met_through, @window_after)
   through = furthest_met(cluster, requirement, from, lane.latest)
   spec before = @window.items()
   for at in from - @window_after..through - @window_after {
     invariant @window.size == before.size
+    invariant (old @lanes)[requirement].owed <= lane.owed <= lane.latest
+    invariant every i in from - @window_after..at {
+      if before[i] == requirement { @window_after + i < lane.owed }
+    }
+
     invariant every i, slot in before {
       @window.items()[i]
         == if from - @window_after <= i < at and slot == requirement { none } else { slot }
@@ -197,12 +209,25 @@ pub fn Ledger.fits(self, group: Group) -> Bool {
 }
 
 pub fn Ledger.begin_handover(edit self) {
+  claim @keeps_debts_of(old self)
+  claim every position: Position {
+    if @waiting_for(position) is some(requirement) { @owes(requirement, position) }
+  }
+
   for _, edit lane in @lanes { lane.owed = lane.latest }
 }
 
 // Whether the incoming group has the copies that were asked for, as far as its size allows, of the
 // writes that came before the change and of those that have become safe since.
 pub fn Ledger.is_handed_over(self, incoming: Group, progress: Progress) -> Bool {
+  claim every requirement: Requirement {
+    every position: Position {
+      if result and @owes(requirement, position) and incoming.can_meet(requirement) {
+        incoming.is_met(requirement, position, progress)
+      }
+    }
+  }
+
   @lanes.all(
     (requirement, lane) => incoming.meets(incoming.nearest(requirement), lane.owed, progress)
   )
@@ -265,4 +290,21 @@ pub spec fn Ledger.waiting_in(self, cluster: Cluster, position: Int) -> Requirem
 // A recovered write is as safe as the first one that was added.
 pub spec fn Ledger.is_safe(self, position: Int) -> Bool {
   max(position, @recovered + 1) <= @last and @waiting_for(max(position, @recovered + 1)) is none
+}
+
+// Whether a new group has to have a write, with the copies of this requirement.
+pub spec fn Ledger.owes(self, requirement: Requirement, position: Int) -> Bool {
+  @lanes.get(requirement) is some(lane) and position <= lane.owed
+}
+
+// What was owed still is, and so is each write that has become safe since.
+pub spec fn Ledger.keeps_debts_of(self, before: Ledger) -> Bool {
+  every requirement: Requirement {
+    every position: Position {
+      if before.owes(requirement, position)
+          or (before.waiting_for(position) == requirement and @waiting_for(position) is none) {
+        @owes(requirement, position)
+      }
+    }
+  }
 }
