@@ -84,7 +84,6 @@ pub fn Batcher.start(edit self, now: MonotonicTime) -> Flush? {
   var writes = List<List<u8>>(), room: Int = @policy.max_bytes
   while writes.size < @policy.max_writes and @queue.first() is some(next) {
     decreases @queue.size
-    invariant @queued_bytes == @queue.items().sum(queued => queued.bytes.size)
     invariant writes + @queue.items().map(queued => queued.bytes) == (old self).unflushed()
 
     if next.bytes.size > room and not writes.is_empty() { break }

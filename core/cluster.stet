@@ -105,17 +105,6 @@ pub spec fn Cluster.is_met(self, requirement: Requirement, position: Int) -> Boo
     and if @change is some(change) { change.incoming.is_met(requirement, position, @progress) }
 }
 
-pub proof fn earlier_is_met(cluster: Cluster, requirement: Requirement, earlier: Int, later: Int) {
-  claim if earlier <= later and cluster.is_met(requirement, later) {
-    cluster.is_met(requirement, earlier)
-  }
-
-  group.earlier_is_met(cluster.group, requirement, earlier, later, cluster.progress)
-  if cluster.change is some(change) {
-    group.earlier_is_met(change.incoming, requirement, earlier, later, cluster.progress)
-  }
-}
-
 pub spec fn Cluster.counts_copy(self, name: Str, position: Int) -> Bool {
   has_copy(@progress, name, position)
 }

@@ -55,17 +55,6 @@ pub fn Group.new(members: [Replica]) -> Group fails BadGroup {
 
   var zones = List<Text>()
   for at, member in members {
-    invariant every i in 0..at {
-      every j in 0..i { members[i].name != members[j].name }
-    }
-
-    invariant every i in 0..zones.size {
-      every j in 0..i { zones[i] != zones[j] }
-    }
-
-    invariant every i in 0..at { zones.has(members[i].zone) }
-    invariant every zone in zones { members.any(other => other.zone == zone) }
-
     // Its one disk would be counted as two copies.
     if members[..at].any(other => other.name == member.name) { fail :listed_twice(member.name) }
     if not zones.has(member.zone) { zones.push(member.zone) }

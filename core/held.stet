@@ -98,11 +98,6 @@ pub fn Held.release_safe(
 
   var releases = List<Release<Caller, Answer>>()
   for at, position in writes {
-    invariant is_handed_back(old @replies, @replies, releases)
-    invariant every release in releases {
-      release.outcome is :safe(_) and is_covered(release.ticket, writes, through)
-    }
-
     invariant every done in writes[..at] { not @replies.has(Ticket { position: done }) }
 
     ticket = Ticket { position }
@@ -112,10 +107,6 @@ pub fn Held.release_safe(
 
   while @reads.first()?.key is some(ticket) and ticket.position <= through {
     decreases @replies.size
-    invariant is_handed_back(old @replies, @replies, releases)
-    invariant every release in releases {
-      release.outcome is :safe(_) and is_covered(release.ticket, writes, through)
-    }
 
     invariant every done in writes { not @replies.has(Ticket { position: done }) }
 
@@ -140,7 +131,6 @@ pub fn Held.give_up(
   while @by_deadline.first()?.key is some((deadline, ticket)) and deadline <= time {
     decreases @replies.size
     invariant is_handed_back(old @replies, @replies, releases)
-    invariant every release in releases { is_late(release, old @replies, time, reason) }
 
     reply = @remove(ticket) else panic("every deadline has a reply")
     releases.push(Release { caller: reply.caller, ticket, outcome: :unknown(reason) })

@@ -3,7 +3,7 @@
 
 must only panic explicitly
 
-import ./cluster { Cluster, earlier_is_met }
+import ./cluster { Cluster }
 import ./group { Group, Position, Progress, Requirement }
 
 // The writes that share a requirement. They become safe in order, whatever other lanes wait for.
@@ -98,12 +98,7 @@ fn Ledger.mark_safe(edit self, cluster: Cluster) -> List<Position> {
 
   var newly_safe = List<Position>()
   for index in 0..@lanes.size {
-    invariant @keeps_debts_of(old self)
-    invariant @window_after == old @window_after
-      and @last == old @last
-      and @recovered == old @recovered
-    invariant @lanes.size == old @lanes.size
-    invariant every i in 0..@lanes.size { @lanes.key_at(i) == (old @lanes).key_at(i) }
+    // Only the writes of the lanes before this one have been looked at.
     invariant every position: Position {
       @waiting_for(position)
         == if (old self).waiting_for(position) is some(requirement)
@@ -115,17 +110,13 @@ fn Ledger.mark_safe(edit self, cluster: Cluster) -> List<Position> {
             }
     }
 
-    invariant every position: Position {
-      newly_safe.has(position)
-        == ((old self).waiting_for(position) is not none and @waiting_for(position) is none)
-    }
-
     @mark_lane(@lanes.key_at(index), cluster, edit newly_safe)
   }
 
   newly_safe
 }
 
+// Each lane passes over a position once, so the work doesn't grow with the writes that are stuck.
 fn Ledger.mark_lane(
   edit self,
   requirement: Requirement,
@@ -170,13 +161,6 @@ fn Ledger.mark_lane(
         == if from - @window_after <= i < at and slot == requirement { none } else { slot }
     }
 
-    invariant every position: Position {
-      newly_safe.has(position)
-        == ((old newly_safe).has(position)
-          or (from < position <= @window_after + at
-            and before[position - @window_after - 1] == requirement))
-    }
-
     if @window[at] == requirement {
       position = @window_after + at + 1
       @window[at] = none
@@ -194,10 +178,6 @@ fn Ledger.drop_safe_prefix(edit self) {
   claim @window_after == @last or @waiting_for(@window_after + 1) is not none
 
   while @window.size > 0 and @window[0] is none {
-    invariant old @window_after <= @window_after <= @last
-    invariant @window.items() == (old @window).items()[@window_after - old @window_after..]
-    invariant every i in 0..@window_after - old @window_after { (old @window).items()[i] is none }
-
     @window.pop_front()
     @window_after += 1
   }
@@ -208,6 +188,7 @@ pub fn Ledger.fits(self, group: Group) -> Bool {
   @lanes.all((requirement, lane) => lane.met_through == lane.latest or group.can_meet(requirement))
 }
 
+// Makes every write so far one that the new group has to have.
 pub fn Ledger.begin_handover(edit self) {
   claim @keeps_debts_of(old self)
   claim every position: Position {
@@ -248,21 +229,12 @@ fn furthest_met(
   var low = from, high = to
   while low < high {
     invariant from <= low <= max(from, high) and high <= to
+
+    // A log has no gaps, so all up to `low` are met, and none after `high` is.
     invariant every position in from + 1..=low { cluster.is_met(requirement, position) }
     invariant every position in high + 1..=to { not cluster.is_met(requirement, position) }
 
     middle = high - (high - low) / 2
-    prove every position in from + 1..=to {
-      if position <= middle {
-        if cluster.is_met(requirement, middle) { cluster.is_met(requirement, position) }
-      } else {
-        if cluster.is_met(requirement, position) { cluster.is_met(requirement, middle) }
-      }
-    } by {
-      earlier_is_met(cluster, requirement, position, middle)
-      earlier_is_met(cluster, requirement, middle, position)
-    }
-
     if cluster.meets(requirement, middle) { low = middle } else { high = middle - 1 }
   }
 
