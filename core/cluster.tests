@@ -2,7 +2,9 @@ import ./group { Replica }
 
 const majority = Requirement { majority: true }
 
-fn group_of(names: Str) -> Group { Group.new(names.words().map(name => Replica { name })) }
+fn group_of(names: Str) -> Group {
+  Group.new(names.words().map(name => Replica { name, zone: "east" }))
+}
 
 fn three_nodes() -> Cluster { Cluster.new(7, "a", group_of("a b c")) }
 

@@ -13,7 +13,8 @@ pub data Requirement {
   zones: Size = 0,         // Members in at least this many different zones.
 }
 
-pub data Replica { name: Text, zone: Text = "" }
+// The zone has no default, since a replica whose zone was left out would pass for a second zone.
+pub data Replica { name: Text, zone: Text }
 
 pub type BadGroup = empty | listed_twice(Text)
 

@@ -4,7 +4,7 @@ const local = Requirement { local: true }
 const majority = Requirement { majority: true }
 
 fn three_nodes() -> Cluster {
-  Cluster.new(0, "a", Group.new("a b c".words().map(name => Replica { name })))
+  Cluster.new(0, "a", Group.new("a b c".words().map(name => Replica { name, zone: "east" })))
 }
 
 fn ledger_of(requirements: [Requirement]) -> Ledger {
