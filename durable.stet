@@ -94,6 +94,7 @@ pub type Gate<Caller: Owned, Answer: Owned> {
   reads_taken: Size = 0,
   pub readonly stop_reason: Reason? = none,
 }
+  // No ticket is given twice, and a write's reply is held only while the write is waiting.
   claim every ticket, _ in @held.replies {
     if ticket.is_read() {
       ticket.read_number <= @reads_taken
@@ -120,6 +121,7 @@ pub type Gate<Caller: Owned, Answer: Owned> {
     }
   }
 
+  // Stopping is final, no promise is forgotten, and the groups change only when asked to.
   claim every pub method { old @stop_reason is none or @stop_reason == old @stop_reason }
   claim every pub method { @ledger.keeps_debts_of(old @ledger) }
   claim every pub method except [begin_change, finish_change, cancel_change] {
@@ -149,6 +151,8 @@ pub fn Gate.new(
   take members: Group,
   policy: FlushPolicy = FlushPolicy {},
 ) -> Gate<Caller, Answer> {
+  claim result.starts_afresh(local, old members) and result.ledger.last == 0
+
   Gate.starting_after(0, 0, local, members, policy)
 }
 
@@ -162,7 +166,8 @@ pub fn Gate.resume(
   policy: FlushPolicy = FlushPolicy {},
 ) -> Gate<Caller, Answer> fails Refusal {
   claim if succeeds {
-    result.ledger.waiting_for(takeover.last + 1) == takeover.requirement
+    result.starts_afresh(local, old members)
+      and result.ledger.waiting_for(takeover.last + 1) == takeover.requirement
       and every position in 1..=takeover.last { not result.ledger.is_safe(position) }
   }
 
@@ -306,7 +311,7 @@ pub fn Gate.flush_failed(edit self, id: FlushId) fails NotRunning {
 }
 
 // Call this when the node shuts down or stops leading. From then on, writes are refused, no flush
-// starts, and `release` gives every reply an unknown outcome.
+// starts, and `release` gives every reply an unknown outcome, so call that next.
 pub fn Gate.stop(edit self) {
   claim @stop_reason is not none
 
@@ -392,6 +397,7 @@ pub fn Gate.can_finish_change(self) -> Bool {
 
 // Leaves only the new group. Don't shut the old replicas down until this has succeeded.
 pub fn Gate.finish_change(edit self) fails BadChange {
+  claim succeeds == (old self).can_finish_change()
   claim if fails { identical(self, old self) }
   claim if succeeds {
     old @cluster.change is some(ended)
@@ -468,6 +474,10 @@ pub fn Gate.release(edit self, now: MonotonicTime) -> List<Release<Caller, Answe
 // else happens first.
 pub fn Gate.next_wake(self) -> MonotonicTime {
   claim every _, reply in @held.replies { @stop_reason is not none or result <= reply.deadline }
+  claim if @stop_reason is none and @batcher.due() is some(due) { result <= due }
+  claim result == MonotonicTime.distant_future()
+    or @batcher.due() == result
+    or any _, reply in @held.replies { reply.deadline == result }
 
   if @stop_reason is not none { return MonotonicTime.distant_future() }
 
@@ -482,4 +492,13 @@ pub spec fn Gate.is_safe(self, ticket: Ticket) -> Bool {
   } else {
     @ledger.is_safe(ticket.position)
   }
+}
+
+// The gate has just this group, counts no copies and holds no replies.
+pub spec fn Gate.starts_afresh(self, local: Str, members: Group) -> Bool {
+  @cluster.local == local
+    and identical(@cluster.group, members)
+    and @cluster.change is none
+    and @cluster.progress.size == 0
+    and @held.replies.size == 0
 }

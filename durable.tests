@@ -365,3 +365,12 @@ test "a write that's made during a change and is still waiting doesn't hold the 
   report_all(edit gate, "east2 west1", 2)
   expect gate.can_finish_change()
 }
+
+test "the first reason for stopping is the one that's given" {
+  var gate = three_nodes()
+  write(edit gate, "ann", local_flush)
+  flush = gate.start_flush(at(0s)) else panic("it's due")
+  gate.stop()
+  gate.flush_failed(flush.id)
+  expect sent(edit gate) == "ann:stopped"
+}

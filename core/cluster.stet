@@ -79,6 +79,8 @@ pub fn Cluster.disconnect(edit self, session: Session) {
 }
 
 pub fn Cluster.is_current(self, session: Session) -> Bool {
+  claim if result { session.term == @term and session.replica != @local }
+
   session.term == @term and @sessions.get(session.replica) == session.number
 }
 

@@ -79,6 +79,9 @@ fn Held.remove(edit self, ticket: Ticket) -> Reply<Caller, Answer>? {
 
 pub fn Held.first_deadline(self) -> MonotonicTime? {
   claim every _, reply in @replies { result is some(first) and first <= reply.deadline }
+  claim if result is some(first) {
+    any _, reply in @replies { reply.deadline == first }
+  }
 
   (try @by_deadline.first()).key.0
 }

@@ -1,7 +1,6 @@
 // Runs a gate beside a slow model that keeps everything in plain lists and rechecks all of it at
 // each step. The model calls none of the package's code.
 
-import arrays
 import durable { Gate, Group, Position, Replica, Reply, Requirement, Session, Takeover }
 import random
 
@@ -273,6 +272,12 @@ test "a gate agrees with the model" (recovered: Few, steps: List<Step>) {
   pair.release()
 }
 
+fn likely_members(edit rng: random.Rng) -> [Bool; 5] {
+  var chosen = [false; 5]
+  for node in 0..5 { chosen[node] = rng.below(3) > 0 }
+  chosen
+}
+
 // Generated steps seldom get a write to a majority, so these are weighted toward progress.
 fn likely_step(edit rng: random.Rng) -> Step {
   node = Node(rng.below(5))
@@ -288,7 +293,7 @@ fn likely_step(edit rng: random.Rng) -> Step {
     12 => if few == 0 { :connect(node) } else { :disconnect(node) }
     13..=20 => :report(node, few / 2)
     21 => :report_on_old_session(few)
-    22 => :begin_change(arrays.map([0; 5], _ => rng.below(3) > 0))
+    22 => :begin_change(likely_members(edit rng))
     23 => if few == 0 { :cancel_change } else { :finish_change }
     24 => :wait
     else => :release
