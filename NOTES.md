@@ -13,3 +13,15 @@
 5. Every caller gets exactly one answer, and gets it as soon as it's safe.
 6. A copy that was lost, or a flush that failed, is never counted.
 7. The old group isn't let go until the new one holds what callers were promised.
+
+## Other rules
+- A reply that's both safe and past its deadline when `release` runs is a success. A deadline equal to the time has passed.
+- A read that times out is unknown too, and its data is dropped.
+- A write that has timed out is still flushed and replicated.
+- Replies with different requirements can overtake each other.
+- A majority doesn't have to include the local disk, and the local node doesn't have to be a member.
+- A write is refused if it asks for no copy, or for more copies or zones than either group has.
+- Only members of either group may connect. A report of a position that hasn't been appended fails, and a lower report than before is ignored.
+- One membership change runs at a time. It can't begin while a write is waiting for more copies or zones than the new group has.
+- If the new group is too small for what an earlier write asked for, the change finishes once it has as many of those copies and zones as it can.
+- A stopped gate gives every held reply an unknown outcome, even one whose copies had been reported. The reason is whatever stopped it first.

@@ -1,2 +1,79 @@
 # durable
-Gathers writes into shared flushes, and holds each reply until the copies that it asked for are safe.
+A storage service mustn't say that something is saved before it is. This package gathers writes into shared flushes, takes in each replica's progress, and holds each reply until the copies that it asked for are safe. Reads that saw those writes are held too.
+
+It does no I/O, starts no tasks and reads no clock. You tell a `Gate` what has happened, and it tells you what to flush and whom to answer.
+
+## Using it
+Add it with `stet add PATH/TO/THIS/FOLDER local/durable`.
+
+```stet
+import local/durable { Gate, Group, Replica, Reply }
+
+fn main() {
+  members = Group.new([
+    Replica { name: "a", zone: "east" },
+    Replica { name: "b", zone: "east" },
+    Replica { name: "c", zone: "west" },
+  ])
+
+  // This node is a. Its callers are numbers, and its answers are text.
+  var gate = Gate<Int, Text>.new("a", members)
+  session = gate.connect("c")
+
+  now = Clock.monotonic()
+  reply = Reply<Int, Text> { caller: 1, answer: "saved", deadline: now + 2s }
+  position = gate.append(concat(["tea=green"]), durable.majority, reply, now)
+  gate.hold_read(position, Reply { caller: 2, answer: "green", deadline: now + 2s })
+
+  if gate.start_flush(now) is some(flush) {
+    // Send flush.writes to the replicas, add them to your log, and sync it. Only if that worked:
+    gate.flush_succeeded(flush.id)
+  }
+
+  gate.report(session, position)  // c has said that it's on disk.
+
+  for release in gate.release(Clock.monotonic()) {
+    match release.outcome {
+      :safe(answer) => Console.print("{release.caller}: {answer}")
+      :unknown(reason) => Console.print("{release.caller}: outcome unknown ({reason.name})")
+    }
+  }
+}
+```
+
+That prints `1: saved` and `2: green`. In a service, call `start_flush` and `release` after each batch of events, and again at `next_wake()`. demo/main.stet shows that loop in a key-value store that loses a replica and replaces it. To try it, run `stet build demo/main.stet -o tmp/demo && tmp/demo`.
+
+| When | Call |
+|-|-|
+| A write arrives | `append`, which numbers it. If that fails, the write had no effect. |
+| A read has its answer | `hold_read`, with the latest write that it saw, or `last()` if you don't track that |
+| A flush ends | `flush_succeeded`, or `flush_failed`, which stops the gate |
+| A replica connects, syncs or fails | `connect`, `report` or `disconnect` |
+| The membership changes | `begin_change`, and then `finish_change` once `can_finish_change()`, or `cancel_change` |
+| The node stops leading | `stop`, and then `release` |
+| It restarts, or takes over a log | `Gate.resume` in place of `Gate.new` |
+
+- **Requirements.** `local_flush`, `majority` and `two_zones` are ready-made. Combine their parts as in `Requirement { local: true, majority: true, copies: 3, zones: 2 }`.
+- **Outcomes.** Only `:safe` carries the answer. `:unknown` isn't a failure, since the write may still be saved.
+- **Flushes.** One runs at a time, and writes gather behind it. A `FlushPolicy` can delay one to gather more, and limits its size (4 MiB unless you say otherwise).
+- **A write's reply waits only for that write.** If it reveals what earlier writes did, as a counter's new value does, append with `none` for the reply, and pass the reply to `hold_read`.
+
+Elections, sending the log and checking that a replica's log matches this one are your job, and the gate believes what you report. So is shedding load: it sets no limit on what it holds, and `held_replies()`, `queued_bytes()` and `last() - safe_through()` show the backlog.
+
+## What's proved
+These are proved for a `Gate<Int, Int>`, and are about the copies that were reported to it.
+- A write's answer leaves only after its requirement has been met. During a membership change, that means in both groups.
+- A read's answer leaves only after every write up to the one that it saw is safe, whether or not their callers have timed out. Recovered writes aren't safe until the marker after them is.
+- A reply leaves only once, with its own caller and answer. `release` keeps none that's safe or past its deadline.
+- A reply that isn't safe leaves only as unknown, and only at its deadline or after the gate has stopped. A stopped gate releases no answers.
+- A copy counts only by the running flush's success, or a report on the replica's current session. Connecting or disconnecting forgets that replica's copies, and a session that has ended never counts again.
+- Flushes take the writes in order, each once, and one flush runs at a time.
+- A change finishes only if a majority of both groups have the writes from before it, and the new group meets the requirement of each write that's safe, if it's large enough to.
+- A write that has a majority still has a copy if any minority is lost, and one that has two zones still has a copy if any zone is.
+
+## What's only tested
+- When a flush is due, and how large it is.
+- Which requirements and changes are refused as too much for the group, and who may connect.
+- That a change can finish as soon as the replicas have caught up, what a group that has shrunk has to hold, and that replicas which have left are forgotten.
+
+The tests run the gate beside a plain model, and in a service whose callers, disk and replicas run at the same time. test/load.sh runs 1.2 million writes and as many reads. With three members, a write and a read of it took about 0.2 µs together, and under 2 µs in an outage that held millions of replies, at roughly 170 bytes each (bench/main.stet).
