@@ -98,6 +98,7 @@ pub fn Held.release_safe(
   }
 
   claim every ticket, _ in @replies { not is_covered(ticket, writes, through) }
+  claim terminates
 
   var releases = List<Release<Caller, Answer>>()
   for at, position in writes {
@@ -129,6 +130,7 @@ pub fn Held.give_up(
   claim is_handed_back(old @replies, @replies, result)
   claim every release in result { is_late(release, old @replies, time, reason) }
   claim every _, reply in @replies { time < reply.deadline }
+  claim terminates
 
   var releases = List<Release<Caller, Answer>>()
   while @by_deadline.first()?.key is some((deadline, ticket)) and deadline <= time {
