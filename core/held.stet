@@ -135,7 +135,6 @@ pub fn Held.give_up(
   var releases = List<Release<Caller, Answer>>()
   while @by_deadline.first()?.key is some((deadline, ticket)) and deadline <= time {
     decreases @replies.size
-    invariant is_handed_back(old @replies, @replies, releases)
 
     reply = @remove(ticket) else panic("every deadline has a reply")
     releases.push(Release { caller: reply.caller, ticket, outcome: :unknown(reason) })

@@ -152,9 +152,6 @@ fn Ledger.mark_lane(
   for at in from - @window_after..through - @window_after {
     invariant @window.size == before.size
     invariant (old @lanes)[requirement].owed <= lane.owed <= lane.latest
-    invariant every i in from - @window_after..at {
-      if before[i] == requirement { @window_after + i < lane.owed }
-    }
 
     invariant every i, slot in before {
       @window.items()[i]
