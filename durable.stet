@@ -121,8 +121,15 @@ pub type Gate<Caller: Owned, Answer: Owned> {
     }
   }
 
-  // Stopping is final, no promise is forgotten, and the groups change only when asked to.
-  claim every pub method { old @stop_reason is none or @stop_reason == old @stop_reason }
+  // A gate stops only when it's told to. That's final, and no method starts a flush afterward.
+  claim every pub method except [stop, flush_failed] { @stop_reason == old @stop_reason }
+  claim every pub method {
+    if old @stop_reason is not none {
+      @stop_reason == old @stop_reason and @batcher.started_through == old @batcher.started_through
+    }
+  }
+
+  // No promise is forgotten, and the groups change only when asked to.
   claim every pub method { @ledger.keeps_debts_of(old @ledger) }
   claim every pub method except [begin_change, finish_change, cancel_change] {
     identical(@cluster.group, old @cluster.group)
@@ -281,6 +288,9 @@ pub fn Gate.start_flush(edit self, now: MonotonicTime) -> Flush? {
     identical(self, old self)
   }
 
+  // Once the gate has stopped, for whatever reason, another leader may own the log.
+  claim if old @stop_reason is not none { result is none }
+
   if @stop_reason is none { @batcher.start(now) } else { none }
 }
 
@@ -304,7 +314,9 @@ pub fn Gate.flush_succeeded(edit self, id: FlushId) fails NotRunning {
 // Stops the gate. After a failed sync, the system may have dropped the data and yet let the next
 // sync succeed, so trying again proves nothing. Recover the log, and make a new gate.
 pub fn Gate.flush_failed(edit self, id: FlushId) fails NotRunning {
-  claim if old @batcher.running == id { @stop_reason is not none }
+  claim succeeds == (old @batcher.running == id)
+  claim if succeeds { @stop_reason == (old @stop_reason else :flush_failed) }
+  claim if fails { identical(self, old self) }
 
   @batcher.end(id)
   @stop_reason = @stop_reason else :flush_failed
@@ -313,7 +325,7 @@ pub fn Gate.flush_failed(edit self, id: FlushId) fails NotRunning {
 // Call this when the node shuts down or stops leading. From then on, writes are refused, no flush
 // starts, and `release` gives every reply an unknown outcome, so call that next.
 pub fn Gate.stop(edit self) {
-  claim @stop_reason is not none
+  claim @stop_reason == (old @stop_reason else :stopped)
 
   @stop_reason = @stop_reason else :stopped
 }

@@ -212,6 +212,20 @@ test "a gate that has stopped believes no copies, and holds no reads" {
   expect sent(edit gate) == "reader:stopped"
 }
 
+test "a gate that has stopped starts no flush, though writes are queued and the disk is free" {
+  var gate = three_nodes()
+  write(edit gate, "ann", local_flush)
+  running = if each(true, false) { gate.start_flush(at(0s)) } else { none }
+  write(edit gate, "bo", local_flush)
+
+  gate.stop()
+  if running is some(flush) { gate.flush_succeeded(flush.id) }
+  expect gate.start_flush(at(0s)) is none
+  expect gate.next_wake() == MonotonicTime.distant_future()
+  expect sent(edit gate) == "ann:stopped bo:stopped"
+  expect gate.start_flush(MonotonicTime.distant_future()) is none
+}
+
 fn report_all(edit gate: TestGate, replicas: Str, through: Position) {
   for replica in replicas.words() { gate.report(gate.connect(replica), through) }
 }
