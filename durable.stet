@@ -106,6 +106,15 @@ pub type Gate<Caller: Owned, Answer: Owned> {
   // The batcher and the ledger give each write the same position.
   claim @batcher.started_through + @batcher.unflushed().size == @ledger.last
 
+  // What a gate was given at the start never changes.
+  claim every pub method {
+    @batcher.policy == old @batcher.policy
+      and @batcher.term == old @batcher.term
+      and @cluster.term == old @cluster.term
+      and @cluster.local == old @cluster.local
+      and @ledger.recovered == old @ledger.recovered
+  }
+
   // Only a report or a flush adds a copy, and a session that has ended never counts again.
   claim every pub method except [report, flush_succeeded] {
     every name: Text {
@@ -158,7 +167,7 @@ pub fn Gate.new(
   take members: Group,
   policy: FlushPolicy = FlushPolicy {},
 ) -> Gate<Caller, Answer> {
-  claim result.starts_afresh(local, old members) and result.ledger.last == 0
+  claim result.starts_afresh(0, local, old members, policy) and result.ledger.last == 0
 
   Gate.starting_after(0, 0, local, members, policy)
 }
@@ -173,7 +182,9 @@ pub fn Gate.resume(
   policy: FlushPolicy = FlushPolicy {},
 ) -> Gate<Caller, Answer> fails Refusal {
   claim if succeeds {
-    result.starts_afresh(local, old members)
+    result.starts_afresh(takeover.term, local, old members, policy)
+      and result.ledger.last == takeover.last + 1
+      and result.batcher.unflushed() == [old takeover.marker]
       and result.ledger.waiting_for(takeover.last + 1) == takeover.requirement
       and every position in 1..=takeover.last { not result.ledger.is_safe(position) }
   }
@@ -506,9 +517,21 @@ pub spec fn Gate.is_safe(self, ticket: Ticket) -> Bool {
   }
 }
 
-// The gate has just this group, counts no copies and holds no replies.
-pub spec fn Gate.starts_afresh(self, local: Str, members: Group) -> Bool {
-  @cluster.local == local
+// The gate has just this term, group and policy. It's running, its disk is free, and it counts no
+// copies and holds no replies.
+pub spec fn Gate.starts_afresh(
+  self,
+  term: Int,
+  local: Str,
+  members: Group,
+  policy: FlushPolicy,
+) -> Bool {
+  @stop_reason is none
+    and @batcher.policy == policy
+    and @batcher.term == term
+    and @batcher.running is none
+    and @cluster.term == term
+    and @cluster.local == local
     and identical(@cluster.group, members)
     and @cluster.change is none
     and @cluster.progress.size == 0

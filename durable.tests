@@ -338,6 +338,24 @@ test "recovered writes aren't shown until the marker after them is safe" {
   expect sent(edit gate) == "reader:ok" and gate.safe_through() == 42
 }
 
+test "a resumed gate flushes by the policy that it was given" {
+  last = each(0, 40)
+  takeover = Takeover { term: 1, last, marker: ['m'], requirement: local_flush }
+  policy = FlushPolicy { max_delay: 5ms, max_bytes: 6, max_writes: 2 }
+  var gate = TestGate.resume("a", group_of("a"), takeover, at(0s), policy)
+  expect gate.start_flush(at(4ms)) is none and gate.next_wake() == at(5ms)
+
+  for caller in ["b", "c", "longer", "d"] { write(edit gate, caller, local_flush) }
+  var flushes = List<Text>()
+  while gate.start_flush(at(4ms)) is some(flush) {
+    flushes.push(flush.writes.map(bytes => bytes.utf8_lossy()).join("+"))
+    gate.flush_succeeded(flush.id)
+  }
+
+  expect flushes == ["m+b", "c", "longer"]
+  expect gate.start_flush(at(5ms))?.first == last + 5
+}
+
 test "a resumed gate isn't fooled by the reports of the one before it" {
   var earlier = three_nodes(), gate = resumed(0, majority)
   write(edit earlier, "ann", majority)

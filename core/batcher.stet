@@ -32,8 +32,8 @@ pub NotRunning is Shown {
 type Queued { bytes: List<u8>, due: MonotonicTime }
 
 pub type Batcher {
-  policy: FlushPolicy,
-  term: Int,
+  pub readonly policy: FlushPolicy,
+  pub readonly term: Int,
   queue: Deque<Queued> = Deque(),
   pub readonly queued_bytes: Int = 0,
   pub readonly started_through: Position,

@@ -23,7 +23,7 @@ pub BadReplica is Shown {
 pub data Change { incoming: Group, began_after: Position }
 
 pub type Cluster {
-  term: Int,
+  pub readonly term: Int,
   pub readonly local: Text,
   pub readonly group: Group,
   pub readonly change: Change? = none,

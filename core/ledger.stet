@@ -16,7 +16,7 @@ type Lane {
 
 pub type Ledger {
   // The writes up to here were in the log already. They're safe once the next one is.
-  recovered: Position,
+  pub readonly recovered: Position,
   pub readonly last: Position,
   // What each write after window_after is waiting for, or none once it's safe.
   window_after: Position,
