@@ -106,6 +106,17 @@ pub type Gate<Caller: Owned, Answer: Owned> {
   // The batcher and the ledger give each write the same position.
   claim @batcher.started_through + @batcher.unflushed().size == @ledger.last
 
+  // Nothing else touches the writes that are queued, or the flush that's running.
+  claim every pub method except [append, start_flush] {
+    @batcher.unflushed() == (old @batcher).unflushed()
+      and @batcher.due_times() == (old @batcher).due_times()
+      and @batcher.started_through == old @batcher.started_through
+  }
+
+  claim every pub method except [start_flush, flush_succeeded, flush_failed] {
+    @batcher.running == old @batcher.running
+  }
+
   // What a gate was given at the start never changes.
   claim every pub method {
     @batcher.policy == old @batcher.policy
@@ -185,6 +196,7 @@ pub fn Gate.resume(
     result.starts_afresh(takeover.term, local, old members, policy)
       and result.ledger.last == takeover.last + 1
       and result.batcher.unflushed() == [old takeover.marker]
+      and result.batcher.due_times() == [now + policy.max_delay]
       and result.ledger.waiting_for(takeover.last + 1) == takeover.requirement
       and every position in 1..=takeover.last { not result.ledger.is_safe(position) }
   }
@@ -219,7 +231,11 @@ pub fn Gate.safe_through(self) -> Position { @ledger.safe_through() }
 pub fn Gate.held_replies(self) -> Size { @held.replies.size }
 
 // The size of the writes that no flush has taken yet. A service can shed load by it.
-pub fn Gate.queued_bytes(self) -> Int { @batcher.queued_bytes }
+pub fn Gate.queued_bytes(self) -> Int {
+  claim result == batcher.total_bytes(@batcher.unflushed())
+
+  @batcher.queued_bytes
+}
 
 // Why `append` would refuse a write, if it would.
 pub fn Gate.refusal(self, requirement: Requirement) -> Refusal? {
@@ -250,8 +266,10 @@ pub fn Gate.append(
   claim if fails { identical(self, old self) }
   claim if succeeds {
     result == old @ledger.last + 1
+      and result == @ledger.last
       and @ledger.waiting_for(result) == requirement
       and @batcher.unflushed() == (old @batcher).unflushed() + [old write]
+      and @batcher.due_times() == (old @batcher).due_times() + [now + @batcher.policy.max_delay]
       and identical(@held.replies.get(Ticket { position: result }), old reply)
   }
 
@@ -293,20 +311,28 @@ pub fn Gate.start_flush(edit self, now: MonotonicTime) -> Flush? {
     flush.writes + @batcher.unflushed() == (old @batcher).unflushed()
       and flush.first == @ledger.last - (old @batcher).unflushed().size + 1
       and flush.id.last == flush.first + flush.writes.size - 1
+      and flush.id.term == @batcher.term
       and old @batcher.running is none
       and @batcher.running == flush.id
   } else {
     identical(self, old self)
   }
 
-  // Once the gate has stopped, for whatever reason, another leader may own the log.
-  claim if old @stop_reason is not none { result is none }
+  // One starts as soon as it's due, but never after a stop, when another leader may own the log.
+  claim (result is not none) == (old @stop_reason is none and (old @batcher).is_due(now))
+
+  // It's as large as the policy allows, and the writes that it leaves are due when they were.
+  claim if result is some(flush) {
+    @batcher.policy.is_filled_by(flush.writes, @batcher.unflushed())
+      and @batcher.due_times() == (old @batcher).due_times()[flush.writes.size..]
+  }
 
   if @stop_reason is none { @batcher.start(now) } else { none }
 }
 
 pub fn Gate.flush_succeeded(edit self, id: FlushId) fails NotRunning {
   claim succeeds == (old @batcher.running == id)
+  claim if succeeds { @batcher.running is none } else { identical(self, old self) }
   claim every name: Text {
     every position: Position {
       @cluster.counts_copy(name, position)
@@ -497,9 +523,14 @@ pub fn Gate.release(edit self, now: MonotonicTime) -> List<Release<Caller, Answe
 // else happens first.
 pub fn Gate.next_wake(self) -> MonotonicTime {
   claim every _, reply in @held.replies { @stop_reason is not none or result <= reply.deadline }
-  claim if @stop_reason is none and @batcher.due() is some(due) { result <= due }
+  claim every now: MonotonicTime {
+    if @stop_reason is none and @batcher.is_due(now) { result <= now }
+  }
+
+  // It never wakes its owner for nothing.
+  claim if @stop_reason is not none { result == MonotonicTime.distant_future() }
   claim result == MonotonicTime.distant_future()
-    or @batcher.due() == result
+    or @batcher.is_due(result)
     or any _, reply in @held.replies { reply.deadline == result }
 
   if @stop_reason is not none { return MonotonicTime.distant_future() }

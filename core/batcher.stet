@@ -49,6 +49,7 @@ pub fn Batcher.new(policy: FlushPolicy, term: Int, after: Position) -> Batcher {
 
 pub fn Batcher.add(edit self, take bytes: List<u8>, now: MonotonicTime) {
   claim @unflushed() == (old self).unflushed() + [old bytes]
+  claim @due_times() == (old self).due_times() + [now + @policy.max_delay]
 
   @queued_bytes = @queued_bytes.checked_add(bytes.size) else panic("the writes fit in memory")
   @queue.push_back(Queued { bytes, due: now + @policy.max_delay })
@@ -56,6 +57,8 @@ pub fn Batcher.add(edit self, take bytes: List<u8>, now: MonotonicTime) {
 
 // When the next flush should start. It's none if one is running, or there's nothing to flush.
 pub fn Batcher.due(self) -> MonotonicTime? {
+  claim every now: MonotonicTime { @is_due(now) == (result is some(time) and time <= now) }
+
   if @running is not none { return none }
   oldest = try @queue.first()
   is_full = @queued_bytes >= @policy.max_bytes or @queue.size >= @policy.max_writes
@@ -76,7 +79,11 @@ pub fn Batcher.start(edit self, now: MonotonicTime) -> Flush? {
     identical(self, old self)
   }
 
-  claim (result is not none) == ((old self).due() is some(time) and time <= now)
+  claim (result is not none) == (old self).is_due(now)
+  claim if result is some(flush) {
+    @policy.is_filled_by(flush.writes, @unflushed())
+      and @due_times() == (old self).due_times()[flush.writes.size..]
+  }
 
   due = try @due()
   if now < due { return none }
@@ -85,6 +92,9 @@ pub fn Batcher.start(edit self, now: MonotonicTime) -> Flush? {
   while writes.size < @policy.max_writes and @queue.first() is some(next) {
     decreases @queue.size
     invariant writes + @queue.items().map(queued => queued.bytes) == (old self).unflushed()
+    invariant @queue.items() == (old @queue).items()[writes.size..]
+    invariant room == @policy.max_bytes - total_bytes(writes)
+    invariant writes.size <= @policy.max_writes and (writes.size <= 1 or room >= 0)
 
     if next.bytes.size > room and not writes.is_empty() { break }
     queued = @queue.pop_front() else panic("the queue has a first write")
@@ -112,3 +122,26 @@ pub fn Batcher.end(edit self, id: FlushId) fails NotRunning {
 
 // The writes that no flush has taken yet.
 pub spec fn Batcher.unflushed(self) -> [List<u8>] { @queue.items().map(queued => queued.bytes) }
+
+// When each of those writes will have waited for max_delay.
+pub spec fn Batcher.due_times(self) -> [MonotonicTime] { @queue.items().map(queued => queued.due) }
+
+// The disk is free, and either there's a full flush or the oldest write has waited long enough.
+pub spec fn Batcher.is_due(self, now: MonotonicTime) -> Bool {
+  @running is none
+    and @unflushed().size > 0
+    and (total_bytes(@unflushed()) >= @policy.max_bytes
+      or @unflushed().size >= @policy.max_writes
+      or @due_times()[0] <= now)
+}
+
+// A flush of these writes is within the limits, and has no room for the first of those left.
+pub spec fn FlushPolicy.is_filled_by(self, writes: [List<u8>], left: [List<u8>]) -> Bool {
+  1 <= writes.size <= @max_writes
+    and (writes.size == 1 or total_bytes(writes) <= @max_bytes)
+    and (left.size == 0
+      or writes.size == @max_writes
+      or total_bytes(writes) + left[0].size > @max_bytes)
+}
+
+pub spec fn total_bytes(writes: [List<u8>]) -> Int { writes.sum(write => write.size) }
