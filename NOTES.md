@@ -4,10 +4,11 @@
 - **Does a membership change affect every requirement?** The spec only says that a majority is needed in both groups. Here a count of copies or of zones is needed in both too, so that it still holds whichever group is left. A local flush needs only the local disk.
 - **Which writes did a read see?** Here it's every write up to a position that the caller names, since a later write may be built on an earlier one. Each has to meet its own requirement, so a read of a local-only write doesn't wait for replicas.
 - **Is a write still safe after a replica loses its copy?** Here it is: once a write has met its requirement, later reads don't wait for it again. A lost copy stops counting for writes that aren't safe yet.
+- **What do recovered writes wait for if the group is now too small for what they asked?** Here it's as many copies and zones as both groups have, and `Gate.resume` doesn't refuse. A group can't begin to shrink under a write that's waiting for more, so such a write was safe already. That trusts the caller to pass the groups that the log really had.
 
 ## Rules that must always hold
 1. Nobody is told that a write is saved before the copies that it asked for are on disk.
-2. While the membership is changing, a majority means a majority of the old group and of the new one.
+2. While the membership is changing, a majority means a majority of the old group and of the new one, even across a restart.
 3. Nobody is shown data before every write that they saw is safe, even if that write's own caller has timed out.
 4. A caller whose time runs out is told that the outcome is unknown, and never that it succeeded or failed.
 5. Every caller gets exactly one answer, and gets it as soon as it's safe.
@@ -24,4 +25,5 @@
 - Only members of either group may connect. A report of a position that hasn't been appended fails, and a lower report than before is ignored.
 - One membership change runs at a time. It can't begin while a write is waiting for more copies or zones than the new group has.
 - If the new group is too small for what an earlier write asked for, the change finishes once it has as many of those copies and zones as it can.
+- If a group that had shrunk grows again, the change waits for all that earlier writes asked for, even after a restart.
 - A stopped gate gives every held reply an unknown outcome, even one whose copies had been reported. The reason is whatever stopped it first.

@@ -51,7 +51,7 @@ That prints `1: saved` and `2: green`. In a service, call `start_flush` and `rel
 | A replica connects, syncs or fails | `connect`, `report` or `disconnect` |
 | The membership changes | `begin_change`, and then `finish_change` once `can_finish_change()`, or `cancel_change` |
 | The node stops leading | `stop`, and then `release` |
-| It restarts, or takes over a log | `Gate.resume` in place of `Gate.new` |
+| It restarts, or takes over a log | `Gate.resume` in place of `Gate.new`, as below |
 
 - **Requirements.** `local_flush`, `majority` and `two_zones` are ready-made. Combine their parts as in `Requirement { local: true, majority: true, copies: 3, zones: 2 }`.
 - **Outcomes.** Only `:safe` carries the answer. `:unknown` isn't a failure, since the write may still be saved.
@@ -59,6 +59,20 @@ That prints `1: saved` and `2: green`. In a service, call `start_flush` and `rel
 - **A write's reply waits only for that write.** If it reveals what earlier writes did, as a counter's new value does, append with `none` for the reply, and pass the reply to `hold_read`.
 
 Elections, sending the log and checking that a replica's log matches this one are your job, and the gate believes what you report. So is shedding load: it sets no limit on what it holds, and `held_replies()`, `queued_bytes()` and `last() - safe_through()` show the backlog.
+
+### Restarting
+Give `Gate.resume` a `Takeover` with a new term, the log's last position, and the most that any write in the log may have asked for. The gate appends your marker, and shows none of the recovered writes until that's safe. It doesn't save its groups, so you have to.
+
+| When the node stopped | `members` | `Takeover.incoming` |
+|-|-|-|
+| No change was under way | The group | Leave it out |
+| `begin_change` had succeeded, and the change hadn't finished or been canceled | The old group | The new group |
+
+In the second case the gate counts both groups from the start. Don't call `begin_change` again, but go on to `finish_change` or `cancel_change`.
+
+What you save has to match the log. So record a change just after `begin_change` accepts it, and its end just after `finish_change` or `cancel_change`, before any other write. An entry in the log itself does that.
+
+Pass the same requirement even if the group has shrunk below it, or is doing so. The marker then waits for as many copies and zones as both groups have, since a write that asked for more was safe before the change could begin. The gate can't check the groups that you pass, so never pass a smaller one to get around lost replicas.
 
 ## What's proved
 These are proved for a `Gate<Int, Int>`, and are about the copies that were reported to it.

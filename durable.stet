@@ -47,6 +47,9 @@ pub data Takeover {
   last: Position,  // Where the log ends. It has to be on the local disk by the first flush's end.
   marker: List<u8>,  // A write that changes nothing.
   requirement: Requirement,  // The most that any write in the log may have asked for.
+  // The new group, if `begin_change` had succeeded and that change hadn't finished or been
+  // canceled.
+  incoming: Group? = none,
 }
 
 // Why a write wasn't taken. It's certain to have had no effect.
@@ -178,13 +181,19 @@ pub fn Gate.new(
   take members: Group,
   policy: FlushPolicy = FlushPolicy {},
 ) -> Gate<Caller, Answer> {
-  claim result.starts_afresh(0, local, old members, policy) and result.ledger.last == 0
+  claim result.starts_afresh(0, local, old members, policy)
+  claim result.ledger.last == 0 and result.cluster.change is none
 
   Gate.starting_after(0, 0, local, members, policy)
 }
 
 // A gate for a log that has writes already, as after a restart or an election. If a membership
-// change was under way, pass the old group, and call `begin_change` next.
+// change was under way, `members` is the old group and `takeover.incoming` the new one, and the
+// gate counts both from the start. Don't call `begin_change` for it again.
+//
+// The marker waits for as much of `takeover.requirement` as both groups are large enough for. Any
+// write that asked for more was safe before the group shrank, or `begin_change` would have failed.
+// So pass the groups that the log really had, and never a smaller one to get around lost replicas.
 pub fn Gate.resume(
   local: Str,
   take members: Group,
@@ -192,18 +201,38 @@ pub fn Gate.resume(
   now: MonotonicTime,
   policy: FlushPolicy = FlushPolicy {},
 ) -> Gate<Caller, Answer> fails Refusal {
+  claim fails == (takeover.requirement == Requirement {} or takeover.last == Int.max_value())
   claim if succeeds {
     result.starts_afresh(takeover.term, local, old members, policy)
       and result.ledger.last == takeover.last + 1
       and result.batcher.unflushed() == [old takeover.marker]
       and result.batcher.due_times() == [now + policy.max_delay]
-      and result.ledger.waiting_for(takeover.last + 1) == takeover.requirement
       and every position in 1..=takeover.last { not result.ledger.is_safe(position) }
+  }
+
+  // A change that was under way still is.
+  claim if succeeds {
+    identical(result.cluster.change?.incoming, old takeover.incoming)
+      and if result.cluster.change is some(change) { change.began_after == takeover.last + 1 }
+  }
+
+  // The marker gives up only what a group is too small for, and a later group owes even that.
+  claim if succeeds {
+    result.ledger.waiting_for(takeover.last + 1) is some(marker)
+      and result.ledger.owes(takeover.requirement, takeover.last)
+      and every part: Requirement {
+        marker.covers(part) == (takeover.requirement.covers(part) and result.cluster.can_meet(part))
+      }
   }
 
   var gate =
     Gate<Caller, Answer>.starting_after(takeover.last, takeover.term, local, members, policy)
-  _ = gate.append(take takeover.marker, takeover.requirement, none, now)
+  gate.ledger.owe_recovered(takeover.requirement)
+
+  var requirement = gate.cluster.group.nearest(takeover.requirement)
+  if takeover.incoming is some(incoming) { requirement = incoming.nearest(requirement) }
+  _ = gate.append(take takeover.marker, requirement, none, now)
+  if take takeover.incoming is some(incoming) { gate.start_change(incoming) }
   gate
 }
 
@@ -430,6 +459,10 @@ pub fn Gate.begin_change(edit self, take incoming: Group) fails BadChange {
 
   // That write would never be safe, and would hold up every later read.
   if not @ledger.fits(incoming) { fail :strands_a_write }
+  @start_change(incoming)
+}
+
+fn Gate.start_change(edit self, take incoming: Group) {
   @ledger.begin_handover()
   @cluster.begin_change(Change { incoming, began_after: @last() })
 }
@@ -564,7 +597,6 @@ pub spec fn Gate.starts_afresh(
     and @cluster.term == term
     and @cluster.local == local
     and identical(@cluster.group, members)
-    and @cluster.change is none
     and @cluster.progress.size == 0
     and @held.replies.size == 0
 }

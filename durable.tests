@@ -380,6 +380,84 @@ test "recovered writes are handed over before a change ends" {
   expect gate.can_finish_change()
 }
 
+const majority_in_two_zones = Requirement { majority: true, zones: 2 }
+
+// Resumes a log of 40 writes, whose marker is write 41, and holds a read of them.
+fn resumed_in(members: Str, incoming: Str?) -> TestGate {
+  takeover = Takeover {
+    term: 1,
+    last: 40,
+    marker: ['m'],
+    requirement: majority_in_two_zones,
+    incoming: if incoming is some(names) { some(group_of(names)) } else { none },
+  }
+
+  var gate = TestGate.resume("e1", group_of(members), takeover, at(0s))
+  gate.hold_read(40, reply_to("reader", 1h))
+  gate
+}
+
+test "after a restart in a change that shrinks the group, a majority is still needed in both" {
+  var gate = resumed_in("e1 e2 w1", "e3")
+  expect gate.is_changing()
+  write(edit gate, "ann", majority)
+  expect write(edit gate, "bo", two_zones) fails :group_too_small
+  flush_all(edit gate)
+
+  // The zone that's leaving needn't come back, just as if there had been no restart.
+  (first, second) = each(("e2 w1", "e3"), ("e3", "e2"))
+  report_all(edit gate, first, 42)
+  expect sent(edit gate) == "" and gate.finish_change() fails :not_caught_up
+  report_all(edit gate, second, 42)
+  expect sent(edit gate) == "ann:ok reader:ok"
+  gate.finish_change()
+  expect gate.connect("e2") fails :not_a_member("e2")
+}
+
+test "after a restart in a change that keeps two zones, both groups need them" {
+  var gate = resumed_in("e1 e2 w1", "e1 e2 n1")
+  flush_all(edit gate)
+  (first, second) = each(("e2 w1", "n1"), ("e2 n1", "w1"))
+  report_all(edit gate, first, 41)
+  expect sent(edit gate) == ""
+  report_all(edit gate, second, 41)
+  expect sent(edit gate) == "reader:ok" and gate.can_finish_change()
+}
+
+test "a change that was resumed can be canceled" {
+  var gate = resumed_in("e1 e2 w1", "e3")
+  flush_all(edit gate)
+  report_all(edit gate, "e2", 41)
+  expect sent(edit gate) == ""
+  gate.cancel_change()
+  expect sent(edit gate) == "reader:ok"
+}
+
+test "a new change can't shrink the group under recovered writes that may not be safe" {
+  var gate = resumed_in("e1 e2 w1", none)
+  expect gate.begin_change(group_of("e3")) fails :strands_a_write
+  flush_all(edit gate)
+  report_all(edit gate, "w1", 41)
+  expect sent(edit gate) == "reader:ok" and gate.begin_change(group_of("e3")) succeeds
+}
+
+test "a group that has shrunk resumes its log, and owes two zones again when it grows" {
+  var gate = resumed_in("e3", none)
+  flush_all(edit gate)
+  expect sent(edit gate) == ""
+  report_all(edit gate, "e3", 41)
+  expect sent(edit gate) == "reader:ok"
+
+  gate.begin_change(group_of("e1 e3 w1"))
+  expect not gate.can_finish_change()  // That's a majority, but all in one zone.
+  report_all(edit gate, "w1", 40)
+  expect gate.can_finish_change()
+}
+
+test "a log can't be resumed with a requirement that asks for nothing" {
+  expect resumed(40, Requirement {}) fails :asks_for_no_copy
+}
+
 test "the last position can be used, and then writes are refused" {
   var gate = resumed(Int.max_value() - 2, local_flush)
   write(edit gate, "ann", local_flush)

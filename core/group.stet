@@ -105,6 +105,14 @@ pub fn holds(progress: Progress, name: Str, position: Position) -> Bool {
 
 // The claims are written in these terms, which share no code with the functions above.
 
+// Whether this asks for everything that the other one does.
+pub spec fn Requirement.covers(self, other: Requirement) -> Bool {
+  (@local or not other.local)
+    and (@majority or not other.majority)
+    and @copies >= other.copies
+    and @zones >= other.zones
+}
+
 pub spec fn has_copy(progress: Progress, name: Str, position: Int) -> Bool {
   position <= 0 or (progress.get(name) is some(through) and through >= position)
 }

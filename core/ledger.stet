@@ -39,6 +39,14 @@ pub fn Ledger.new(recovered: Position) -> Ledger {
   Ledger { recovered, last: recovered, window_after: recovered }
 }
 
+// Makes the recovered writes ones that a new group has to have, with the copies of this
+// requirement.
+pub fn Ledger.owe_recovered(edit self, requirement: Requirement) {
+  proved require @window.size == 0
+
+  @lanes[requirement] = Lane { latest: @recovered, met_through: @recovered, owed: @recovered }
+}
+
 // Every write up to here is safe.
 pub fn Ledger.safe_through(self) -> Position {
   claim result <= @last
