@@ -66,7 +66,7 @@ pub Refusal is Shown {
   }
 }
 
-pub type BadChange = already_changing | not_changing | strands_a_write | not_caught_up
+pub type BadChange = already_changing | not_changing | strands_a_write | not_caught_up | stopped
 
 pub BadChange is Shown {
   fn text(self) -> Text {
@@ -75,6 +75,7 @@ pub BadChange is Shown {
       :not_changing => "no membership change is under way"
       :strands_a_write => "a write is waiting for more copies or zones than the new group has"
       :not_caught_up => "the replicas haven't caught up yet"
+      :stopped => "the gate has stopped"
     }
   }
 }
@@ -389,7 +390,8 @@ pub fn Gate.flush_failed(edit self, id: FlushId) fails NotRunning {
 }
 
 // Call this when the node shuts down or stops leading. From then on, writes are refused, no flush
-// starts, and `release` gives every reply an unknown outcome, so call that next.
+// starts, no change finishes, and `release` gives every reply an unknown outcome, so call that
+// next.
 pub fn Gate.stop(edit self) {
   claim @stop_reason == (old @stop_reason else :stopped)
 
@@ -473,6 +475,9 @@ pub fn Gate.is_changing(self) -> Bool { @cluster.change is not none }
 // change, and the new one needs the copies that callers were promised.
 pub fn Gate.can_finish_change(self) -> Bool {
   change = @cluster.change else return false
+
+  // Another leader may have cut the logs short or canceled the change, so reports prove nothing.
+  if @stop_reason is not none { return false }
   @cluster.meets(majority, change.began_after)
     and @ledger.is_handed_over(change.incoming, @cluster.progress)
 }
@@ -482,7 +487,8 @@ pub fn Gate.finish_change(edit self) fails BadChange {
   claim succeeds == (old self).can_finish_change()
   claim if fails { identical(self, old self) }
   claim if succeeds {
-    old @cluster.change is some(ended)
+    @stop_reason is none
+      and old @cluster.change is some(ended)
       and (old @cluster).is_met(majority, ended.began_after)
       and identical(@cluster.group, ended.incoming)
       and @cluster.change is none
@@ -498,6 +504,7 @@ pub fn Gate.finish_change(edit self) fails BadChange {
   }
 
   change = @cluster.change else fail :not_changing
+  if @stop_reason is not none { fail :stopped }
   if not @can_finish_change() { fail :not_caught_up }
   @cluster.end_change(change.incoming)
 }

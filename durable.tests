@@ -279,6 +279,20 @@ test "a new replica that loses its disk has to catch up again before the change 
   expect not gate.can_finish_change()
 }
 
+test "a gate that has stopped doesn't let the old group go" {
+  var gate = three_nodes()
+  write(edit gate, "ann", majority)
+  gate.begin_change(group_of("north1"))
+  report_all(edit gate, "east2 west1 north1", 1)
+  expect sent(edit gate) == "ann:ok" and gate.can_finish_change()
+
+  flush = gate.start_flush(at(0s)) else panic("it's due")
+  if each(true, false) { gate.stop() } else { gate.flush_failed(flush.id) }
+  expect not gate.can_finish_change()
+  expect gate.finish_change() fails :stopped
+  expect gate.is_changing()
+}
+
 test "a replica that leaves and comes back starts from nothing" {
   var gate = three_nodes()
   gate.begin_change(group_of("east1 east2"))
