@@ -1,18 +1,26 @@
 // Runs a gate beside a slow model that keeps everything in plain lists and rechecks all of it at
 // each step. The model calls none of the package's code.
 
-import durable { Gate, Group, Position, Replica, Reply, Requirement, Session, Takeover }
+import durable {
+  FlushId, FlushPolicy, Gate, Group, Position, Replica, Reply, Requirement, Session, Takeover,
+}
 import random
 
 // Node 0 is the local one.
 type Node = Int where 0 <= it < 5
 type Few = Int where 0 <= it <= 3
+type Small = Int where 1 <= it <= 6
+
+// A flush policy, whose delay is in seconds. A limit that's none is left at its default.
+data Policy { delay: Few, bytes: Small?, writes: Small? }
 
 const zone_of: List<Text> = ["east", "east", "west", "west", "north"]
+const longest_wait = 9  // In seconds. No timeout or delay is longer.
 
 // A Few that picks a position counts back from the end of the log.
 type Step =
-  | append(Bool, Bool, Few, Few, Few?)  // The requirement's four parts, and a reply's timeout.
+  // The requirement's four parts, the write's size and a reply's timeout.
+  | append(Bool, Bool, Few, Few, Few, Few?)
   | hold_read(Few, Few)
   | start_flush
   | end_flush
@@ -28,11 +36,15 @@ type Step =
 
 data Write { requirement: Requirement, is_safe: Bool = false }
 data Waiter { caller: Int, position: Int, is_read: Bool, deadline: Int }
+data Queued { bytes: List<u8>, arrived: Int }
 
 type Model {
+  policy: Policy,
   recovered: Int,
   writes: List<Write> = [],  // Those that follow the recovered ones.
   waiters: List<Waiter> = [],
+  queue: List<Queued> = [],
+  flush: FlushId? = none,
   on_disk: List<Int> = [0, 0, 0, 0, 0],
   groups: List<List<Node>> = [[0, 1, 2]],  // There are two during a change.
   change_began_after: Int = 0,
@@ -60,6 +72,39 @@ fn Model.is_safe_through(self, position: Int) -> Bool {
   }
 
   true
+}
+
+fn bytes_in(writes: [Queued]) -> Int { writes.sum(write => write.bytes.size) }
+
+fn Model.is_flush_due(self, now: Int) -> Bool {
+  @flush is none
+    and (@queue.any(write => now - write.arrived >= @policy.delay)
+      or (@policy.bytes is some(limit) and bytes_in(@queue) >= limit)
+      or (@policy.writes is some(limit) and @queue.size >= limit))
+}
+
+fn Model.fits_in_a_flush(self, writes: [Queued]) -> Bool {
+  if @policy.writes is some(limit) and writes.size > limit { return false }
+  if @policy.bytes is some(limit) and bytes_in(writes) > limit { return writes.size == 1 }
+  true
+}
+
+// Takes as many writes from the queue as fit in a flush.
+fn Model.take_flush(edit self) -> List<List<u8>> {
+  var count = @queue.size
+  while not @fits_in_a_flush(@queue[..count]) { count -= 1 }
+  writes = @queue[..count].map(write => write.bytes)
+  @queue.remove_range(0, count)
+  writes
+}
+
+// The first second, from now on, at which there's a flush to start or a caller to give up on.
+fn Model.next_wake(self, now: Int) -> Int? {
+  for second in now..=now + longest_wait {
+    if @is_flush_due(second) or @waiters.any(waiter => waiter.deadline <= second) { return second }
+  }
+
+  none
 }
 
 // Each caller that's answered now, and whether the answer is a success.
@@ -119,7 +164,6 @@ type Pair {
   model: Model,
   sessions: Map<Node, Session> = Map(),
   old_sessions: List<Session> = [],
-  flush: durable.FlushId? = none,
   now: Int = 0,
   callers: Int = 0,
 }
@@ -130,15 +174,24 @@ fn group_of(nodes: [Node]) -> Group {
   Group.new(nodes.map(node => Replica { name: "{node}", zone: zone_of[node] }))
 }
 
-fn Pair.new(recovered: Few) -> Pair {
-  var model = Model { recovered }
+fn Policy.for_gate(self) -> FlushPolicy {
+  var policy = FlushPolicy { max_delay: 1s * @delay }
+  if @bytes is some(limit) { policy.max_bytes = limit }
+  if @writes is some(limit) { policy.max_writes = limit }
+  policy
+}
+
+fn Pair.new(recovered: Few, policy: Policy) -> Pair {
+  var model = Model { policy, recovered }
+  members = group_of([0, 1, 2])
   if recovered == 0 {
-    return Pair { gate: Gate.new("0", group_of([0, 1, 2])), model }
+    return Pair { gate: Gate.new("0", members, policy.for_gate()), model }
   }
 
   model.writes.push(Write { requirement: durable.majority })
+  model.queue.push(Queued { bytes: [], arrived: 0 })
   takeover = Takeover { term: 1, last: recovered, marker: [], requirement: durable.majority }
-  Pair { gate: Gate.resume("0", group_of([0, 1, 2]), takeover, at_second(0)), model }
+  Pair { gate: Gate.resume("0", members, takeover, at_second(0), policy.for_gate()), model }
 }
 
 fn Pair.position(self, back: Few) -> Position { max(@model.last() - back, 0) }
@@ -150,7 +203,7 @@ fn Pair.new_reply(edit self, position: Int, is_read: Bool, timeout: Few) -> Repl
   Reply { caller: @callers, answer: -@callers, deadline: at_second(deadline) }
 }
 
-fn Pair.append(edit self, requirement: Requirement, timeout: Few?) {
+fn Pair.append(edit self, requirement: Requirement, size: Few, timeout: Few?) {
   is_possible = @model.groups.all(group => is_large_enough(group, requirement))
   if not is_possible or requirement == Requirement {} {
     expect @gate.append([], requirement, none, at_second(@now)) fails _
@@ -158,8 +211,21 @@ fn Pair.append(edit self, requirement: Requirement, timeout: Few?) {
   }
 
   @model.writes.push(Write { requirement })
+  bytes = List.filled(size, u8.wrap(@model.last()))
+  @model.queue.push(Queued { bytes, arrived: @now })
   reply = if timeout is some(time) { some(@new_reply(@model.last(), false, time)) } else { none }
-  expect @gate.append([], requirement, reply, at_second(@now)) == @model.last()
+  expect @gate.append(bytes, requirement, reply, at_second(@now)) == @model.last()
+}
+
+fn Pair.start_flush(edit self) {
+  started = @gate.start_flush(at_second(@now))
+  expect (started is not none) == @model.is_flush_due(@now)
+  flush = started else return
+
+  expect flush.first == @model.last() - @model.queue.size + 1
+  expect flush.writes == @model.take_flush()
+  expect flush.id.last == @model.last() - @model.queue.size
+  @model.flush = flush.id
 }
 
 fn Pair.end_session(edit self, node: Node) {
@@ -209,24 +275,18 @@ fn Pair.release(edit self) {
   through = @gate.safe_through()
   expect @model.is_safe_through(through)
   expect through == @model.last() or not @model.is_safe(through + 1)
-  expect @model.waiters.all(waiter => @gate.next_wake() <= at_second(waiter.deadline))
 }
 
 fn Pair.run(edit self, step: Step) {
   match step {
-    :append(local, majority, copies, zones, timeout) =>
-      @append(Requirement { local, majority, copies, zones }, timeout)
+    :append(local, majority, copies, zones, size, timeout) =>
+      @append(Requirement { local, majority, copies, zones }, size, timeout)
     :hold_read(back, timeout) => {
       reply = @new_reply(@position(back), true, timeout)
       @gate.hold_read(@position(back), reply)
     }
-    :start_flush => {
-      started = @gate.start_flush(at_second(@now))
-      is_due = @flush is none and @model.last() > max(@model.on_disk[0], @model.recovered)
-      expect started?.id.last == if is_due { some(@model.last()) } else { none }
-      if started is some(flush) { @flush = flush.id }
-    }
-    :end_flush => if @flush.take() is some(id) {
+    :start_flush => @start_flush()
+    :end_flush => if @model.flush.take() is some(id) {
       @gate.flush_succeeded(id)
       @model.on_disk[0] = id.last
     }
@@ -264,10 +324,13 @@ fn Pair.run(edit self, step: Step) {
 
   expect @gate.can_finish_change() == @model.can_finish_change()
   expect @gate.held_replies() == @model.waiters.size
+  expect @gate.queued_bytes() == bytes_in(@model.queue)
+  expect max(@gate.next_wake(), at_second(@now))
+    == (@model.next_wake(@now).map(at_second) else MonotonicTime.distant_future())
 }
 
-test "a gate agrees with the model" (recovered: Few, steps: List<Step>) {
-  var pair = Pair(recovered)
+test "a gate agrees with the model" (recovered: Few, policy: Policy, steps: List<Step>) {
+  var pair = Pair(recovered, policy)
   for step in steps { pair.run(step) }
   pair.release()
 }
@@ -282,11 +345,12 @@ fn likely_members(edit rng: random.Rng) -> [Bool; 5] {
 fn likely_step(edit rng: random.Rng) -> Step {
   node = Node(rng.below(5))
   few = Few(rng.below(4))
+  size = Few(rng.below(4))
   timeout = Few(rng.below(4))
   match rng.below(30) {
-    0..=1 => :append(true, false, 0, 0, timeout)
-    2..=3 => :append(few == 0, true, 0, 0, if few == 1 { none } else { timeout })
-    4 => :append(false, node == 0, few, Few(rng.below(4)), timeout)
+    0..=1 => :append(true, false, 0, 0, size, timeout)
+    2..=3 => :append(few == 0, true, 0, 0, size, if few == 1 { none } else { timeout })
+    4 => :append(false, node == 0, few, Few(rng.below(4)), size, timeout)
     5..=7 => :hold_read(few, timeout)
     8..=9 => :start_flush
     10..=11 => :end_flush
@@ -300,7 +364,11 @@ fn likely_step(edit rng: random.Rng) -> Step {
   }
 }
 
-test "a gate agrees with the model over a long, busy run" (recovered: Few, seed: u32) {
-  var pair = Pair(recovered), rng = random.new(seed)
+test "a gate agrees with the model over a long, busy run" (
+  recovered: Few,
+  policy: Policy,
+  seed: u32,
+) {
+  var pair = Pair(recovered, policy), rng = random.new(seed)
   for _ in 0..300 { pair.run(likely_step(edit rng)) }
 }
