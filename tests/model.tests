@@ -2,7 +2,8 @@
 // each step. The model calls none of the package's code.
 
 import durable {
-  FlushId, FlushPolicy, Gate, Group, Position, Replica, Reply, Requirement, Session, Takeover,
+  FlushId, FlushPolicy, Gate, Group, NotRunning, Outcome, Position, Reason, Refusal, Replica, Reply,
+  Requirement, Session, Takeover,
 }
 import random
 
@@ -24,6 +25,8 @@ type Step =
   | hold_read(Few, Few)
   | start_flush
   | end_flush
+  | fail_flush
+  | end_old_flush(Bool)  // Whether it's said to have succeeded.
   | connect(Node)
   | disconnect(Node)
   | report(Node, Few)
@@ -33,6 +36,7 @@ type Step =
   | cancel_change
   | wait
   | release
+  | stop
 
 data Write { requirement: Requirement, is_safe: Bool = false }
 data Waiter { caller: Int, position: Int, is_read: Bool, deadline: Int }
@@ -48,6 +52,7 @@ type Model {
   on_disk: List<Int> = [0, 0, 0, 0, 0],
   groups: List<List<Node>> = [[0, 1, 2]],  // There are two during a change.
   change_began_after: Int = 0,
+  stop_reason: Reason? = none,
 }
 
 fn Model.last(self) -> Int { @recovered + @writes.size }
@@ -74,10 +79,18 @@ fn Model.is_safe_through(self, position: Int) -> Bool {
   true
 }
 
+fn Model.refusal(self, requirement: Requirement) -> Refusal? {
+  if @stop_reason is not none { return :stopped }
+  if requirement == Requirement {} { return :asks_for_no_copy }
+  if @groups.any(group => not is_large_enough(group, requirement)) { return :group_too_small }
+  none
+}
+
 fn bytes_in(writes: [Queued]) -> Int { writes.sum(write => write.bytes.size) }
 
 fn Model.is_flush_due(self, now: Int) -> Bool {
   @flush is none
+    and @stop_reason is none
     and (@queue.any(write => now - write.arrived >= @policy.delay)
       or (@policy.bytes is some(limit) and bytes_in(@queue) >= limit)
       or (@policy.writes is some(limit) and @queue.size >= limit))
@@ -100,6 +113,7 @@ fn Model.take_flush(edit self) -> List<List<u8>> {
 
 // The first second, from now on, at which there's a flush to start or a caller to give up on.
 fn Model.next_wake(self, now: Int) -> Int? {
+  if @stop_reason is not none { return none }
   for second in now..=now + longest_wait {
     if @is_flush_due(second) or @waiters.any(waiter => waiter.deadline <= second) { return second }
   }
@@ -107,8 +121,12 @@ fn Model.next_wake(self, now: Int) -> Int? {
   none
 }
 
-// Each caller that's answered now, and whether the answer is a success.
-fn Model.release(edit self, now: Int) -> List<(Int, Bool)> {
+// Each caller that's answered now, and how. An answer is always minus its caller's number.
+fn Model.release(edit self, now: Int) -> List<(Int, Outcome<Int>)> {
+  if @stop_reason is some(reason) {
+    return replace(edit @waiters, []).map(waiter => (waiter.caller, Outcome<Int>.unknown(reason)))
+  }
+
   for at in 0..@writes.size {
     requirement = @writes[at].requirement
     position = @recovered + at + 1
@@ -117,7 +135,7 @@ fn Model.release(edit self, now: Int) -> List<(Int, Bool)> {
     if is_copied and (is_flushed or not requirement.local) { @writes[at].is_safe = true }
   }
 
-  var answered = List<(Int, Bool)>(), left = List<Waiter>()
+  var answered = List<(Int, Outcome<Int>)>(), left = List<Waiter>()
   for waiter in @waiters {
     is_safe = if waiter.is_read {
       @is_safe_through(waiter.position)
@@ -125,8 +143,10 @@ fn Model.release(edit self, now: Int) -> List<(Int, Bool)> {
       @is_safe(waiter.position)
     }
 
-    if is_safe or now >= waiter.deadline {
-      answered.push((waiter.caller, is_safe))
+    if is_safe {
+      answered.push((waiter.caller, :safe(-waiter.caller)))
+    } else if now >= waiter.deadline {
+      answered.push((waiter.caller, :unknown(:timed_out)))
     } else {
       left.push(waiter)
     }
@@ -138,6 +158,7 @@ fn Model.release(edit self, now: Int) -> List<(Int, Bool)> {
 
 fn Model.can_finish_change(self) -> Bool {
   [_, incoming] = @groups else return false
+  if @stop_reason is not none { return false }
   began = @change_began_after
   if not @groups.all(group => @is_met_in(group, Requirement { majority: true }, began)) {
     return false
@@ -164,6 +185,7 @@ type Pair {
   model: Model,
   sessions: Map<Node, Session> = Map(),
   old_sessions: List<Session> = [],
+  old_flush: FlushId? = none,
   now: Int = 0,
   callers: Int = 0,
 }
@@ -204,8 +226,9 @@ fn Pair.new_reply(edit self, position: Int, is_read: Bool, timeout: Few) -> Repl
 }
 
 fn Pair.append(edit self, requirement: Requirement, size: Few, timeout: Few?) {
-  is_possible = @model.groups.all(group => is_large_enough(group, requirement))
-  if not is_possible or requirement == Requirement {} {
+  refusal = @model.refusal(requirement)
+  expect @gate.refusal(requirement) == refusal
+  if refusal is not none {
     expect @gate.append([], requirement, none, at_second(@now)) fails _
     return
   }
@@ -267,10 +290,8 @@ fn Pair.drop_group(edit self, at: Int) {
 }
 
 fn Pair.release(edit self) {
-  releases = @gate.release(at_second(@now))
-  answered = releases.map(release => (release.caller, release.outcome == :safe(-release.caller)))
-  expect answered.sorted() == @model.release(@now)
-  expect releases.all(release => release.outcome is :safe(_) | :unknown(:timed_out))
+  answered = @gate.release(at_second(@now)).map(release => (release.caller, release.outcome))
+  expect answered.sorted_by(answer => answer.0) == @model.release(@now)
 
   through = @gate.safe_through()
   expect @model.is_safe_through(through)
@@ -289,6 +310,19 @@ fn Pair.run(edit self, step: Step) {
     :end_flush => if @model.flush.take() is some(id) {
       @gate.flush_succeeded(id)
       @model.on_disk[0] = id.last
+      @old_flush = id
+    }
+    :fail_flush => if @model.flush.take() is some(id) {
+      @gate.flush_failed(id)
+      @model.stop_reason = @model.stop_reason else :flush_failed
+      @old_flush = id
+    }
+    :end_old_flush(succeeded) => if @old_flush is some(id) {
+      if succeeded {
+        expect @gate.flush_succeeded(id) fails NotRunning { .. }
+      } else {
+        expect @gate.flush_failed(id) fails NotRunning { .. }
+      }
     }
     :connect(node) => @connect(node)
     :disconnect(node) => if @sessions.get(node) is some(session) {
@@ -320,8 +354,13 @@ fn Pair.run(edit self, step: Step) {
     }
     :wait => @now += 1
     :release => @release()
+    :stop => {
+      @gate.stop()
+      @model.stop_reason = @model.stop_reason else :stopped
+    }
   }
 
+  expect @gate.stop_reason == @model.stop_reason
   expect @gate.can_finish_change() == @model.can_finish_change()
   expect @gate.held_replies() == @model.waiters.size
   expect @gate.queued_bytes() == bytes_in(@model.queue)
@@ -347,7 +386,7 @@ fn likely_step(edit rng: random.Rng) -> Step {
   few = Few(rng.below(4))
   size = Few(rng.below(4))
   timeout = Few(rng.below(4))
-  match rng.below(30) {
+  match rng.below(31) {
     0..=1 => :append(true, false, 0, 0, size, timeout)
     2..=3 => :append(few == 0, true, 0, 0, size, if few == 1 { none } else { timeout })
     4 => :append(false, node == 0, few, Few(rng.below(4)), size, timeout)
@@ -360,6 +399,7 @@ fn likely_step(edit rng: random.Rng) -> Step {
     22 => :begin_change(likely_members(edit rng))
     23 => if few == 0 { :cancel_change } else { :finish_change }
     24 => :wait
+    25 => :end_old_flush(few < 2)
     else => :release
   }
 }
@@ -371,4 +411,8 @@ test "a gate agrees with the model over a long, busy run" (
 ) {
   var pair = Pair(recovered, policy), rng = random.new(seed)
   for _ in 0..300 { pair.run(likely_step(edit rng)) }
+
+  // Events go on arriving after a gate has stopped.
+  if rng.below(2) == 0 { pair.run(:fail_flush) } else { pair.run(:stop) }
+  for _ in 0..30 { pair.run(likely_step(edit rng)) }
 }
