@@ -37,6 +37,8 @@ type Step =
   | wait
   | release
   | stop
+  // A requirement's four parts, how many writes that aren't safe are lost, and the next policy.
+  | restart(Bool, Bool, Few, Few, Few, Policy)
 
 data Write { requirement: Requirement, is_safe: Bool = false }
 data Waiter { caller: Int, position: Int, is_read: Bool, deadline: Int }
@@ -44,8 +46,11 @@ data Queued { bytes: List<u8>, arrived: Int }
 
 type Model {
   policy: Policy,
-  recovered: Int,
-  writes: List<Write> = [],  // Those that follow the recovered ones.
+  // The whole log. Unlike a gate, the model remembers what each write from before a restart asked
+  // for, and whether it has ever had that.
+  writes: List<Write> = [],
+  recovered: Int = 0,
+  recovered_asked: Requirement = Requirement {},
   waiters: List<Waiter> = [],
   queue: List<Queued> = [],
   flush: FlushId? = none,
@@ -55,12 +60,29 @@ type Model {
   stop_reason: Reason? = none,
 }
 
-fn Model.last(self) -> Int { @recovered + @writes.size }
+fn Model.last(self) -> Int { @writes.size }
 
 fn zone_count(nodes: [Node]) -> Int { Set.of(nodes.map(node => zone_of[node])).size }
 
 fn is_large_enough(group: [Node], requirement: Requirement) -> Bool {
   group.size >= requirement.copies and zone_count(group) >= requirement.zones
+}
+
+fn cut_down(requirement: Requirement, group: [Node]) -> Requirement {
+  Requirement {
+    ..requirement,
+    copies: min(requirement.copies, group.size),
+    zones: min(requirement.zones, zone_count(group)),
+  }
+}
+
+fn most_of(requirements: [Requirement]) -> Requirement {
+  Requirement {
+    local: requirements.any(requirement => requirement.local),
+    majority: requirements.any(requirement => requirement.majority),
+    copies: requirements.map(requirement => requirement.copies).max() else 0,
+    zones: requirements.map(requirement => requirement.zones).max() else 0,
+  }
 }
 
 fn Model.is_met_in(self, group: [Node], requirement: Requirement, position: Int) -> Bool {
@@ -69,7 +91,8 @@ fn Model.is_met_in(self, group: [Node], requirement: Requirement, position: Int)
     and (not requirement.majority or 2 * holders.size > group.size)
 }
 
-fn Model.is_safe(self, position: Int) -> Bool { @writes[max(position - @recovered - 1, 0)].is_safe }
+// A recovered write waits for the marker after it.
+fn Model.is_safe(self, position: Int) -> Bool { @writes[max(position - 1, @recovered)].is_safe }
 
 fn Model.is_safe_through(self, position: Int) -> Bool {
   for each_write in 1..=position {
@@ -129,7 +152,7 @@ fn Model.release(edit self, now: Int) -> List<(Int, Outcome<Int>)> {
 
   for at in 0..@writes.size {
     requirement = @writes[at].requirement
-    position = @recovered + at + 1
+    position = at + 1
     is_flushed = @on_disk[0] >= position
     is_copied = @groups.all(group => @is_met_in(group, requirement, position))
     if is_copied and (is_flushed or not requirement.local) { @writes[at].is_safe = true }
@@ -164,14 +187,10 @@ fn Model.can_finish_change(self) -> Bool {
     return false
   }
 
+  if not @is_met_in(incoming, cut_down(@recovered_asked, incoming), @recovered) { return false }
   for at, write in @writes {
-    position = @recovered + at + 1
-    owed = Requirement {
-      majority: write.requirement.majority,
-      copies: min(write.requirement.copies, incoming.size),
-      zones: min(write.requirement.zones, zone_count(incoming)),
-    }
-
+    position = at + 1
+    owed = cut_down(write.requirement, incoming)
     if (write.is_safe or position <= began) and not @is_met_in(incoming, owed, position) {
       return false
     }
@@ -186,6 +205,7 @@ type Pair {
   sessions: Map<Node, Session> = Map(),
   old_sessions: List<Session> = [],
   old_flush: FlushId? = none,
+  term: Int = 0,
   now: Int = 0,
   callers: Int = 0,
 }
@@ -204,16 +224,51 @@ fn Policy.for_gate(self) -> FlushPolicy {
 }
 
 fn Pair.new(recovered: Few, policy: Policy) -> Pair {
-  var model = Model { policy, recovered }
-  members = group_of([0, 1, 2])
-  if recovered == 0 {
-    return Pair { gate: Gate.new("0", members, policy.for_gate()), model }
+  var pair = Pair {
+    gate: Gate.new("0", group_of([0, 1, 2]), policy.for_gate()),
+    model: Model { policy },
   }
 
-  model.writes.push(Write { requirement: durable.majority })
-  model.queue.push(Queued { bytes: [], arrived: 0 })
-  takeover = Takeover { term: 1, last: recovered, marker: [], requirement: durable.majority }
-  Pair { gate: Gate.resume("0", members, takeover, at_second(0), policy.for_gate()), model }
+  for _ in 0..recovered { pair.append(durable.majority, 0, none) }
+  if recovered > 0 { pair.restart(Requirement {}, 0, policy) }
+  pair
+}
+
+// Crashes, and resumes the log as README.md says to. The takeover asks for `extra` too, as a caller
+// would who doesn't know just what the log's writes asked for.
+fn Pair.restart(edit self, extra: Requirement, lost: Few, policy: Policy) {
+  var writes = copy @model.writes
+  for _ in 0..lost {
+    if writes.last()?.is_safe == false { _ = writes.pop() }
+  }
+
+  requirement = most_of(writes.map(write => write.requirement) + [extra])
+  if requirement == Requirement {} { return }
+
+  for node in @sessions.keys() { @end_session(node) }
+  @old_flush = @model.flush else @old_flush
+  @term += 1
+  takeover = Takeover {
+    term: @term,
+    last: writes.size,
+    marker: ['m'],
+    requirement,
+    incoming: @model.groups.get(1).map(group => group_of(group)),
+  }
+
+  @gate = Gate.resume("0", group_of(@model.groups[0]), takeover, at_second(@now), policy.for_gate())
+
+  var marker = requirement
+  for group in @model.groups { marker = cut_down(marker, group) }
+  @model = Model {
+    policy,
+    recovered: writes.size,
+    recovered_asked: requirement,
+    writes: writes + [Write { requirement: marker }],
+    queue: [Queued { bytes: ['m'], arrived: @now }],
+    groups: @model.groups,
+    change_began_after: writes.size + 1,
+  }
 }
 
 fn Pair.position(self, back: Few) -> Position { max(@model.last() - back, 0) }
@@ -269,7 +324,7 @@ fn Pair.connect(edit self, node: Node) {
 
 fn Pair.begin_change(edit self, incoming: List<Node>) {
   if incoming.is_empty() { return }
-  strands = @model.writes.any(
+  strands = @model.writes[@model.recovered..].any(
     write => not write.is_safe and not is_large_enough(incoming, write.requirement)
   )
   if strands or @model.groups.size == 2 {
@@ -296,6 +351,9 @@ fn Pair.release(edit self) {
   through = @gate.safe_through()
   expect @model.is_safe_through(through)
   expect through == @model.last() or not @model.is_safe(through + 1)
+
+  // Whatever a marker waited for, nothing is shown that has never had what it asked for itself.
+  expect @model.writes[..through].all(write => write.is_safe)
 }
 
 fn Pair.run(edit self, step: Step) {
@@ -358,6 +416,8 @@ fn Pair.run(edit self, step: Step) {
       @gate.stop()
       @model.stop_reason = @model.stop_reason else :stopped
     }
+    :restart(local, majority, copies, zones, lost, policy) =>
+      @restart(Requirement { local, majority, copies, zones }, lost, policy)
   }
 
   expect @gate.stop_reason == @model.stop_reason
@@ -415,4 +475,20 @@ test "a gate agrees with the model over a long, busy run" (
   // Events go on arriving after a gate has stopped.
   if rng.below(2) == 0 { pair.run(:fail_flush) } else { pair.run(:stop) }
   for _ in 0..30 { pair.run(likely_step(edit rng)) }
+}
+
+test "a gate agrees with the model through restarts" (policies: [Policy; 8], seed: u32) {
+  var pair = Pair(0, policies[0]), rng = random.new(seed)
+  for policy in policies {
+    for _ in 0..rng.below(80) { pair.run(likely_step(edit rng)) }
+
+    match rng.below(3) {
+      0 => pair.run(:stop)
+      1 => pair.run(:fail_flush)
+      else => {}
+    }
+
+    for _ in 0..rng.below(5) { pair.run(likely_step(edit rng)) }
+    pair.restart(Requirement {}, Few(rng.below(4)), policy)
+  }
 }
