@@ -107,6 +107,10 @@ pub type Gate<Caller: Owned, Answer: Owned> {
     }
   }
 
+  // No write is stranded: each that's waiting fits in both groups. `resume` relies on this.
+  claim @ledger.is_within(@cluster.group)
+  claim if @cluster.change is some(change) { @ledger.is_within(change.incoming) }
+
   // The batcher and the ledger give each write the same position.
   claim @batcher.started_through + @batcher.unflushed().size == @ledger.last
 
@@ -449,6 +453,7 @@ pub fn Gate.report(edit self, session: Session, through: Position) fails NotAppe
 // to be met in both groups. If your protocol logs the change, append that entry after this call,
 // and wait until it's safe before you finish.
 pub fn Gate.begin_change(edit self, take incoming: Group) fails BadChange {
+  claim succeeds == (old @cluster.change is none and (old @ledger).is_within(old incoming))
   claim if fails { identical(self, old self) }
   claim if succeeds {
     identical(@cluster.group, old @cluster.group)
@@ -465,6 +470,8 @@ pub fn Gate.begin_change(edit self, take incoming: Group) fails BadChange {
 }
 
 fn Gate.start_change(edit self, take incoming: Group) {
+  proved require @ledger.is_within(incoming)
+
   @ledger.begin_handover()
   @cluster.begin_change(Change { incoming, began_after: @last() })
 }
@@ -606,4 +613,29 @@ pub spec fn Gate.starts_afresh(
     and identical(@cluster.group, members)
     and @cluster.progress.size == 0
     and @held.replies.size == 0
+}
+
+// A law, which nothing calls: a restart shows no write too soon. Resume any gate's log with its own
+// groups. Copies that are enough for the marker are enough for each write that it was waiting for.
+internal fn restarted(
+  before: Gate<Int, Int>,
+  local: Str,
+  takeover: Takeover,
+  now: MonotonicTime,
+) -> Gate<Int, Int> fails Refusal {
+  proved require identical(takeover.incoming, before.cluster.change?.incoming)
+
+  claim every position in 1..=takeover.last {
+    every later: Cluster {
+      if succeeds
+          and before.ledger.waiting_for(position) is some(asked)
+          and takeover.requirement.covers(asked)
+          and result.ledger.waiting_for(takeover.last + 1) is some(marker)
+          and later.is_met(marker, takeover.last + 1) {
+        later.is_met(asked, position)
+      }
+    }
+  }
+
+  Gate.resume(local, before.cluster.group, takeover, now)
 }

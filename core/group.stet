@@ -185,3 +185,16 @@ pub proof fn earlier_is_met(
     group.is_met(requirement, earlier, progress)
   }
 }
+
+// A group is too small for a requirement only if it wouldn't meet it with every member caught up.
+pub proof fn can_meet_is_exact(
+  group: Group,
+  requirement: Requirement,
+  position: Position,
+  progress: Progress,
+) {
+  claim if group.is_met(requirement, position, progress) { group.can_meet(requirement) }
+  claim if every member in group.members { has_copy(progress, member.name, position) } {
+    group.is_met(requirement, position, progress) == group.can_meet(requirement)
+  }
+}

@@ -35,6 +35,11 @@ pub type Ledger {
   }
   claim every _, lane in @lanes { lane.met_through <= lane.latest and lane.owed <= lane.latest }
 
+  // A lane that's behind has a write that's waiting.
+  claim every requirement, lane in @lanes {
+    if lane.met_through < lane.latest { @waiting_for(lane.latest) == requirement }
+  }
+
 pub fn Ledger.new(recovered: Position) -> Ledger {
   Ledger { recovered, last: recovered, window_after: recovered }
 }
@@ -190,6 +195,8 @@ fn Ledger.drop_safe_prefix(edit self) {
 
 // Whether the group is large enough for every write that's still waiting.
 pub fn Ledger.fits(self, group: Group) -> Bool {
+  claim result == @is_within(group)
+
   @lanes.all((requirement, lane) => lane.met_through == lane.latest or group.can_meet(requirement))
 }
 
@@ -261,6 +268,13 @@ pub spec fn Ledger.waiting_in(self, cluster: Cluster, position: Int) -> Requirem
     none
   } else {
     @waiting_for(position)
+  }
+}
+
+// No write is waiting for more copies or zones than the group has.
+pub spec fn Ledger.is_within(self, group: Group) -> Bool {
+  every position: Position {
+    if @waiting_for(position) is some(requirement) { group.can_meet(requirement) }
   }
 }
 
