@@ -111,6 +111,8 @@ pub type Gate<Caller: Owned, Answer: Owned> {
   claim @ledger.is_within(@cluster.group)
   claim if @cluster.change is some(change) { @ledger.is_within(change.incoming) }
 
+  claim if @cluster.change is some(change) { change.began_after <= @ledger.last }
+
   // The batcher and the ledger give each write the same position.
   claim @batcher.started_through + @batcher.unflushed().size == @ledger.last
 
@@ -460,6 +462,11 @@ pub fn Gate.begin_change(edit self, take incoming: Group) fails BadChange {
       and @cluster.change is some(change)
       and identical(change.incoming, old incoming)
       and change.began_after == @ledger.last
+      and every position: Position {
+        if @ledger.waiting_for(position) is some(requirement) {
+          @ledger.owes(requirement, position)
+        }
+      }
   }
 
   if @is_changing() { fail :already_changing }
@@ -481,6 +488,14 @@ pub fn Gate.is_changing(self) -> Bool { @cluster.change is not none }
 // Whether the old group can be let go. A majority of each group needs the writes from before the
 // change, and the new one needs the copies that callers were promised.
 pub fn Gate.can_finish_change(self) -> Bool {
+  // Replicas that have caught up are never kept waiting.
+  claim if @stop_reason is none
+      and @cluster.change is some(change)
+      and @cluster.is_met(majority, change.began_after)
+      and change.incoming.is_caught_up(@ledger.last, @cluster.progress) {
+    result
+  }
+
   change = @cluster.change else return false
 
   // Another leader may have cut the logs short or canceled the change, so reports prove nothing.
@@ -501,11 +516,12 @@ pub fn Gate.finish_change(edit self) fails BadChange {
       and @cluster.change is none
   }
 
-  // Nothing that a caller was promised is left behind on the old replicas.
+  // Nothing that a caller was promised is left behind on the old replicas. A group that's too small
+  // for a promise has as much of it as it can.
   claim every requirement: Requirement {
     every position: Position {
-      if succeeds and @ledger.owes(requirement, position) and @cluster.group.can_meet(requirement) {
-        @cluster.group.is_met(requirement, position, old @cluster.progress)
+      if succeeds and @ledger.owes(requirement, position) {
+        @cluster.group.is_met(@cluster.group.nearest(requirement), position, old @cluster.progress)
       }
     }
   }
@@ -519,6 +535,7 @@ pub fn Gate.finish_change(edit self) fails BadChange {
 // Goes back to the old group, as when the new replicas have failed.
 pub fn Gate.cancel_change(edit self) fails BadChange {
   claim identical(@cluster.group, old @cluster.group) and @cluster.change is none
+  claim succeeds == (old @cluster.change is not none)
 
   if not @is_changing() { fail :not_changing }
   @cluster.end_change(@cluster.group)

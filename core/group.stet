@@ -74,6 +74,9 @@ pub fn Group.can_meet(self, requirement: Requirement) -> Bool {
 // As much of the requirement as this group is large enough for.
 pub fn Group.nearest(self, requirement: Requirement) -> Requirement {
   claim if @can_meet(requirement) { result == requirement }
+  claim every part: Requirement {
+    result.covers(part) == (requirement.covers(part) and @can_meet(part))
+  }
 
   Requirement {
     ..requirement,
@@ -115,6 +118,14 @@ pub spec fn Requirement.covers(self, other: Requirement) -> Bool {
 
 pub spec fn has_copy(progress: Progress, name: Str, position: Int) -> Bool {
   position <= 0 or (progress.get(name) is some(through) and through >= position)
+}
+
+pub spec fn Group.lists(self, name: Str) -> Bool {
+  any member in @members { member.name == name }
+}
+
+pub spec fn Group.is_caught_up(self, position: Int, progress: Progress) -> Bool {
+  every member in @members { has_copy(progress, member.name, position) }
 }
 
 pub spec fn Group.copies_of(self, position: Int, progress: Progress) -> Int {
@@ -194,7 +205,7 @@ pub proof fn can_meet_is_exact(
   progress: Progress,
 ) {
   claim if group.is_met(requirement, position, progress) { group.can_meet(requirement) }
-  claim if every member in group.members { has_copy(progress, member.name, position) } {
+  claim if group.is_caught_up(position, progress) {
     group.is_met(requirement, position, progress) == group.can_meet(requirement)
   }
 }

@@ -215,11 +215,13 @@ pub fn Ledger.begin_handover(edit self) {
 pub fn Ledger.is_handed_over(self, incoming: Group, progress: Progress) -> Bool {
   claim every requirement: Requirement {
     every position: Position {
-      if result and @owes(requirement, position) and incoming.can_meet(requirement) {
-        incoming.is_met(requirement, position, progress)
+      if result and @owes(requirement, position) {
+        incoming.is_met(incoming.nearest(requirement), position, progress)
       }
     }
   }
+
+  claim if incoming.is_caught_up(@last, progress) { result }
 
   @lanes.all(
     (requirement, lane) => incoming.meets(incoming.nearest(requirement), lane.owed, progress)
