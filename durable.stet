@@ -116,6 +116,9 @@ pub type Gate<Caller: Owned, Answer: Owned> {
   // The batcher and the ledger give each write the same position.
   claim @batcher.started_through + @batcher.unflushed().size == @ledger.last
 
+  // The local disk is never thought to have a write that no flush has taken.
+  claim not @cluster.counts_copy(@cluster.local, @batcher.started_through + 1)
+
   // Nothing else touches the writes that are queued, or the flush that's running.
   claim every pub method except [append, start_flush] {
     @batcher.unflushed() == (old @batcher).unflushed()
@@ -151,6 +154,18 @@ pub type Gate<Caller: Owned, Answer: Owned> {
     }
   }
 
+  // A session ends, or a copy is forgotten, only by a method that says whose.
+  claim every pub method except [connect, disconnect, finish_change, cancel_change] {
+    (every session: Session {
+      @cluster.is_current(session) == (old @cluster).is_current(session)
+    })
+      and every name: Text {
+        every position: Position {
+          if (old @cluster).counts_copy(name, position) { @cluster.counts_copy(name, position) }
+        }
+      }
+  }
+
   // A gate stops only when it's told to. That's final, and no method starts a flush afterward.
   claim every pub method except [stop, flush_failed] { @stop_reason == old @stop_reason }
   claim every pub method {
@@ -169,6 +184,14 @@ pub type Gate<Caller: Owned, Answer: Owned> {
   // Only `release` lets a reply go.
   claim every pub method except [release] {
     every ticket, reply in old @held.replies { identical(@held.replies.get(ticket), some(reply)) }
+  }
+
+  // Only `append` adds a write, and one that's safe stays so.
+  claim every pub method except [append] { @ledger.last == old @ledger.last }
+  claim every pub method {
+    every position: Position {
+      if (old @ledger).is_safe(position) { @ledger.is_safe(position) }
+    }
   }
 
   // A write waits for the requirement that it was given, until that's met.
@@ -262,7 +285,11 @@ fn Gate.starting_after(
 pub fn Gate.last(self) -> Position { @ledger.last }
 
 // Every write up to this position is safe. Some later ones may be too.
-pub fn Gate.safe_through(self) -> Position { @ledger.safe_through() }
+pub fn Gate.safe_through(self) -> Position {
+  claim every position in 1..=result { @ledger.is_safe(position) }
+
+  @ledger.safe_through()
+}
 
 pub fn Gate.held_replies(self) -> Size { @held.replies.size }
 
@@ -407,6 +434,10 @@ pub fn Gate.stop(edit self) {
 // Starts a session with a replica. Call it for each new connection, since the replica may have lost
 // its disk in between. Its earlier session ends, and its copies count again once it reports them.
 pub fn Gate.connect(edit self, replica: Str) -> Session fails BadReplica {
+  claim succeeds == (replica != @cluster.local and @cluster.lists(replica))
+  claim if fails { identical(self, old self) }
+  claim every other: Text { other == replica or @cluster.remembers(other, old @cluster) }
+
   claim if succeeds {
     @cluster.is_current(result)
       and result.replica == replica
@@ -426,6 +457,12 @@ pub fn Gate.connect(edit self, replica: Str) -> Session fails BadReplica {
 pub fn Gate.disconnect(edit self, session: Session) {
   claim if (old @cluster).is_current(session) {
     @cluster.has_ended(session) and not @cluster.counts_copy(session.replica, 1)
+  } else {
+    identical(self, old self)
+  }
+
+  claim every other: Text {
+    other == session.replica or @cluster.remembers(other, old @cluster)
   }
 
   @cluster.disconnect(session)
@@ -436,6 +473,7 @@ pub fn Gate.disconnect(edit self, session: Session) {
 pub fn Gate.report(edit self, session: Session, through: Position) fails NotAppended {
   spec is_believed = (old @cluster).is_current(session) and through <= old @ledger.last
 
+  claim fails == ((old @cluster).is_current(session) and through > old @ledger.last)
   claim every name: Text {
     every position: Position {
       @cluster.counts_copy(name, position)
@@ -514,6 +552,7 @@ pub fn Gate.finish_change(edit self) fails BadChange {
       and (old @cluster).is_met(majority, ended.began_after)
       and identical(@cluster.group, ended.incoming)
       and @cluster.change is none
+      and @cluster.forgets_only_leavers(old @cluster)
   }
 
   // Nothing that a caller was promised is left behind on the old replicas. A group that's too small
@@ -536,6 +575,11 @@ pub fn Gate.finish_change(edit self) fails BadChange {
 pub fn Gate.cancel_change(edit self) fails BadChange {
   claim identical(@cluster.group, old @cluster.group) and @cluster.change is none
   claim succeeds == (old @cluster.change is not none)
+  claim if succeeds {
+    @cluster.forgets_only_leavers(old @cluster)
+  } else {
+    identical(self, old self)
+  }
 
   if not @is_changing() { fail :not_changing }
   @cluster.end_change(@cluster.group)

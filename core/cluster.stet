@@ -107,6 +107,10 @@ pub spec fn Cluster.is_met(self, requirement: Requirement, position: Int) -> Boo
     and if @change is some(change) { change.incoming.is_met(requirement, position, @progress) }
 }
 
+pub spec fn Cluster.lists(self, name: Str) -> Bool {
+  @group.lists(name) or (@change is some(change) and change.incoming.lists(name))
+}
+
 pub spec fn Cluster.counts_copy(self, name: Str, position: Int) -> Bool {
   has_copy(@progress, name, position)
 }
@@ -114,4 +118,21 @@ pub spec fn Cluster.counts_copy(self, name: Str, position: Int) -> Bool {
 // Whether a session's number has been given out, and is no longer good.
 pub spec fn Cluster.has_ended(self, session: Session) -> Bool {
   session.number <= @sessions_opened and not @is_current(session)
+}
+
+// A replica's session and copies are as they were.
+pub spec fn Cluster.remembers(self, name: Str, before: Cluster) -> Bool {
+  @sessions.get(name) == before.sessions.get(name)
+    and @progress.get(name) == before.progress.get(name)
+}
+
+// Those who have left the group have no session or copies, and the others are as they were.
+pub spec fn Cluster.forgets_only_leavers(self, before: Cluster) -> Bool {
+  every name: Text {
+    if name == @local or @group.lists(name) {
+      @remembers(name, before)
+    } else {
+      not @sessions.has(name) and not @progress.has(name)
+    }
+  }
 }
