@@ -114,6 +114,16 @@ test "the next wake is for a flush or a deadline, whichever is first" {
   expect gate.start_flush(at(2ms)) is not none and gate.next_wake() == at(1s)
 }
 
+test "unless it's given a policy, a gate flushes at once, and 4 MiB at a time" {
+  var gate = three_nodes()
+  for size in [4_194_303, 1, 1] {
+    _ = gate.append(List.filled(size, u8(0)), local_flush, none, at(0s))
+  }
+
+  flush_all(edit gate)
+  expect gate.queued_bytes() == 1 and gate.start_flush(at(0s))?.first == 3
+}
+
 test "a requirement that's empty or can't be met is refused, and leaves no write" {
   var gate = three_nodes()
   expect write(edit gate, "ann", Requirement { zones: 0 }) fails :asks_for_no_copy
