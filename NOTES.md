@@ -5,6 +5,7 @@
 - **Which writes did a read see?** Here it's every write up to a position that the caller names, since a later write may be built on an earlier one. Each has to meet its own requirement, so a read of a local-only write doesn't wait for replicas.
 - **Is a write still safe after a replica loses its copy?** Here it is: once a write has met its requirement, later reads don't wait for it again. A lost copy stops counting for writes that aren't safe yet.
 - **What do recovered writes wait for if the group is now too small for what they asked?** Here it's as many copies and zones as both groups have, and `Gate.resume` doesn't refuse. A group can't begin to shrink under a write that's waiting for more, so such a write was safe already. That trusts the caller to pass the groups that the log really had.
+- **Does a new group have to hold a write that asked only for a local flush?** Here it needs those from before the change, and not those made during it. So if this node is leaving the group, they may be lost when it's shut down.
 
 ## Rules that must always hold
 1. Nobody is told that a write is saved before the copies that it asked for are on disk.

@@ -75,19 +75,40 @@ What you save has to match the log. So record a change just after `begin_change`
 Pass the same requirement even if the group has shrunk below it, or is doing so. The marker then waits for as many copies and zones as both groups have, since a write that asked for more was safe before the change could begin. The gate can't check the groups that you pass, so never pass a smaller one to get around lost replicas.
 
 ## What's proved
-These are proved for a `Gate<Int, Int>`, and are about the copies that were reported to it.
+Replies:
 - A write's answer leaves only after its requirement has been met. During a membership change, that means in both groups.
-- A read's answer leaves only after every write up to the one that it saw is safe, whether or not their callers have timed out. Recovered writes aren't safe until the marker after them is.
+- A read's answer leaves only after every write up to the one that it saw is safe, whether or not their callers have timed out. A write that's safe stays so.
 - A reply leaves only once, with its own caller and answer. `release` keeps none that's safe or past its deadline.
-- A reply that isn't safe leaves only as unknown, and only at its deadline or after the gate has stopped. A stopped gate releases no answers.
-- A copy counts only by the running flush's success, or a report on the replica's current session. Connecting or disconnecting forgets that replica's copies, and a session that has ended never counts again.
+- A reply that isn't safe leaves only as unknown, and only at its deadline or after the gate has stopped.
+- A write is refused exactly if it asks for nothing or for more than a group has, the gate has stopped, or the log has no positions left.
+
+Flushes:
 - Flushes take the writes in order, each once, and one flush runs at a time.
-- A change finishes only if a majority of both groups have the writes from before it, and the new group meets the requirement of each write that's safe, if it's large enough to.
+- `start_flush` gives a flush exactly when the gate is running, the disk is free, and there's a full flush or the oldest write has waited for `max_delay`. It takes as many writes as the policy allows, and a write that's too large goes by itself.
+- A gate keeps the policy that it was given, whether it's new or resumed.
+- Until the gate stops, `next_wake()` is never later than a flush that's due or a reply's deadline.
+
+Copies and groups:
+- A copy counts only by the running flush's success, or a report on the replica's current session. Connecting or disconnecting forgets that replica's copies and no other's, and a session that has ended never counts again.
+- Exactly the other members of either group can connect, and replicas that have left are forgotten.
+- A change begins exactly if no other is under way, and no write is waiting for more than the new group has.
+- A change finishes only if a majority of both groups have the writes from before it, and the new group meets the requirement of each write that's safe, as far as its size allows. A running gate can finish it once it has those majorities and every new member has caught up.
 - A write that has a majority still has a copy if any minority is lost, and one that has two zones still has a copy if any zone is.
 
-## What's only tested
-- When a flush is due, and how large it is.
-- Which requirements and changes are refused as too much for the group, and who may connect.
-- That a change can finish as soon as the replicas have caught up, what a group that has shrunk has to hold, and that replicas which have left are forgotten.
+Stopping and restarting:
+- A gate stops only by `stop` or a failed flush. From then on it takes no write, starts no flush, finishes no change and releases no answer.
+- A gate that's resumed with an incoming group counts both groups from the start. `Gate.resume` fails only for a requirement that asks for nothing, or a log with no positions left.
+- Recovered writes aren't safe until the marker after them is. If you resume with the earlier gate's groups, copies that are enough for the marker are enough for each write that was still waiting, provided that the takeover's requirement covers it.
 
-The tests run the gate beside a plain model, and in a service whose callers, disk and replicas run at the same time. test/load.sh runs 1.2 million writes and as many reads. With three members, a write and a read of it took about 0.2 µs together, and under 2 µs in an outage that held millions of replies, at roughly 170 bytes each (bench/main.stet).
+## Where the proofs stop
+- They're for a `Gate<Int, Int>`, and for calls that return. Five `panic` calls in core/ check at run time what should never happen, such as a count of queued bytes that overflows.
+- They're about the copies that were reported, and not what's really on a disk.
+- They trust a `Takeover` and the groups that come with it. Nothing checks that its term is new, or that its requirement and groups are the ones that the log had.
+- A local flush promises only this node's disk. A change doesn't wait for the new group to have a local-only write that was made during it.
+
+## What's only tested
+- Which reason a refusal gives, the order of the replies in one `release`, and the default flush policy.
+- That a change can finish while some new members are still behind.
+- That a promise made by one gate is handed over by a later one, through several restarts and changes.
+
+The tests run the gate beside a plain model, with varied flush policies, stops, failed flushes and restarts in the middle of changes. They also run it in a service whose callers, disk and replicas run at the same time. test/load.sh runs 1.2 million writes and as many reads. With three members, a write and a read of it took about 0.2 µs together, and under 2 µs in an outage that held millions of replies, at roughly 170 bytes each (bench/main.stet).
