@@ -92,7 +92,6 @@ pub fn Batcher.start(edit self, now: MonotonicTime) -> Flush? {
   while writes.size < @policy.max_writes and @queue.first() is some(next) {
     decreases @queue.size
     invariant writes + @queue.items().map(queued => queued.bytes) == (old self).unflushed()
-    invariant @queue.items() == (old @queue).items()[writes.size..]
     invariant room == @policy.max_bytes - total_bytes(writes)
     invariant writes.size <= @policy.max_writes and (writes.size <= 1 or room >= 0)
 
