@@ -305,7 +305,8 @@ pub fn Gate.refusal(self, requirement: Requirement) -> Refusal? {
   claim (result is none)
     == (@stop_reason is none
       and (requirement.local or requirement.majority or requirement.copies + requirement.zones > 0)
-      and @cluster.can_meet(requirement)
+      and @cluster.group.can_meet(requirement)
+      and (if @cluster.change is some(change) { change.incoming.can_meet(requirement) })
       and @ledger.last < Int.max_value())
 
   if @stop_reason is not none { return :stopped }
