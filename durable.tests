@@ -279,6 +279,19 @@ test "the old group isn't let go until the new one has what callers were promise
   expect not gate.is_changing() and gate.connect("west1") fails :not_a_member("west1")
 }
 
+test "a change doesn't finish until a majority of both groups have the entry that records it" {
+  var gate = three_nodes()
+  gate.begin_change(group_of("north1 north2 north3"))
+  write(edit gate, "entry", majority)
+  write(edit gate, "later", majority)
+
+  (first, second) = each(("east2 west1", "north1 north2"), ("north1 north2", "east2 west1"))
+  report_all(edit gate, first, 1)
+  expect gate.finish_change() fails :not_caught_up
+  report_all(edit gate, second, 1)
+  expect gate.finish_change() succeeds
+}
+
 test "a new replica that loses its disk has to catch up again before the change ends" {
   var gate = three_nodes()
   gate.begin_change(group_of("north1"))
