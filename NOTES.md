@@ -14,7 +14,7 @@
 4. A caller whose time runs out is told that the outcome is unknown, and never that it succeeded or failed.
 5. Every caller gets exactly one answer, and gets it as soon as it's safe.
 6. A copy that was lost, or a flush that failed, is never counted.
-7. The old group isn't let go until the new one holds what callers were promised.
+7. The old group isn't let go until the new one holds what callers were promised, and a majority of both have the log's record of the change.
 8. A gate that has stopped starts no flush, since another leader may own the log.
 9. Flushes follow the policy that the gate was given, whether it's new or resumed.
 

@@ -70,7 +70,7 @@ Give `Gate.resume` a `Takeover` with a new term, the log's last position, and th
 
 In the second case the gate counts both groups from the start. Don't call `begin_change` again, but go on to `finish_change` or `cancel_change`.
 
-What you save has to match the log. So record a change just after `begin_change` accepts it, and its end just after `finish_change` or `cancel_change`, before any other write. An entry in the log itself does that.
+What you save has to match the log. So record a change just after `begin_change` accepts it, and its end just after `finish_change` or `cancel_change`, before any other write. An entry in the log itself does that, since a change waits for a majority of both groups to have the first write after it began.
 
 Pass the same requirement even if the group has shrunk below it, or is doing so. The marker then waits for as many copies and zones as both groups have, since a write that asked for more was safe before the change could begin. The gate can't check the groups that you pass, so never pass a smaller one to get around lost replicas.
 
@@ -92,7 +92,7 @@ Copies and groups:
 - A copy counts only by the running flush's success, or a report on the replica's current session. Connecting or disconnecting forgets that replica's copies and no other's, and a session that has ended never counts again.
 - Exactly the other members of either group can connect, and replicas that have left are forgotten.
 - A change begins exactly if no other is under way, and no write is waiting for more than the new group has.
-- A change finishes only if a majority of both groups have the writes from before it, and the new group meets the requirement of each write that's safe, as far as its size allows. A running gate can finish it once it has those majorities and every new member has caught up.
+- A change finishes only if a majority of both groups have the writes from before it and the first one since, and the new group meets the requirement of each write that's safe, as far as its size allows. A running gate can finish it once it has those majorities and every new member has caught up.
 - A write that has a majority still has a copy if any minority is lost, and one that has two zones still has a copy if any zone is.
 
 Stopping and restarting:
@@ -109,6 +109,7 @@ Stopping and restarting:
 ## What's only tested
 - Which reason a refusal gives, the order of the replies in one `release`, and the default flush policy.
 - That a change can finish while some new members are still behind.
+- That any replica that could be elected during a change has the writes that were promised a majority.
 - That a promise made by one gate is handed over by a later one, through several restarts and changes.
 
 The tests run the gate beside a plain model, with varied flush policies, stops, failed flushes and restarts in the middle of changes. They also run it in a service whose callers, disk and replicas run at the same time. test/load.sh runs 1.2 million writes and as many reads. With three members, a write and a read of it took about 0.2 µs together, and under 2 µs in an outage that held millions of replies, at roughly 170 bytes each (bench/main.stet).

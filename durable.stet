@@ -491,8 +491,8 @@ pub fn Gate.report(edit self, session: Session, through: Position) fails NotAppe
 }
 
 // Starts a move to another group, whose members may now connect. Until it ends, a requirement has
-// to be met in both groups. If your protocol logs the change, append that entry after this call,
-// and wait until it's safe before you finish.
+// to be met in both groups. If your protocol logs the change, append that entry straight after this
+// call, and the change won't finish until a majority of both groups have it.
 pub fn Gate.begin_change(edit self, take incoming: Group) fails BadChange {
   claim succeeds == (old @cluster.change is none and (old @ledger).is_within(old incoming))
   claim if fails { identical(self, old self) }
@@ -525,12 +525,12 @@ fn Gate.start_change(edit self, take incoming: Group) {
 pub fn Gate.is_changing(self) -> Bool { @cluster.change is not none }
 
 // Whether the old group can be let go. A majority of each group needs the writes from before the
-// change, and the new one needs the copies that callers were promised.
+// change and the first one since, and the new group needs the copies that callers were promised.
 pub fn Gate.can_finish_change(self) -> Bool {
   // Replicas that have caught up are never kept waiting.
   claim if @stop_reason is none
       and @cluster.change is some(change)
-      and @cluster.is_met(majority, change.began_after)
+      and @cluster.is_met(majority, min(change.began_after + 1, @ledger.last))
       and change.incoming.is_caught_up(@ledger.last, @cluster.progress) {
     result
   }
@@ -539,7 +539,11 @@ pub fn Gate.can_finish_change(self) -> Bool {
 
   // Another leader may have cut the logs short or canceled the change, so reports prove nothing.
   if @stop_reason is not none { return false }
-  @cluster.meets(majority, change.began_after)
+
+  // The first write since it began may be its record. Old replicas that lack that could elect a
+  // leader by themselves, and lose what the new group goes on to save.
+  recorded_by = if @last() > change.began_after { change.began_after + 1 } else { @last() }
+  @cluster.meets(majority, recorded_by)
     and @ledger.is_handed_over(change.incoming, @cluster.progress)
 }
 
@@ -550,7 +554,7 @@ pub fn Gate.finish_change(edit self) fails BadChange {
   claim if succeeds {
     @stop_reason is none
       and old @cluster.change is some(ended)
-      and (old @cluster).is_met(majority, ended.began_after)
+      and (old @cluster).is_met(majority, min(ended.began_after + 1, @ledger.last))
       and identical(@cluster.group, ended.incoming)
       and @cluster.change is none
       and @cluster.forgets_only_leavers(old @cluster)

@@ -295,10 +295,11 @@ test "a change doesn't finish until a majority of both groups have the entry tha
 test "a new replica that loses its disk has to catch up again before the change ends" {
   var gate = three_nodes()
   gate.begin_change(group_of("north1"))
+  write(edit gate, "entry", majority)
   write(edit gate, "ann", majority)
-  report_all(edit gate, "east2 west1 north1", 1)
-  expect sent(edit gate) == "ann:ok" and gate.can_finish_change()
-  _ = gate.connect("north1")
+  report_all(edit gate, "east2 west1 north1", 2)
+  expect sent(edit gate) == "entry:ok ann:ok" and gate.can_finish_change()
+  gate.report(gate.connect("north1"), each(0, 1))
   expect not gate.can_finish_change()
 }
 
@@ -322,6 +323,8 @@ test "a replica that leaves and comes back starts from nothing" {
   write(edit gate, "ann", majority)
   west = gate.connect("west1")
   gate.report(west, 1)
+  flush_all(edit gate)
+  report_all(edit gate, "east2", 1)
   gate.finish_change()
 
   gate.begin_change(group_of("east1 east2 west1"))

@@ -183,7 +183,8 @@ fn Model.can_finish_change(self) -> Bool {
   [_, incoming] = @groups else return false
   if @stop_reason is not none { return false }
   began = @change_began_after
-  if not @groups.all(group => @is_met_in(group, Requirement { majority: true }, began)) {
+  entry = min(began + 1, @last())
+  if not @groups.all(group => @is_met_in(group, Requirement { majority: true }, entry)) {
     return false
   }
 
