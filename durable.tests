@@ -317,6 +317,23 @@ test "a gate that has stopped doesn't let the old group go" {
   expect gate.is_changing()
 }
 
+test "a gate that has stopped doesn't let the new group go, or begin a change" {
+  var gate = three_nodes()
+  was_changing = each(true, false)
+  if was_changing { gate.begin_change(group_of("north1")) }
+  write(edit gate, "ann", majority)
+  flush = gate.start_flush(at(0s)) else panic("it's due")
+  if each(true, false) { gate.stop() } else { gate.flush_failed(flush.id) }
+
+  if was_changing {
+    expect gate.cancel_change() fails :stopped
+  } else {
+    expect gate.begin_change(group_of("east1")) fails :stopped
+  }
+
+  expect gate.is_changing() == was_changing
+}
+
 test "a replica that leaves and comes back starts from nothing" {
   var gate = three_nodes()
   gate.begin_change(group_of("east1 east2"))
