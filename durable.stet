@@ -174,6 +174,14 @@ pub type Gate<Caller: Owned, Answer: Owned> {
     }
   }
 
+  // Once it has stopped, who's in the group is for the next leader to say.
+  claim every pub method {
+    if old @stop_reason is not none {
+      identical(@cluster.group, old @cluster.group)
+        and identical(@cluster.change, old @cluster.change)
+    }
+  }
+
   // No promise is forgotten, and the groups change only when asked to.
   claim every pub method { @ledger.keeps_debts_of(old @ledger) }
   claim every pub method except [begin_change, finish_change, cancel_change] {
