@@ -15,7 +15,7 @@
 5. Every caller gets exactly one answer, and gets it as soon as it's safe.
 6. A copy that was lost, or a flush that failed, is never counted.
 7. The old group isn't let go until the new one holds what callers were promised, and a majority of both have the log's record of the change.
-8. A gate that has stopped starts no flush, since another leader may own the log.
+8. A gate that has stopped starts no flush and leaves the groups as they are, since another leader may own the log.
 9. Flushes follow the policy that the gate was given, whether it's new or resumed.
 
 ## Other rules
@@ -30,4 +30,4 @@
 - If the new group is too small for what an earlier write asked for, the change finishes once it has as many of those copies and zones as it can.
 - If a group that had shrunk grows again, the change waits for all that earlier writes asked for, even after a restart.
 - A stopped gate gives every held reply an unknown outcome, even one whose copies had been reported. The reason is whatever stopped it first.
-- A stopped gate doesn't finish a membership change. That's left to the gate that resumes the log.
+- A stopped gate doesn't begin, finish or cancel a membership change. That's left to the gate that resumes the log.

@@ -91,12 +91,12 @@ Flushes:
 Copies and groups:
 - A copy counts only by the running flush's success, or a report on the replica's current session. Connecting or disconnecting forgets that replica's copies and no other's, and a session that has ended never counts again.
 - Exactly the other members of either group can connect, and replicas that have left are forgotten.
-- A change begins exactly if no other is under way, and no write is waiting for more than the new group has.
+- A change begins exactly if the gate is running, no other is under way, and no write is waiting for more than the new group has.
 - A change finishes only if a majority of both groups have the writes from before it and the first one since, and the new group meets the requirement of each write that's safe, as far as its size allows. A running gate can finish it once it has those majorities and every new member has caught up.
 - A write that has a majority still has a copy if any minority is lost, and one that has two zones still has a copy if any zone is.
 
 Stopping and restarting:
-- A gate stops only by `stop` or a failed flush. From then on it takes no write, starts no flush, finishes no change and releases no answer.
+- A gate stops only by `stop` or a failed flush. From then on it takes no write, starts no flush, begins or ends no change, and releases no answer.
 - A gate that's resumed with an incoming group counts both groups from the start. `Gate.resume` fails only for a requirement that asks for nothing, or a log with no positions left.
 - Recovered writes aren't safe until the marker after them is. If you resume with the earlier gate's groups, copies that are enough for the marker are enough for each write that was still waiting, provided that the takeover's requirement covers it.
 

@@ -432,8 +432,8 @@ pub fn Gate.flush_failed(edit self, id: FlushId) fails NotRunning {
 }
 
 // Call this when the node shuts down or stops leading. From then on, writes are refused, no flush
-// starts, no change finishes, and `release` gives every reply an unknown outcome, so call that
-// next.
+// starts, no change begins or ends, and `release` gives every reply an unknown outcome, so call
+// that next.
 pub fn Gate.stop(edit self) {
   claim @stop_reason == (old @stop_reason else :stopped)
 
@@ -502,7 +502,10 @@ pub fn Gate.report(edit self, session: Session, through: Position) fails NotAppe
 // to be met in both groups. If your protocol logs the change, append that entry straight after this
 // call, and the change won't finish until a majority of both groups have it.
 pub fn Gate.begin_change(edit self, take incoming: Group) fails BadChange {
-  claim succeeds == (old @cluster.change is none and (old @ledger).is_within(old incoming))
+  claim succeeds
+    == (@stop_reason is none
+      and old @cluster.change is none
+      and (old @ledger).is_within(old incoming))
   claim if fails { identical(self, old self) }
   claim if succeeds {
     identical(@cluster.group, old @cluster.group)
@@ -517,6 +520,7 @@ pub fn Gate.begin_change(edit self, take incoming: Group) fails BadChange {
   }
 
   if @is_changing() { fail :already_changing }
+  if @stop_reason is not none { fail :stopped }
 
   // That write would never be safe, and would hold up every later read.
   if not @ledger.fits(incoming) { fail :strands_a_write }
@@ -586,15 +590,17 @@ pub fn Gate.finish_change(edit self) fails BadChange {
 
 // Goes back to the old group, as when the new replicas have failed.
 pub fn Gate.cancel_change(edit self) fails BadChange {
-  claim identical(@cluster.group, old @cluster.group) and @cluster.change is none
-  claim succeeds == (old @cluster.change is not none)
+  claim succeeds == (@stop_reason is none and old @cluster.change is not none)
   claim if succeeds {
-    @cluster.forgets_only_leavers(old @cluster)
+    identical(@cluster.group, old @cluster.group)
+      and @cluster.change is none
+      and @cluster.forgets_only_leavers(old @cluster)
   } else {
     identical(self, old self)
   }
 
   if not @is_changing() { fail :not_changing }
+  if @stop_reason is not none { fail :stopped }
   @cluster.end_change(@cluster.group)
 }
 

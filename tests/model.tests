@@ -328,7 +328,7 @@ fn Pair.begin_change(edit self, incoming: List<Node>) {
   strands = @model.writes[@model.recovered..].any(
     write => not write.is_safe and not is_large_enough(incoming, write.requirement)
   )
-  if strands or @model.groups.size == 2 {
+  if strands or @model.groups.size == 2 or @model.stop_reason is not none {
     expect @gate.begin_change(group_of(incoming)) fails _
     return
   }
@@ -407,9 +407,11 @@ fn Pair.run(edit self, step: Step) {
     } else {
       expect @gate.finish_change() fails _
     }
-    :cancel_change => if @model.groups.size == 2 {
+    :cancel_change => if @model.groups.size == 2 and @model.stop_reason is none {
       @gate.cancel_change()
       @drop_group(1)
+    } else {
+      expect @gate.cancel_change() fails _
     }
     :wait => @now += 1
     :release => @release()
@@ -422,6 +424,7 @@ fn Pair.run(edit self, step: Step) {
   }
 
   expect @gate.stop_reason == @model.stop_reason
+  expect @gate.is_changing() == (@model.groups.size == 2)
   expect @gate.can_finish_change() == @model.can_finish_change()
   expect @gate.held_replies() == @model.waiters.size
   expect @gate.queued_bytes() == bytes_in(@model.queue)
