@@ -248,6 +248,9 @@ pub fn Gate.resume(
       and every position in 1..=takeover.last { not result.ledger.is_safe(position) }
   }
 
+  // The recovered writes wait for the marker, and for nothing less.
+  claim if succeeds { result.ledger.recovered == takeover.last }
+
   // A change that was under way still is.
   claim if succeeds {
     identical(result.cluster.change?.incoming, old takeover.incoming)
@@ -636,6 +639,9 @@ pub fn Gate.release(edit self, now: MonotonicTime) -> List<Release<Caller, Answe
       not @cluster.is_met(requirement, position)
     }
   }
+
+  // `safe_through` is then as far on as it can be.
+  claim @stop_reason is not none or not @ledger.is_safe(@safe_through() + 1)
 
   // Another leader may be cutting the logs short, so copies that were reported prove nothing.
   if @stop_reason is some(reason) { return @held.give_up(MonotonicTime.distant_future(), reason) }
