@@ -45,7 +45,7 @@ That prints `1: saved` and `2: green`. In a service, call `start_flush` and `rel
 
 | When | Call |
 |-|-|
-| A write arrives | `append`, which numbers it. If that fails, the write had no effect. |
+| A write arrives | `append`, which numbers it. If that fails, the write had no effect, and its reply is dropped. `refusal` tells you beforehand. |
 | A read has its answer | `hold_read`, with the latest write that it saw, or `last()` if you don't track that |
 | A flush ends | `flush_succeeded`, or `flush_failed`, which stops the gate |
 | A replica connects, syncs or fails | `connect`, `report` or `disconnect` |
@@ -58,10 +58,10 @@ That prints `1: saved` and `2: green`. In a service, call `start_flush` and `rel
 - **Flushes.** One runs at a time, and writes gather behind it. A `FlushPolicy` can delay one to gather more, and limits its size (4 MiB unless you say otherwise).
 - **A write's reply waits only for that write.** If it reveals what earlier writes did, as a counter's new value does, append with `none` for the reply, and pass the reply to `hold_read`.
 
-Elections, sending the log and checking that a replica's log matches this one are your job, and the gate believes what you report. So is shedding load: it sets no limit on what it holds, and `held_replies()`, `queued_bytes()` and `last() - safe_through()` show the backlog.
+Elections, sending the log and checking that a replica's log matches this one are your job, and the gate believes what you report. If `report` fails, `disconnect` that replica, or the same report will count once the log is that long. Shedding load is your job too: the gate sets no limit on what it holds, and `held_replies()`, `queued_bytes()` and `last() - safe_through()` show the backlog.
 
 ### Restarting
-Give `Gate.resume` a `Takeover` with a new term, the log's last position, and the most that any write in the log may have asked for. The gate appends your marker, and shows none of the recovered writes until that's safe. It doesn't save its groups, so you have to.
+Give `Gate.resume` a `Takeover` with a new term, the log's last position, and the most that any write in the log may have asked for. The gate appends your marker, and shows none of the recovered writes until that's safe. The term has to be new even if the leader is the same. A gate doesn't save its groups, so you have to.
 
 | When the node stopped | `members` | `Takeover.incoming` |
 |-|-|-|
@@ -73,6 +73,10 @@ In the second case the gate counts both groups from the start. Don't call `begin
 What you save has to match the log. So record a change just after `begin_change` accepts it, and its end just after `finish_change` or `cancel_change`, before any other write. An entry in the log itself does that, since a change waits for a majority of both groups to have the first write after it began.
 
 Pass the same requirement even if the group has shrunk below it, or is doing so. The marker then waits for as many copies and zones as both groups have, since a write that asked for more was safe before the change could begin. The gate can't check the groups that you pass, so never pass a smaller one to get around lost replicas.
+
+If you record changes in the log, ask for `majority`, and take care over how they end:
+- **Shut no replica down until the entry that ends the change is safe.** A restart before then needs both groups. That entry also carries every earlier write to the group that's left, even a local-only one. So if this node is leaving, take no local-only write after it.
+- **Don't cancel a resumed change until a `majority` write is safe on the new gate,** unless you know that no earlier gate finished it. One may have, and then answered callers on the new group alone, before its entry reached a disk. `cancel_change` doesn't check.
 
 ## What's proved
 Replies:
@@ -105,11 +109,12 @@ Stopping and restarting:
 - They're about the copies that were reported, and not what's really on a disk.
 - They trust a `Takeover` and the groups that come with it. Nothing checks that its term is new, or that its requirement and groups are the ones that the log had.
 - A local flush promises only this node's disk. A change doesn't wait for the new group to have a local-only write that was made during it.
+- A canceled change isn't handed back. Nothing checks that the old group has what callers were promised.
 
 ## What's only tested
 - Which reason a refusal gives, the order of the replies in one `release`, and the default flush policy.
 - That a change can finish while some new members are still behind.
-- That any replica that could be elected during a change has the writes that were promised a majority.
+- That any replica that could be elected during a change has the writes that were promised a majority. That test has no restart or lost disk.
 - That a promise made by one gate is handed over by a later one, through several restarts and changes.
 
 The tests run the gate beside a plain model, with varied flush policies, stops, failed flushes and restarts in the middle of changes. They also run it in a service whose callers, disk and replicas run at the same time. test/load.sh runs 1.2 million writes and as many reads. With three members, a write and a read of it took about 0.2 µs together, and under 2 µs in an outage that held millions of replies, at roughly 170 bytes each (bench/main.stet).

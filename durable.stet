@@ -37,7 +37,8 @@ pub const majority: Requirement = Requirement { majority: true }
 pub const two_zones: Requirement = Requirement { zones: 2 }
 
 // Tells a gate's sessions and flushes from those of earlier gates for the same log, so each has to
-// have a new one. A leader's term will do. `Gate.new` uses 0.
+// have a new one. A leader's term will do only if it never resumes twice in one, as it might after
+// a failed flush. `Gate.new` uses 0.
 pub type Term = Int where it >= 1
 
 // How to carry on with a log. Nobody knows whether its last writes were ever safe, so the gate
@@ -424,7 +425,7 @@ pub fn Gate.flush_succeeded(edit self, id: FlushId) fails NotRunning {
 }
 
 // Stops the gate. After a failed sync, the system may have dropped the data and yet let the next
-// sync succeed, so trying again proves nothing. Recover the log, and make a new gate.
+// sync succeed, so trying again proves nothing. Recover the log, and resume it in a new term.
 pub fn Gate.flush_failed(edit self, id: FlushId) fails NotRunning {
   claim succeeds == (old @batcher.running == id)
   claim if succeeds { @stop_reason == (old @stop_reason else :flush_failed) }
@@ -481,7 +482,8 @@ pub fn Gate.disconnect(edit self, session: Session) {
 }
 
 // Records that a replica has every write of this log up to `through` on disk. A report is ignored
-// if its session has ended.
+// if its session has ended. If this fails, the replica has some other log, so `disconnect` it, or
+// the same report will be believed once this log is that long.
 pub fn Gate.report(edit self, session: Session, through: Position) fails NotAppended {
   spec is_believed = (old @cluster).is_current(session) and through <= old @ledger.last
 
@@ -562,7 +564,8 @@ pub fn Gate.can_finish_change(self) -> Bool {
     and @ledger.is_handed_over(change.incoming, @cluster.progress)
 }
 
-// Leaves only the new group. Don't shut the old replicas down until this has succeeded.
+// Leaves only the new group. Don't shut the old replicas down until this has succeeded and your
+// record of that is safe, since a restart before then would need them.
 pub fn Gate.finish_change(edit self) fails BadChange {
   claim succeeds == (old self).can_finish_change()
   claim if fails { identical(self, old self) }
@@ -591,7 +594,8 @@ pub fn Gate.finish_change(edit self) fails BadChange {
   @cluster.end_change(change.incoming)
 }
 
-// Goes back to the old group, as when the new replicas have failed.
+// Goes back to the old group, as when the new replicas have failed. It waits for no copies, so
+// don't cancel a resumed change that an earlier gate may have finished (see README.md).
 pub fn Gate.cancel_change(edit self) fails BadChange {
   claim succeeds == (@stop_reason is none and old @cluster.change is not none)
   claim if succeeds {
