@@ -84,6 +84,55 @@ test "a replica can't vouch for writes that haven't been made" {
   expect sent(edit gate) == ""
 }
 
+test "a report from beyond the log doesn't count when it's repeated, though the log has grown" {
+  var gate = three_nodes()
+  write(edit gate, "ann", majority)
+  east = gate.connect("east2")
+  expect gate.report(east, 2) fails NotAppended { position: 2, last: 1 }
+  write(edit gate, "bo", majority)
+  flush_all(edit gate)
+  expect gate.report(east, 2) succeeds
+  expect sent(edit gate) == ""
+  gate.report(gate.connect("west1"), 2)
+  expect sent(edit gate) == "ann:ok bo:ok"
+}
+
+test "after a report from beyond the log, a replica's copies don't count until it connects again" {
+  var gate = three_nodes()
+  write(edit gate, "ann", majority)
+  flush_all(edit gate)
+  east = gate.connect("east2")
+  gate.report(east, 1)
+  expect gate.report(east, 5) fails NotAppended { position: 5, last: 1 }
+  expect sent(edit gate) == ""
+  gate.report(gate.connect("east2"), 1)
+  expect sent(edit gate) == "ann:ok"
+}
+
+test "a write that's safe stays so after a report from beyond the log" {
+  var gate = three_nodes()
+  write(edit gate, "ann", majority)
+  flush_all(edit gate)
+  east = gate.connect("east2")
+  gate.report(east, 1)
+  expect sent(edit gate) == "ann:ok"
+  expect gate.report(east, 5) fails NotAppended { position: 5, last: 1 }
+  gate.hold_read(1, reply_to("reader", 1h))
+  expect sent(edit gate) == "reader:ok"
+}
+
+test "a report from beyond the log does nothing on a session that has ended" {
+  var gate = three_nodes()
+  first = gate.connect("east2")
+  second = gate.connect("east2")
+  write(edit gate, "ann", majority)
+  flush_all(edit gate)
+  expect gate.report(first, 9) succeeds
+  expect sent(edit gate) == ""
+  gate.report(second, 1)
+  expect sent(edit gate) == "ann:ok"
+}
+
 test "a timeout is an unknown outcome, and no second answer follows it" {
   var gate = three_nodes()
   write(edit gate, "ann", local_flush, 2s)
