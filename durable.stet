@@ -488,6 +488,10 @@ pub fn Gate.report(edit self, session: Session, through: Position) fails NotAppe
   spec is_believed = (old @cluster).is_current(session) and through <= old @ledger.last
 
   claim fails == ((old @cluster).is_current(session) and through > old @ledger.last)
+
+  // A connection that has claimed a write that doesn't exist vouches for nothing, now or later.
+  claim if fails { @cluster.has_ended(session) and not @cluster.counts_copy(session.replica, 1) }
+
   claim every name: Text {
     every position: Position {
       @cluster.counts_copy(name, position)

@@ -2,8 +2,8 @@
 // each step. The model calls none of the package's code.
 
 import durable {
-  FlushId, FlushPolicy, Gate, Group, NotRunning, Outcome, Position, Reason, Refusal, Replica, Reply,
-  Requirement, Session, Takeover,
+  FlushId, FlushPolicy, Gate, Group, NotAppended, NotRunning, Outcome, Position, Reason, Refusal,
+  Replica, Reply, Requirement, Session, Takeover,
 }
 import random
 
@@ -30,7 +30,8 @@ type Step =
   | connect(Node)
   | disconnect(Node)
   | report(Node, Few)
-  | report_on_old_session(Few)
+  | report_beyond_the_log(Node, Few)
+  | report_on_old_session(Few, Few)  // Which session, and how far beyond the log's end.
   | begin_change([Bool; 5])
   | finish_change
   | cancel_change
@@ -395,9 +396,14 @@ fn Pair.run(edit self, step: Step) {
         @model.on_disk[node] = max(@model.on_disk[node], @position(back))
       }
     }
-    :report_on_old_session(back) => if @old_sessions.get(@old_sessions.size - 1 - back)
+    :report_beyond_the_log(node, ahead) => if @sessions.get(node) is some(session) {
+      expect @gate.report(session, @model.last() + 1 + ahead) fails NotAppended { .. }
+      @end_session(node)
+    }
+    :report_on_old_session(back, ahead) => if @old_sessions.get(@old_sessions.size - 1 - back)
         is some(session) {
       @gate.report(session, @position(0))
+      @gate.report(session, @position(0) + ahead)
     }
     :begin_change(chosen) =>
       @begin_change(List.filled_by(5, node => Node(node)).filter(node => chosen[node]))
@@ -450,7 +456,7 @@ fn likely_step(edit rng: random.Rng) -> Step {
   few = Few(rng.below(4))
   size = Few(rng.below(4))
   timeout = Few(rng.below(4))
-  match rng.below(31) {
+  match rng.below(32) {
     0..=1 => :append(true, false, 0, 0, size, timeout)
     2..=3 => :append(few == 0, true, 0, 0, size, if few == 1 { none } else { timeout })
     4 => :append(false, node == 0, few, Few(rng.below(4)), size, timeout)
@@ -459,11 +465,12 @@ fn likely_step(edit rng: random.Rng) -> Step {
     10..=11 => :end_flush
     12 => if few == 0 { :connect(node) } else { :disconnect(node) }
     13..=20 => :report(node, few / 2)
-    21 => :report_on_old_session(few)
+    21 => :report_on_old_session(few, size)
     22 => :begin_change(likely_members(edit rng))
     23 => if few == 0 { :cancel_change } else { :finish_change }
     24 => :wait
     25 => :end_old_flush(few < 2)
+    26 => :report_beyond_the_log(node, few)
     else => :release
   }
 }
