@@ -58,7 +58,7 @@ That prints `1: saved` and `2: green`. In a service, call `start_flush` and `rel
 - **Flushes.** One runs at a time, and writes gather behind it. A `FlushPolicy` can delay one to gather more, and limits its size (4 MiB unless you say otherwise).
 - **A write's reply waits only for that write.** If it reveals what earlier writes did, as a counter's new value does, append with `none` for the reply, and pass the reply to `hold_read`.
 
-Elections, sending the log and checking that a replica's log matches this one are your job, and the gate believes what you report. If `report` fails, `disconnect` that replica, or the same report will count once the log is that long. Shedding load is your job too: the gate sets no limit on what it holds, and `held_replies()`, `queued_bytes()` and `last() - safe_through()` show the backlog.
+Elections, sending the log and checking that a replica's log matches this one are your job, and the gate believes what you report. A report from beyond the end of the log shows that the replica has some other log, so it fails and ends that session, as `disconnect` would. Mend that replica's log before you `connect` it again. Shedding load is your job too: the gate sets no limit on what it holds, and `held_replies()`, `queued_bytes()` and `last() - safe_through()` show the backlog.
 
 ### Restarting
 Give `Gate.resume` a `Takeover` with a new term, the log's last position, and the most that any write in the log may have asked for. The gate appends your marker, and shows none of the recovered writes until that's safe. The term has to be new even if the leader is the same. A gate doesn't save its groups, so you have to.
@@ -94,6 +94,7 @@ Flushes:
 
 Copies and groups:
 - A copy counts only by the running flush's success, or a report on the replica's current session. Connecting or disconnecting forgets that replica's copies and no other's, and a session that has ended never counts again.
+- A report on a current session fails exactly if it's from beyond the end of the log. That ends the session, and forgets that replica's copies and no other's. A report on a session that has ended does nothing.
 - Exactly the other members of either group can connect, and replicas that have left are forgotten.
 - A change begins exactly if the gate is running, no other is under way, and no write is waiting for more than the new group has.
 - A change finishes only if a majority of both groups have the writes from before it and the first one since, and the new group meets the requirement of each write that's safe, as far as its size allows. A running gate can finish it once it has those majorities and every new member has caught up.

@@ -156,7 +156,7 @@ pub type Gate<Caller: Owned, Answer: Owned> {
   }
 
   // A session ends, or a copy is forgotten, only by a method that says whose.
-  claim every pub method except [connect, disconnect, finish_change, cancel_change] {
+  claim every pub method except [connect, disconnect, report, finish_change, cancel_change] {
     (every session: Session {
       @cluster.is_current(session) == (old @cluster).is_current(session)
     })
@@ -482,28 +482,36 @@ pub fn Gate.disconnect(edit self, session: Session) {
 }
 
 // Records that a replica has every write of this log up to `through` on disk. A report is ignored
-// if its session has ended. If this fails, the replica has some other log, so `disconnect` it, or
-// the same report will be believed once this log is that long.
+// if its session has ended. One from beyond the end of the log fails, and ends its session as
+// `disconnect` would.
 pub fn Gate.report(edit self, session: Session, through: Position) fails NotAppended {
-  spec is_believed = (old @cluster).is_current(session) and through <= old @ledger.last
-
   claim fails == ((old @cluster).is_current(session) and through > old @ledger.last)
 
   // A connection that has claimed a write that doesn't exist vouches for nothing, now or later.
-  claim if fails { @cluster.has_ended(session) and not @cluster.counts_copy(session.replica, 1) }
+  claim if fails {
+    @cluster.has_ended(session) and not @cluster.counts_copy(session.replica, 1)
+  }
 
-  claim every name: Text {
-    every position: Position {
-      @cluster.counts_copy(name, position)
-        == ((old @cluster).counts_copy(name, position)
-          or (is_believed and name == session.replica and position <= through))
+  claim if not (old @cluster).is_current(session) { identical(self, old self) }
+  claim every other: Text {
+    other == session.replica or @cluster.remembers(other, old @cluster)
+  }
+
+  claim if succeeds and (old @cluster).is_current(session) {
+    @cluster.is_current(session) and every position: Position {
+      @cluster.counts_copy(session.replica, position)
+        == (position <= through or (old @cluster).counts_copy(session.replica, position))
     }
   }
 
   if not @cluster.is_current(session) { return }
 
-  // The replica has some other log, and believing it would vouch for writes that it never saw.
-  if through > @last() { fail NotAppended { position: through, last: @last() } }
+  // The replica has some other log, so none of its reports is about this one's writes.
+  if through > @last() {
+    @disconnect(session)
+    fail NotAppended { position: through, last: @last() }
+  }
+
   @cluster.record_report(session, through)
 }
 
