@@ -539,6 +539,48 @@ test "a change that was resumed can be canceled" {
   expect sent(edit gate) == "reader:ok"
 }
 
+// Resumes a log of 2 writes, whose marker is write 3, with the group a, b and c in one zone.
+fn resumed_after_two(incoming: Str?) -> TestGate {
+  takeover = Takeover {
+    term: 1,
+    last: 2,
+    marker: ['m'],
+    requirement: majority,
+    incoming: incoming.map(names => one_zone(names)),
+  }
+
+  Gate.resume("a", one_zone("a b c"), takeover, at(0s))
+}
+
+fn one_zone(names: Str) -> Group {
+  Group.new(names.words().map(name => Replica { name, zone: "east" }))
+}
+
+test "a resumed change can't be canceled until release has found the marker safe" {
+  var gate = resumed_after_two("x y z")
+  expect gate.cancel_change() fails :not_caught_up
+  expect gate.is_changing()
+
+  flush_all(edit gate)
+  report_all(edit gate, "b", 3)
+  expect sent(edit gate) == "" and gate.cancel_change() fails :not_caught_up
+
+  sessions = [gate.connect("x"), gate.connect("y")]
+  for session in sessions { gate.report(session, 3) }
+  expect gate.cancel_change() fails :not_caught_up
+  expect sent(edit gate) == ""
+
+  for session in sessions { gate.disconnect(session) }
+  expect gate.cancel_change() succeeds
+  expect not gate.is_changing()
+}
+
+test "a change that's begun on a resumed gate can be canceled while the marker is waiting" {
+  var gate = resumed_after_two(none)
+  gate.begin_change(one_zone("x y z"))
+  expect gate.cancel_change() succeeds
+}
+
 test "a new change can't shrink the group under recovered writes that may not be safe" {
   var gate = resumed_in("e1 e2 w1", none)
   expect gate.begin_change(group_of("e3")) fails :strands_a_write
