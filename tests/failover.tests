@@ -1,42 +1,54 @@
 // A leader that records its membership changes in the log, as README.md says to. It may be lost at
 // any moment, and each replica then knows only the groups that its own log names. Whoever could be
-// elected has to have every write that was said to be on a majority.
+// elected has to have every write that was said to be on a majority, and so does a majority of a
+// group that's left by itself.
 
-import durable { Gate, Group, Position, Replica, Reply, Requirement }
+import durable { Gate, Group, Position, Replica, Reply, Requirement, Takeover }
 import random
 
-// Node 0 is the leader.
 type Node = Int where 0 <= it < 6
 
 // The groups that are in force. There are two during a change.
 type Membership = List<List<Node>>
 
+// As in Raft, two logs that have the same term at a position agree up to there.
+data Entry { term: Int, membership: Membership }
+
+// The entry at each position, from 0.
+type Entries = List<Entry>
+
 type Service {
   gate: Gate<Position, ()>,
-  // The membership at each position, from 0.
-  log: List<Membership>,
-  on_disk: [Position; 6] = [0; 6],
-  promised: Position = 0,
+  leader: Node = 0,
+  term: Int = 0,
+  marker: Position = 0,
+  log: Entries,
+  disks: List<Entries>,
+  // The latest write of each term that was said to be on a majority.
+  promises: Map<Int, Position> = Map(),
 }
 
 fn now() -> MonotonicTime { MonotonicTime.distant_past() }
 
 fn all_nodes() -> List<Node> { List.filled_by(6, node => Node(node)) }
 
+fn some_nodes(edit rng: random.Rng) -> List<Node> { all_nodes().filter(_ => rng.below(2) == 0) }
+
 fn group_of(nodes: [Node]) -> Group {
   Group.new(nodes.map(node => Replica { name: "{node}", zone: "east" }))
 }
 
 fn Service.new() -> Service {
-  Service { gate: Gate.new("0", group_of([0, 1, 2])), log: [[[0, 1, 2]]] }
+  log: Entries = [Entry { term: 0, membership: [[0, 1, 2]] }]
+  Service { gate: Gate.new("0", group_of([0, 1, 2])), log, disks: List.filled(6, log) }
 }
 
-fn Service.membership(self) -> Membership { @log[@gate.last()] }
+fn Service.membership(self) -> Membership { @log[@gate.last()].membership }
 
 fn Service.append(edit self, requirement: Requirement, take membership: Membership) {
   reply = Reply<Position, ()> { caller: @gate.last() + 1, answer: () }
   _ = @gate.append([], requirement, if requirement.majority { reply } else { none }, now())
-  @log.push(membership)
+  @log.push(Entry { term: @term, membership })
 }
 
 fn Service.begin_change(edit self, incoming: List<Node>) {
@@ -45,64 +57,161 @@ fn Service.begin_change(edit self, incoming: List<Node>) {
   @append(durable.majority, @membership() + [incoming])
 }
 
+fn Service.finish_change(edit self) {
+  if not @gate.can_finish_change() { return }
+  @gate.finish_change()
+  @append(durable.majority, [@membership()[1]])
+}
+
 fn Service.cancel_change(edit self) {
   if not @gate.is_changing() { return }
-  @gate.cancel_change()
+  @gate.cancel_change() catch :not_caught_up {
+    expect @gate.safe_through() < @marker
+    return
+  }
+
   @append(durable.majority, [@membership()[0]])
 }
 
+fn Service.has(self, node: Node, position: Position, term: Int) -> Bool {
+  @disks[node].get(position)?.term == term
+}
+
+// Gets the leader's log onto a disk, up to a position, in place of any entries that differ.
+fn Service.save(edit self, node: Node, through: Position) {
+  var agreed = through
+  while not @has(node, agreed, @log[agreed].term) { agreed -= 1 }
+  if agreed == through { return }
+  @disks[node].truncate(agreed + 1)
+  @disks[node].extend(@log[agreed + 1..=through])
+}
+
 fn Service.sync(edit self, node: Node, behind: Int) {
-  if node == 0 {
+  if node == @leader {
     flush = @gate.start_flush(now()) else return
-    @on_disk[0] = flush.id.last
+    @save(node, flush.id.last)
     @gate.flush_succeeded(flush.id)
   } else if @membership().any(group => group.has(node)) {
-    @on_disk[node] = max(@on_disk[node], @gate.last() - behind)
-    @gate.report(@gate.connect("{node}"), @on_disk[node])
+    var through = max(@gate.last() - behind, 0)
+    @save(node, through)
+    while @log.get(through + 1) is some(next) and @has(node, through + 1, next.term) {
+      through += 1
+    }
+
+    @gate.report(@gate.connect("{node}"), through)
   }
 }
 
-// Like the demo, this finishes a change as soon as the gate allows.
-fn Service.act(edit self) {
-  if @gate.can_finish_change() {
-    @gate.finish_change()
-    @append(durable.majority, [@membership()[1]])
-  }
-
+fn Service.release(edit self) {
   for release in @gate.release(now()) {
-    if release.outcome is :safe(_) { @promised = max(@promised, release.caller) }
+    if release.outcome is :safe(_) {
+      edit latest = @promises.get_or_insert(@term, 0)
+      latest = max(latest, release.caller)
+    }
   }
 }
 
-// As in Raft, nobody votes for a node whose log is shorter than their own.
+fn Service.last_entry(self, node: Node) -> read Entry { @disks[node][@disks[node].size - 1] }
+
+fn Service.recency(self, node: Node) -> (Int, Int) { (@last_entry(node).term, @disks[node].size) }
+
+// As in Raft, nobody votes for a node whose log is behind their own.
 fn Service.could_elect(self, node: Node) -> Bool {
-  @log[@on_disk[node]].all(
-    group => 2 * group.count(voter => @on_disk[voter] <= @on_disk[node]) > group.size
-  )
+  @last_entry(node).membership
+    .all(group => 2 * group.count(voter => @recency(voter) <= @recency(node)) > group.size)
+}
+
+// The leader is lost, with all that isn't on a disk. The next one may be the same node.
+fn Service.restart(edit self, edit rng: random.Rng) {
+  @leader = rng.choice(all_nodes().filter(node => @could_elect(node))) else panic("one is ahead")
+  @term += 1
+  @log = @disks[@leader]
+  @marker = @log.size
+
+  membership = @last_entry(@leader).membership
+  takeover = Takeover {
+    term: @term,
+    last: @marker - 1,
+    marker: [],
+    requirement: durable.majority,
+    incoming: membership.get(1).map(group => group_of(group)),
+  }
+
+  @gate = Gate.resume("{@leader}", group_of(membership[0]), takeover, now())
+  @log.push(Entry { term: @term, membership })
+}
+
+fn Service.has_promises(self, node: Node) -> Bool {
+  @promises.all((term, position) => @has(node, position, term))
+}
+
+fn Service.expect_promises_kept(self) {
+  for node in all_nodes() {
+    if @could_elect(node) { expect @has_promises(node) }
+  }
+
+  if @membership() is [group] {
+    expect 2 * group.count(node => @has_promises(node)) > group.size
+  }
+}
+
+// Once the replicas catch up, a change ends, and then its last entry is safe too.
+fn Service.expect_to_settle(edit self) {
+  for _ in 0..2 {
+    for node in all_nodes() { @sync(node, 0) }
+    @finish_change()
+    @release()
+  }
+
+  expect not @gate.is_changing() and @gate.safe_through() == @gate.last()
 }
 
 test "no promise is lost with the leader, at any point in any change" (seed: u32) {
   var service = Service(), rng = random.new(seed)
   for _ in 0..200 {
     match rng.below(16) {
-      0 => service.begin_change(all_nodes().filter(_ => rng.below(2) == 0))
+      0 => service.begin_change(some_nodes(edit rng))
       1 => if rng.below(3) == 0 { service.cancel_change() }
       2 => service.append(durable.local_flush, service.membership())
       3..=4 => service.append(durable.majority, service.membership())
       else => service.sync(Node(rng.below(6)), rng.below(3))
     }
 
-    service.act()
-    for node in all_nodes() {
-      if service.could_elect(node) { expect service.on_disk[node] >= service.promised }
+    // Like the demo, this finishes a change as soon as the gate allows.
+    service.finish_change()
+    service.release()
+    service.expect_promises_kept()
+  }
+
+  service.expect_to_settle()
+}
+
+test "no promise is lost by restarts around the end of a change" (seed: u32) {
+  var service = Service(), rng = random.new(seed)
+  for _ in 0..400 {
+    was_changing = service.gate.is_changing()
+    match rng.below(24) {
+      0..=1 => service.begin_change(some_nodes(edit rng))
+      2..=4 => service.finish_change()
+      5 => service.cancel_change()
+      6 => service.append(durable.local_flush, service.membership())
+      7..=9 => service.append(durable.majority, service.membership())
+      10 => if rng.below(2) == 0 { service.restart(edit rng) }
+      else => service.sync(Node(rng.below(6)), rng.below(3))
+    }
+
+    service.release()
+    service.expect_promises_kept()
+
+    // The entry that ends a change may have reached some of the disks, or none.
+    if was_changing and not service.gate.is_changing() and rng.below(2) == 0 {
+      for _ in 0..rng.below(4) { service.sync(Node(rng.below(6)), rng.below(2)) }
+      service.release()
+      service.restart(edit rng)
+      if rng.below(2) == 0 { service.cancel_change() }
+      service.expect_promises_kept()
     }
   }
 
-  // Once the replicas catch up, the change ends, and then its last entry is safe too.
-  for _ in 0..2 {
-    for node in all_nodes() { service.sync(node, 0) }
-    service.act()
-  }
-
-  expect not service.gate.is_changing() and service.gate.safe_through() == service.gate.last()
+  service.expect_to_settle()
 }
