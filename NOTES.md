@@ -6,7 +6,6 @@
 - **Is a write still safe after a replica loses its copy?** Here it is: once a write has met its requirement, later reads don't wait for it again. A lost copy stops counting for writes that aren't safe yet.
 - **What do recovered writes wait for if the group is now too small for what they asked?** Here it's as many copies and zones as both groups have, and `Gate.resume` doesn't refuse. A group can't begin to shrink under a write that's waiting for more, so such a write was safe already. That trusts the caller to pass the groups that the log really had.
 - **Does a new group have to hold a write that asked only for a local flush?** Here it needs those from before the change, and not those made during it. So if this node is leaving the group, they may be lost when it's shut down, unless a later `majority` write is safe first. The alternative is for a node that's leaving, or has left, to refuse them or wait for a replica too.
-- **May a resumed change be canceled at once?** Here it may, so that a restart with the new replicas dead isn't stuck. But an earlier gate may have finished it without its record surviving, and the old group may lack writes that were answered since. The alternative is to refuse until a majority of both groups have the marker.
 - **Should one strict write hold up every read after a restart?** Here the marker waits for the most that any write ever asked for. So if one asked for two zones, a restart while the second is down shows nothing until it's back or replaced. The alternative is for a `Takeover` to say how much of the log is known to be safe.
 
 ## Rules that must always hold
@@ -20,6 +19,7 @@
 8. A gate that has stopped starts no flush and leaves the groups as they are, since another leader may own the log.
 9. Flushes follow the policy that the gate was given, whether it's new or resumed.
 10. Once a replica has claimed a write that doesn't exist, nothing from that connection makes any write safe.
+11. An ordinary cancel of a resumed change never goes back to a group that hasn't been given the recovered writes, with the copies that the marker asks for.
 
 ## Other rules
 - A reply that's both safe and past its deadline when `release` runs is a success. A deadline equal to the time has passed.
@@ -33,5 +33,7 @@
 - One membership change runs at a time. It can't begin while a write is waiting for more copies or zones than the new group has.
 - If the new group is too small for what an earlier write asked for, the change finishes once it has as many of those copies and zones as it can.
 - If a group that had shrunk grows again, the change waits for all that earlier writes asked for, even after a restart.
+- Once the marker is safe, a resumed change can be canceled even if replicas have been lost since.
+- A cancel that's refused gives the first reason that applies, of `not_changing`, `stopped` and `not_caught_up`.
 - A stopped gate gives every held reply an unknown outcome, even one whose copies had been reported. The reason is whatever stopped it first.
 - A stopped gate doesn't begin, finish or cancel a membership change. That's left to the gate that resumes the log.

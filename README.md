@@ -68,15 +68,20 @@ Give `Gate.resume` a `Takeover` with a new term, the log's last position, and th
 | No change was under way | The group | Leave it out |
 | `begin_change` had succeeded, and the change hadn't finished or been canceled | The old group | The new group |
 
-In the second case the gate counts both groups from the start. Don't call `begin_change` again, but go on to `finish_change` or `cancel_change`.
+In the second case the gate counts both groups from the start. Don't call `begin_change` again, but go on to `finish_change`, or cancel it as below.
 
 What you save has to match the log. So record a change just after `begin_change` accepts it, and its end just after `finish_change` or `cancel_change`, before any other write. An entry in the log itself does that, since a change waits for a majority of both groups to have the first write after it began.
 
 Pass the same requirement even if the group has shrunk below it, or is doing so. The marker then waits for as many copies and zones as both groups have, since a write that asked for more was safe before the change could begin. The gate can't check the groups that you pass, so never pass a smaller one to get around lost replicas.
 
-If you record changes in the log, ask for `majority`, and take care over how they end:
-- **Shut no replica down until the entry that ends the change is safe.** A restart before then needs both groups. That entry also carries every earlier write to the group that's left, even a local-only one. So if this node is leaving, take no local-only write after it.
-- **Don't cancel a resumed change until a `majority` write is safe on the new gate,** unless you know that no earlier gate finished it. One may have, and then answered callers on the new group alone, before its entry reached a disk. `cancel_change` doesn't check.
+If you record changes in the log, ask for `majority`, and **shut no replica down until the entry that ends the change is safe.** A restart before then needs both groups. That entry also carries every earlier write to the group that's left, even a local-only one. So if this node is leaving, take no local-only write after it.
+
+### Canceling a resumed change
+An earlier gate may have finished the change, and answered callers on the new group alone, before its record of that reached a disk. So `cancel_change` fails with `not_caught_up` until `release` has found the marker safe, which is when `safe_through()` passes `Takeover.last`. The old group has then been given every recovered write, with the copies that the marker asks for. A change that was begun on this gate can be canceled at once.
+
+If the new replicas are dead, the marker may never be safe. An operator can then use `cancel_change_risking_data_loss`, which doesn't wait. Never call it just because `cancel_change` failed.
+- **It's safe if no earlier gate finished the change,** as when the new replicas never caught up. A log with no record of a finish doesn't show that.
+- **Otherwise it can lose any write that was answered after the finish.** One that's in this node's log may be on this disk alone until the marker is safe, and one that isn't is lost. New replicas that come back may also elect a leader of their own, who lacks what the old group has saved since. So keep them from running, and keep their disks.
 
 ## What's proved
 Replies:
@@ -98,6 +103,8 @@ Copies and groups:
 - Exactly the other members of either group can connect, and replicas that have left are forgotten.
 - A change begins exactly if the gate is running, no other is under way, and no write is waiting for more than the new group has.
 - A change finishes only if a majority of both groups have the writes from before it and the first one since, and the new group meets the requirement of each write that's safe, as far as its size allows. A running gate can finish it once it has those majorities and every new member has caught up.
+- On a running gate, `cancel_change` succeeds exactly if the change was begun there or the marker is safe. So it never ends a resumed change before the old group has reported the marker, with the copies that it asks for.
+- `cancel_change_risking_data_loss` cancels any change on a running gate. Either cancel leaves just the old group, and one that fails changes nothing.
 - A write that has a majority still has a copy if any minority is lost, and one that has two zones still has a copy if any zone is.
 
 Stopping and restarting:
@@ -110,12 +117,12 @@ Stopping and restarting:
 - They're about the copies that were reported, and not what's really on a disk.
 - They trust a `Takeover` and the groups that come with it. Nothing checks that its term is new, or that its requirement and groups are the ones that the log had.
 - A local flush promises only this node's disk. A change doesn't wait for the new group to have a local-only write that was made during it.
-- A canceled change isn't handed back. Nothing checks that the old group has what callers were promised.
+- A cancel doesn't check that the old group still has the copies that it reported, and `cancel_change_risking_data_loss` doesn't check that it ever had them.
 
 ## What's only tested
 - Which reason a refusal gives, the order of the replies in one `release`, and the default flush policy.
 - That a change can finish while some new members are still behind.
-- That any replica that could be elected during a change has the writes that were promised a majority. That test has no restart or lost disk.
+- That the writes that were promised a majority are on any replica that could be elected, and on a majority of the group that a change leaves. Those tests have restarts and new leaders around the end of a change, but no lost disk.
 - That a promise made by one gate is handed over by a later one, through several restarts and changes.
 
 The tests run the gate beside a plain model, with varied flush policies, stops, failed flushes and restarts in the middle of changes. They also run it in a service whose callers, disk and replicas run at the same time. test/load.sh runs 1.2 million writes and as many reads. With three members, a write and a read of it took about 0.2 µs together, and under 2 µs in an outage that held millions of replies, at roughly 170 bytes each (bench/main.stet).

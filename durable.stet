@@ -114,6 +114,9 @@ pub type Gate<Caller: Owned, Answer: Owned> {
 
   claim if @cluster.change is some(change) { change.began_after <= @ledger.last }
 
+  // `safe_through` is always as far on as it can be, so it tells whether the marker is safe.
+  claim not @ledger.is_safe(@ledger.safe_through() + 1)
+
   // The batcher and the ledger give each write the same position.
   claim @batcher.started_through + @batcher.unflushed().size == @ledger.last
 
@@ -156,7 +159,14 @@ pub type Gate<Caller: Owned, Answer: Owned> {
   }
 
   // A session ends, or a copy is forgotten, only by a method that says whose.
-  claim every pub method except [connect, disconnect, report, finish_change, cancel_change] {
+  claim every pub method except [
+    connect,
+    disconnect,
+    report,
+    finish_change,
+    cancel_change,
+    cancel_change_risking_data_loss,
+  ] {
     (every session: Session {
       @cluster.is_current(session) == (old @cluster).is_current(session)
     })
@@ -185,9 +195,26 @@ pub type Gate<Caller: Owned, Answer: Owned> {
 
   // No promise is forgotten, and the groups change only when asked to.
   claim every pub method { @ledger.keeps_debts_of(old @ledger) }
-  claim every pub method except [begin_change, finish_change, cancel_change] {
+  claim every pub method except [
+    begin_change,
+    finish_change,
+    cancel_change,
+    cancel_change_risking_data_loss,
+  ] {
     identical(@cluster.group, old @cluster.group)
       and identical(@cluster.change, old @cluster.change)
+  }
+
+  // A resumed change and its marker both go on waiting until the old group has been given the
+  // marker, and so the recovered writes, unless the change finishes or an operator takes the risk.
+  claim every pub method except [finish_change, cancel_change_risking_data_loss] {
+    if old @cluster.change is some(change)
+        and change.is_resumed
+        and (old @ledger).waiting_for(@ledger.recovered + 1) is some(marker)
+        and not (old @cluster.group).is_met(marker, @ledger.recovered + 1, @cluster.progress) {
+      identical(@cluster.change, old @cluster.change)
+        and @ledger.waiting_for(@ledger.recovered + 1) == marker
+    }
   }
 
   // Only `release` lets a reply go.
@@ -255,7 +282,9 @@ pub fn Gate.resume(
   // A change that was under way still is.
   claim if succeeds {
     identical(result.cluster.change?.incoming, old takeover.incoming)
-      and if result.cluster.change is some(change) { change.began_after == takeover.last + 1 }
+      and if result.cluster.change is some(change) {
+        change.is_resumed and change.began_after == takeover.last + 1
+      }
   }
 
   // The marker gives up only what a group is too small for, and a later group owes even that.
@@ -274,7 +303,7 @@ pub fn Gate.resume(
   var requirement = gate.cluster.group.nearest(takeover.requirement)
   if takeover.incoming is some(incoming) { requirement = incoming.nearest(requirement) }
   _ = gate.append(take takeover.marker, requirement, none, now)
-  if take takeover.incoming is some(incoming) { gate.start_change(incoming) }
+  if take takeover.incoming is some(incoming) { gate.start_change(incoming, is_resumed: true) }
   gate
 }
 
@@ -529,6 +558,7 @@ pub fn Gate.begin_change(edit self, take incoming: Group) fails BadChange {
       and @cluster.change is some(change)
       and identical(change.incoming, old incoming)
       and change.began_after == @ledger.last
+      and not change.is_resumed
       and every position: Position {
         if @ledger.waiting_for(position) is some(requirement) {
           @ledger.owes(requirement, position)
@@ -541,14 +571,14 @@ pub fn Gate.begin_change(edit self, take incoming: Group) fails BadChange {
 
   // That write would never be safe, and would hold up every later read.
   if not @ledger.fits(incoming) { fail :strands_a_write }
-  @start_change(incoming)
+  @start_change(incoming, is_resumed: false)
 }
 
-fn Gate.start_change(edit self, take incoming: Group) {
+fn Gate.start_change(edit self, take incoming: Group, is_resumed: Bool) {
   proved require @ledger.is_within(incoming)
 
   @ledger.begin_handover()
-  @cluster.begin_change(Change { incoming, began_after: @last() })
+  @cluster.begin_change(Change { incoming, began_after: @last(), is_resumed })
 }
 
 pub fn Gate.is_changing(self) -> Bool { @cluster.change is not none }
@@ -606,17 +636,28 @@ pub fn Gate.finish_change(edit self) fails BadChange {
   @cluster.end_change(change.incoming)
 }
 
-// Goes back to the old group, as when the new replicas have failed. It waits for no copies, so
-// don't cancel a resumed change that an earlier gate may have finished (see README.md).
+// Goes back to the old group, as when the new replicas have failed. An earlier gate may have
+// finished a resumed change, and answered callers on the new group alone. So that kind can't be
+// canceled until `release` has found the marker safe, which gives the old group those writes.
 pub fn Gate.cancel_change(edit self) fails BadChange {
+  claim succeeds
+    == (@stop_reason is none
+      and old @cluster.change is some(change)
+      and (not change.is_resumed or (old @ledger).is_safe(@ledger.recovered + 1)))
+  claim if succeeds { @has_gone_back(old self) } else { identical(self, old self) }
+
+  change = @cluster.change else fail :not_changing
+  if @stop_reason is not none { fail :stopped }
+  if change.is_resumed and @safe_through() <= @ledger.recovered { fail :not_caught_up }
+  @cluster.end_change(@cluster.group)
+}
+
+// Cancels a change without waiting for the marker, for an operator whose new replicas are gone for
+// good. If an earlier gate finished the change, this can lose writes that callers were told are
+// saved (see README.md).
+pub fn Gate.cancel_change_risking_data_loss(edit self) fails BadChange {
   claim succeeds == (@stop_reason is none and old @cluster.change is not none)
-  claim if succeeds {
-    identical(@cluster.group, old @cluster.group)
-      and @cluster.change is none
-      and @cluster.forgets_only_leavers(old @cluster)
-  } else {
-    identical(self, old self)
-  }
+  claim if succeeds { @has_gone_back(old self) } else { identical(self, old self) }
 
   if not @is_changing() { fail :not_changing }
   if @stop_reason is not none { fail :stopped }
@@ -695,6 +736,13 @@ pub spec fn Gate.is_safe(self, ticket: Ticket) -> Bool {
   } else {
     @ledger.is_safe(ticket.position)
   }
+}
+
+// Only the old group is left, and it has the sessions and copies that it had.
+pub spec fn Gate.has_gone_back(self, before: Gate<Caller, Answer>) -> Bool {
+  identical(@cluster.group, before.cluster.group)
+    and @cluster.change is none
+    and @cluster.forgets_only_leavers(before.cluster)
 }
 
 // The gate has just this term, group and policy. It's running, its disk is free, and it counts no

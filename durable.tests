@@ -530,12 +530,12 @@ test "after a restart in a change that keeps two zones, both groups need them" {
   expect sent(edit gate) == "reader:ok" and gate.can_finish_change()
 }
 
-test "a change that was resumed can be canceled" {
+test "an operator can cancel a resumed change that would have shrunk the group" {
   var gate = resumed_in("e1 e2 w1", "e3")
   flush_all(edit gate)
   report_all(edit gate, "e2", 41)
   expect sent(edit gate) == ""
-  gate.cancel_change()
+  gate.cancel_change_risking_data_loss()
   expect sent(edit gate) == "reader:ok"
 }
 
@@ -575,8 +575,29 @@ test "a resumed change can't be canceled until release has found the marker safe
   expect not gate.is_changing()
 }
 
+test "an operator can cancel a resumed change whose new replicas are dead" {
+  var gate = resumed_after_two("x y z")
+  gate.hold_read(2, reply_to("reader", 1h))
+  flush_all(edit gate)
+  report_all(edit gate, "b", 3)
+  expect sent(edit gate) == ""
+
+  gate.cancel_change_risking_data_loss()
+  expect sent(edit gate) == "reader:ok" and gate.connect("x") fails :not_a_member("x")
+  expect gate.cancel_change_risking_data_loss() fails :not_changing
+}
+
+test "a stopped gate doesn't cancel a resumed change, even for an operator" {
+  var gate = resumed_after_two("x y z")
+  gate.stop()
+  expect gate.cancel_change() fails :stopped
+  expect gate.cancel_change_risking_data_loss() fails :stopped
+  expect gate.is_changing()
+}
+
 test "a change that's begun on a resumed gate can be canceled while the marker is waiting" {
-  var gate = resumed_after_two(none)
+  var gate = resumed_after_two(each(none, some("p q r")))
+  if gate.is_changing() { gate.cancel_change_risking_data_loss() }
   gate.begin_change(one_zone("x y z"))
   expect gate.cancel_change() succeeds
 }

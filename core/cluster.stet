@@ -19,8 +19,12 @@ pub BadReplica is Shown {
   }
 }
 
-// A move to another group. `began_after` was the latest write when it began.
-pub data Change { incoming: Group, began_after: Position }
+// A move to another group.
+pub data Change {
+  incoming: Group,
+  began_after: Position,  // The latest write when it began.
+  is_resumed: Bool,       // It came with a takeover, so an earlier gate may have finished it.
+}
 
 pub type Cluster {
   pub readonly term: Int,

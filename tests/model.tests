@@ -35,6 +35,7 @@ type Step =
   | begin_change([Bool; 5])
   | finish_change
   | cancel_change
+  | cancel_change_risking_data_loss
   | wait
   | release
   | stop
@@ -58,6 +59,7 @@ type Model {
   on_disk: List<Int> = [0, 0, 0, 0, 0],
   groups: List<List<Node>> = [[0, 1, 2]],  // There are two during a change.
   change_began_after: Int = 0,
+  is_change_resumed: Bool = false,
   stop_reason: Reason? = none,
 }
 
@@ -270,6 +272,7 @@ fn Pair.restart(edit self, extra: Requirement, lost: Few, policy: Policy) {
     queue: [Queued { bytes: ['m'], arrived: @now }],
     groups: @model.groups,
     change_began_after: writes.size + 1,
+    is_change_resumed: true,
   }
 }
 
@@ -337,6 +340,20 @@ fn Pair.begin_change(edit self, incoming: List<Node>) {
   @gate.begin_change(group_of(incoming))
   @model.groups.push(incoming)
   @model.change_began_after = @model.last()
+  @model.is_change_resumed = false
+}
+
+fn Pair.cancel_change(edit self) {
+  if @model.groups.size == 1 {
+    expect @gate.cancel_change() fails :not_changing
+  } else if @model.stop_reason is not none {
+    expect @gate.cancel_change() fails :stopped
+  } else if @model.is_change_resumed and not @model.writes[@model.recovered].is_safe {
+    expect @gate.cancel_change() fails :not_caught_up
+  } else {
+    @gate.cancel_change()
+    @drop_group(1)
+  }
 }
 
 fn Pair.drop_group(edit self, at: Int) {
@@ -413,11 +430,12 @@ fn Pair.run(edit self, step: Step) {
     } else {
       expect @gate.finish_change() fails _
     }
-    :cancel_change => if @model.groups.size == 2 and @model.stop_reason is none {
-      @gate.cancel_change()
+    :cancel_change => @cancel_change()
+    :cancel_change_risking_data_loss => if @model.groups.size == 2 and @model.stop_reason is none {
+      @gate.cancel_change_risking_data_loss()
       @drop_group(1)
     } else {
-      expect @gate.cancel_change() fails _
+      expect @gate.cancel_change_risking_data_loss() fails _
     }
     :wait => @now += 1
     :release => @release()
@@ -467,7 +485,10 @@ fn likely_step(edit rng: random.Rng) -> Step {
     13..=20 => :report(node, few / 2)
     21 => :report_on_old_session(few, size)
     22 => :begin_change(likely_members(edit rng))
-    23 => if few == 0 { :cancel_change } else { :finish_change }
+    23 => match few {
+      0 => if size == 0 { :cancel_change_risking_data_loss } else { :cancel_change }
+      else => :finish_change
+    }
     24 => :wait
     25 => :end_old_flush(few < 2)
     26 => :report_beyond_the_log(node, few)
