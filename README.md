@@ -123,6 +123,7 @@ Stopping and restarting:
 - Which reason a refusal gives, the order of the replies in one `release`, and the default flush policy.
 - That a change can finish while some new members are still behind.
 - That the writes that were promised a majority are on any replica that could be elected, and on a majority of the group that a change leaves. Those tests have restarts and new leaders around the end of a change, but no lost disk.
+- That `cancel_change_risking_data_loss` loses none of those writes if no earlier gate finished the change.
 - That a promise made by one gate is handed over by a later one, through several restarts and changes.
 
 The tests run the gate beside a plain model, with varied flush policies, stops, failed flushes and restarts in the middle of changes. They also run it in a service whose callers, disk and replicas run at the same time. test/load.sh runs 1.2 million writes and as many reads. With three members, a write and a read of it took about 0.2 µs together, and under 2 µs in an outage that held millions of replies, at roughly 170 bytes each (bench/main.stet).

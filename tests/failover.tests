@@ -26,6 +26,7 @@ type Service {
   disks: List<Entries>,
   // The latest write of each term that was said to be on a majority.
   promises: Map<Int, Position> = Map(),
+  finished_changes: List<Membership> = [],
 }
 
 fn now() -> MonotonicTime { MonotonicTime.distant_past() }
@@ -60,6 +61,7 @@ fn Service.begin_change(edit self, incoming: List<Node>) {
 fn Service.finish_change(edit self) {
   if not @gate.can_finish_change() { return }
   @gate.finish_change()
+  @finished_changes.push(@membership())
   @append(durable.majority, [@membership()[1]])
 }
 
@@ -70,6 +72,13 @@ fn Service.cancel_change(edit self) {
     return
   }
 
+  @append(durable.majority, [@membership()[0]])
+}
+
+// An operator who takes the risk only where README.md says that it's safe.
+fn Service.force_cancel(edit self) {
+  if not @gate.is_changing() or @finished_changes.has(@membership()) { return }
+  @gate.cancel_change_risking_data_loss()
   @append(durable.majority, [@membership()[0]])
 }
 
@@ -190,13 +199,14 @@ test "no promise is lost by restarts around the end of a change" (seed: u32) {
   var service = Service(), rng = random.new(seed)
   for _ in 0..400 {
     was_changing = service.gate.is_changing()
-    match rng.below(24) {
+    match rng.below(25) {
       0..=1 => service.begin_change(some_nodes(edit rng))
       2..=4 => service.finish_change()
       5 => service.cancel_change()
       6 => service.append(durable.local_flush, service.membership())
       7..=9 => service.append(durable.majority, service.membership())
       10 => if rng.below(2) == 0 { service.restart(edit rng) }
+      11 => if rng.below(2) == 0 { service.force_cancel() }
       else => service.sync(Node(rng.below(6)), rng.below(3))
     }
 
