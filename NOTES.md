@@ -1,12 +1,7 @@
 # Notes
 
 ## Open questions
-- **Does a membership change affect every requirement?** The spec only says that a majority is needed in both groups. Here a count of copies or of zones is needed in both too, so that it still holds whichever group is left. A local flush needs only the local disk.
-- **Which writes did a read see?** Here it's every write up to a position that the caller names, since a later write may be built on an earlier one. Each has to meet its own requirement, so a read of a local-only write doesn't wait for replicas.
-- **Is a write still safe after a replica loses its copy?** Here it is: once a write has met its requirement, later reads don't wait for it again. A lost copy stops counting for writes that aren't safe yet.
-- **What do recovered writes wait for if the group is now too small for what they asked?** Here it's as many copies and zones as both groups have, and `Gate.resume` doesn't refuse. A group can't begin to shrink under a write that's waiting for more, so such a write was safe already. That trusts the caller to pass the groups that the log really had.
-- **Does a new group have to hold a write that asked only for a local flush?** Here it needs those from before the change, and not those made during it. So if this node is leaving the group, they may be lost when it's shut down, unless a later `majority` write is safe first. The alternative is for a node that's leaving, or has left, to refuse them or wait for a replica too.
-- **Should one strict write hold up every read after a restart?** Here the marker waits for the most that any write ever asked for. So if one asked for two zones, a restart while the second is down shows nothing until it's back or replaced. The alternative is for a `Takeover` to say how much of the log is known to be safe.
+None.
 
 ## Rules that must always hold
 1. Nobody is told that a write is saved before the copies that it asked for are on disk.
@@ -22,6 +17,12 @@
 11. An ordinary cancel of a resumed change never goes back to a group that hasn't been given the recovered writes, with the copies that the marker asks for.
 
 ## Other rules
+- During a change, a count of copies or of zones is needed in both groups, so that it holds whichever is left.
+- A read waits for every write up to the position that it names. Each has to meet its own requirement, so a read of only local-only writes doesn't wait for replicas.
+- A write that's safe stays safe, even if a replica then loses its copy. A lost copy stops counting for writes that aren't safe yet.
+- The marker waits for as much of the takeover's requirement as both groups can give, and the recovered writes wait for the marker. So if any write asked for two zones, a restart while the second is down shows none of them until it's back or replaced.
+- The gate trusts the groups that it's given, and `Gate.resume` doesn't refuse one that's too small for the takeover's requirement.
+- A local-only write made during a change promises only this node's disk. The new group needs those from before the change, and not these, so they may be lost if this node leaves and is shut down.
 - A reply that's both safe and past its deadline when `release` runs is a success. A deadline equal to the time has passed.
 - A read that times out is unknown too, and its data is dropped.
 - A write that has timed out is still flushed and replicated.
