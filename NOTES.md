@@ -6,21 +6,27 @@ None.
 ## Rules that must always hold
 1. Nobody is told that a write is saved before the copies that it asked for are on disk.
 2. While the membership is changing, a majority means a majority of the old group and of the new one, even across a restart.
-3. Nobody is shown data before every write that they saw is safe, even if that write's own caller has timed out.
+3. No answer leaves until every write that it saw, directly or through other writes, is safe, even if one of those has no reply or its caller has timed out.
 4. A caller whose time runs out is told that the outcome is unknown, and never that it succeeded or failed.
-5. Every caller gets exactly one answer, and gets it as soon as it's safe.
+5. Every caller gets exactly one answer, and on a running gate gets it at the first release after its own copies and all that it saw are safe, whatever else is stuck.
 6. A copy that was lost, or a flush that failed, is never counted.
 7. The old group isn't let go until the new one holds what callers were promised, and a majority of both have the log's record of the change.
 8. A gate that has stopped starts no flush and leaves the groups as they are, since another leader may own the log.
 9. Flushes follow the policy that the gate was given, whether it's new or resumed.
 10. Once a replica has claimed a write that doesn't exist, nothing from that connection makes any write safe.
 11. An ordinary cancel of a resumed change never goes back to a group that hasn't been given the recovered writes, with the copies that the marker asks for.
+12. Held replies don't slow down the calls that don't free them, however long their chains are, and what the gate keeps about what was seen doesn't pile up in a healthy run.
 
 ## Other rules
 - During a change, a count of copies or of zones is needed in both groups, so that it holds whichever is left.
-- A read waits for every write up to the position that it names. Each has to meet its own requirement, so a read of only local-only writes doesn't wait for replicas.
+- An answer saw every write up to some position, and any number of single writes. Each has to meet its own requirement, so a read of only local-only writes doesn't wait for replicas.
+- What a write saw holds up only replies. The write is flushed, becomes safe and counts in a membership change by its own requirement alone.
+- A write that names one that isn't in the log yet is refused, and so is a takeover that's known to be safe beyond the end of its log. Any other reason for refusing comes first.
+- A read that names several positions beyond the end of the log fails with the highest. Its ticket, if it's held, has the highest position that it named.
+- In one release, safe writes that share a requirement come in the log's order, and safe reads in the order of their tickets.
 - A write that's safe stays safe, even if a replica then loses its copy. A lost copy stops counting for writes that aren't safe yet.
-- The marker waits for as much of the takeover's requirement as both groups can give, and the recovered writes wait for the marker. So if any write asked for two zones, a restart while the second is down shows none of them until it's back or replaced.
+- The marker waits for as much of the takeover's requirement as both groups can give, and the recovered writes that aren't known to be safe wait for the marker, however they're named. So if any write asked for two zones, a restart while the second is down shows none of those until it's back or replaced.
+- The gate trusts the position that a takeover is known to be safe through. The marker, and finishing or canceling a resumed change, wait for no less because of it.
 - The gate trusts the groups that it's given, and `Gate.resume` doesn't refuse one that's too small for the takeover's requirement.
 - A local-only write made during a change promises only this node's disk. The new group needs those from before the change, and not these, so they may be lost if this node leaves and is shut down.
 - A reply that's both safe and past its deadline when `release` runs is a success. A deadline equal to the time has passed.
