@@ -51,10 +51,18 @@ pub data Takeover {
   // The new group, if `begin_change` had succeeded and that change hadn't finished or been
   // canceled.
   incoming: Group? = none,
+  // The writes up to here don't wait for the marker. It's trusted, so pass only what an earlier
+  // gate's `safe_through()` gave, and only if this log has the very same writes (see README.md).
+  safe_through: Position = 0,
 }
 
-// Why a write wasn't taken. It's certain to have had no effect.
-pub type Refusal = asks_for_no_copy | group_too_small | out_of_positions | stopped
+// Why a write or a takeover wasn't taken. It's certain to have had no effect.
+pub type Refusal =
+  | asks_for_no_copy
+  | group_too_small
+  | out_of_positions
+  | stopped
+  | safe_beyond_the_log
 
 pub Refusal is Shown {
   fn text(self) -> Text {
@@ -63,6 +71,7 @@ pub Refusal is Shown {
       :group_too_small => "the requirement asks for more copies or zones than the group has"
       :out_of_positions => "the log has no positions left"
       :stopped => "the gate has stopped"
+      :safe_beyond_the_log => "the log is said to be safe beyond its end"
     }
   }
 }
@@ -141,6 +150,7 @@ pub type Gate<Caller: Owned, Answer: Owned> {
       and @cluster.term == old @cluster.term
       and @cluster.local == old @cluster.local
       and @ledger.recovered == old @ledger.recovered
+      and @ledger.known_safe == old @ledger.known_safe
   }
 
   // Only a report or a flush adds a copy, and a session that has ended never counts again.
@@ -250,7 +260,7 @@ pub fn Gate.new(
   claim result.starts_afresh(0, local, old members, policy)
   claim result.ledger.last == 0 and result.cluster.change is none
 
-  Gate.starting_after(0, 0, local, members, policy)
+  Gate.starting_after(0, 0, 0, local, members, policy)
 }
 
 // A gate for a log that has writes already, as after a restart or an election. If a membership
@@ -267,17 +277,25 @@ pub fn Gate.resume(
   now: MonotonicTime,
   policy: FlushPolicy = FlushPolicy {},
 ) -> Gate<Caller, Answer> fails Refusal {
-  claim fails == (takeover.requirement == Requirement {} or takeover.last == Int.max_value())
+  claim fails
+    == (takeover.requirement == Requirement {}
+      or takeover.last == Int.max_value()
+      or takeover.safe_through > takeover.last)
   claim if succeeds {
     result.starts_afresh(takeover.term, local, old members, policy)
       and result.ledger.last == takeover.last + 1
       and result.batcher.unflushed() == [old takeover.marker]
       and result.batcher.due_times() == [now + policy.max_delay]
-      and every position in 1..=takeover.last { not result.ledger.is_safe(position) }
+      and result.safe_through() == takeover.safe_through
+      and every position in 1..=takeover.last {
+        result.ledger.is_safe(position) == (position <= takeover.safe_through)
+      }
   }
 
-  // The recovered writes wait for the marker, and for nothing less.
-  claim if succeeds { result.ledger.recovered == takeover.last }
+  // The other recovered writes wait for the marker, and for nothing less.
+  claim if succeeds {
+    result.ledger.recovered == takeover.last and result.ledger.known_safe == takeover.safe_through
+  }
 
   // A change that was under way still is.
   claim if succeeds {
@@ -296,8 +314,12 @@ pub fn Gate.resume(
       }
   }
 
-  var gate =
-    Gate<Caller, Answer>.starting_after(takeover.last, takeover.term, local, members, policy)
+  if takeover.requirement == Requirement {} { fail :asks_for_no_copy }
+  if takeover.safe_through > takeover.last { fail :safe_beyond_the_log }
+
+  var gate = Gate<Caller, Answer>.starting_after(
+    takeover.last, takeover.safe_through, takeover.term, local, members, policy,
+  )
   gate.ledger.owe_recovered(takeover.requirement)
 
   var requirement = gate.cluster.group.nearest(takeover.requirement)
@@ -309,15 +331,18 @@ pub fn Gate.resume(
 
 fn Gate.starting_after(
   last: Position,
+  known_safe: Position,
   term: Int,
   local: Str,
   take members: Group,
   policy: FlushPolicy,
 ) -> Gate<Caller, Answer> {
+  proved require known_safe <= last
+
   Gate {
     cluster: Cluster.new(term, local, members),
     batcher: Batcher.new(policy, term, last),
-    ledger: Ledger.new(last),
+    ledger: Ledger.new(last, known_safe),
     held: Held.new(),
   }
 }

@@ -653,3 +653,41 @@ test "the first reason for stopping is the one that's given" {
   gate.flush_failed(flush.id)
   expect sent(edit gate) == "ann:stopped"
 }
+
+// Resumes a log of 5 writes, whose marker is write 6.
+fn resumed_safe_through(
+  safe_through: Position,
+  requirement: Requirement,
+  incoming: Group? = none,
+) -> TestGate {
+  takeover = Takeover { term: 1, last: 5, marker: ['m'], requirement, incoming, safe_through }
+  Gate.resume("east1", group_of("east1 east2 west1"), takeover, at(0s))
+}
+
+test "recovered writes that are known to be safe are shown at once, and the others wait" {
+  var gate = resumed_safe_through(3, two_zones)
+  expect gate.last() == 6 and gate.safe_through() == 3
+  gate.hold_read(3, reply_to("saw3", 1h))
+  gate.hold_read(4, reply_to("saw4", 1h))
+  expect sent(edit gate) == "saw3:ok"
+
+  flush_all(edit gate)
+  report_all(edit gate, "east2", 6)
+  report_all(edit gate, "west1", 5)
+  expect sent(edit gate) == "" and gate.safe_through() == 3
+  report_all(edit gate, "west1", 6)
+  expect sent(edit gate) == "saw4:ok" and gate.safe_through() == 6
+}
+
+test "a log can't be known to be safe beyond its end" {
+  expect resumed_safe_through(6, two_zones) fails :safe_beyond_the_log
+  expect resumed_safe_through(6, Requirement {}) fails :asks_for_no_copy
+}
+
+test "a resumed change waits for the marker, even if the whole log is known to be safe" {
+  var gate = resumed_safe_through(5, majority, group_of("x y z"))
+  gate.hold_read(5, reply_to("reader", 1h))
+  expect sent(edit gate) == "reader:ok"
+  expect gate.cancel_change() fails :not_caught_up
+  expect gate.finish_change() fails :not_caught_up
+}

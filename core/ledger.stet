@@ -17,13 +17,14 @@ type Lane {
 pub type Ledger {
   // The writes up to here were in the log already. They're safe once the next one is.
   pub readonly recovered: Position,
+  pub readonly known_safe: Position,  // But those up to here are safe from the start.
   pub readonly last: Position,
   // What each write after window_after is waiting for, or none once it's safe.
   window_after: Position,
   window: Deque<Requirement?> = Deque(),
   lanes: Map<Requirement, Lane> = Map(),
 } where last == window_after + window.size
-  claim @recovered <= @window_after
+  claim @known_safe <= @recovered <= @window_after
 
   // Every write that's waiting is in the part of its lane that `advance` looks at.
   claim every _, lane in @lanes { lane.latest <= @last }
@@ -40,8 +41,10 @@ pub type Ledger {
     if lane.met_through < lane.latest { @waiting_for(lane.latest) == requirement }
   }
 
-pub fn Ledger.new(recovered: Position) -> Ledger {
-  Ledger { recovered, last: recovered, window_after: recovered }
+pub fn Ledger.new(recovered: Position, known_safe: Position = 0) -> Ledger {
+  proved require known_safe <= recovered
+
+  Ledger { recovered, known_safe, last: recovered, window_after: recovered }
 }
 
 // Makes the recovered writes ones that a new group has to have, with the copies of this
@@ -57,7 +60,7 @@ pub fn Ledger.safe_through(self) -> Position {
   claim result <= @last
   claim every position in 1..=result { @is_safe(position) }
 
-  if @window_after > @recovered { @window_after } else { 0 }
+  if @window_after > @recovered { @window_after } else { @known_safe }
 }
 
 pub fn Ledger.add(edit self, requirement: Requirement) -> Position {
@@ -76,7 +79,7 @@ pub fn Ledger.add(edit self, requirement: Requirement) -> Position {
 
 // Marks the writes whose requirements are now met as safe, and returns their positions.
 pub fn Ledger.advance(edit self, cluster: Cluster) -> List<Position> {
-  claim @last == old @last and @recovered == old @recovered
+  claim @last == old @last and @recovered == old @recovered and @known_safe == old @known_safe
   claim @safe_through() == @last or not @is_safe(@safe_through() + 1)
 
   // A write stops waiting exactly if its requirement is met.
@@ -280,9 +283,10 @@ pub spec fn Ledger.is_within(self, group: Group) -> Bool {
   }
 }
 
-// A recovered write is as safe as the first one that was added.
+// A recovered write that isn't known to be safe is as safe as the first one that was added.
 pub spec fn Ledger.is_safe(self, position: Int) -> Bool {
-  max(position, @recovered + 1) <= @last and @waiting_for(max(position, @recovered + 1)) is none
+  deciding = max(position, @recovered + 1)
+  position <= @known_safe or (deciding <= @last and @waiting_for(deciding) is none)
 }
 
 // Whether a new group has to have a write, with the copies of this requirement.

@@ -39,8 +39,9 @@ type Step =
   | wait
   | release
   | stop
-  // A requirement's four parts, how many writes that aren't safe are lost, and the next policy.
-  | restart(Bool, Bool, Few, Few, Few, Policy)
+  // A requirement's four parts, how many writes that aren't safe are lost, the next policy, and
+  // how far behind the saved `safe_through()` is, if there is one.
+  | restart(Bool, Bool, Few, Few, Few, Policy, Few?)
 
 data Write { requirement: Requirement, is_safe: Bool = false }
 data Waiter { caller: Int, position: Int, is_read: Bool, deadline: Int }
@@ -52,6 +53,7 @@ type Model {
   // for, and whether it has ever had that.
   writes: List<Write> = [],
   recovered: Int = 0,
+  known_safe: Int = 0,
   recovered_asked: Requirement = Requirement {},
   waiters: List<Waiter> = [],
   queue: List<Queued> = [],
@@ -94,8 +96,10 @@ fn Model.is_met_in(self, group: [Node], requirement: Requirement, position: Int)
     and (not requirement.majority or 2 * holders.size > group.size)
 }
 
-// A recovered write waits for the marker after it.
-fn Model.is_safe(self, position: Int) -> Bool { @writes[max(position - 1, @recovered)].is_safe }
+// A recovered write waits for the marker after it, unless it's known to be safe.
+fn Model.is_safe(self, position: Int) -> Bool {
+  position <= @known_safe or @writes[max(position - 1, @recovered)].is_safe
+}
 
 fn Model.is_safe_through(self, position: Int) -> Bool {
   for each_write in 1..=position {
@@ -234,13 +238,13 @@ fn Pair.new(recovered: Few, policy: Policy) -> Pair {
   }
 
   for _ in 0..recovered { pair.append(durable.majority, 0, none) }
-  if recovered > 0 { pair.restart(Requirement {}, 0, policy) }
+  if recovered > 0 { pair.restart(Requirement {}, 0, policy, none) }
   pair
 }
 
 // Crashes, and resumes the log as README.md says to. The takeover asks for `extra` too, as a caller
 // would who doesn't know just what the log's writes asked for.
-fn Pair.restart(edit self, extra: Requirement, lost: Few, policy: Policy) {
+fn Pair.restart(edit self, extra: Requirement, lost: Few, policy: Policy, behind: Few?) {
   var writes = copy @model.writes
   for _ in 0..lost {
     if writes.last()?.is_safe == false { _ = writes.pop() }
@@ -252,21 +256,25 @@ fn Pair.restart(edit self, extra: Requirement, lost: Few, policy: Policy) {
   for node in @sessions.keys() { @end_session(node) }
   @old_flush = @model.flush else @old_flush
   @term += 1
+  known_safe = behind.map(count => max(@gate.safe_through() - count, 0)) else 0
   takeover = Takeover {
     term: @term,
     last: writes.size,
     marker: ['m'],
     requirement,
     incoming: @model.groups.get(1).map(group => group_of(group)),
+    safe_through: known_safe,
   }
 
   @gate = Gate.resume("0", group_of(@model.groups[0]), takeover, at_second(@now), policy.for_gate())
+  expect @gate.safe_through() == known_safe
 
   var marker = requirement
   for group in @model.groups { marker = cut_down(marker, group) }
   @model = Model {
     policy,
     recovered: writes.size,
+    known_safe,
     recovered_asked: requirement,
     writes: writes + [Write { requirement: marker }],
     queue: [Queued { bytes: ['m'], arrived: @now }],
@@ -443,8 +451,8 @@ fn Pair.run(edit self, step: Step) {
       @gate.stop()
       @model.stop_reason = @model.stop_reason else :stopped
     }
-    :restart(local, majority, copies, zones, lost, policy) =>
-      @restart(Requirement { local, majority, copies, zones }, lost, policy)
+    :restart(local, majority, copies, zones, lost, policy, behind) =>
+      @restart(Requirement { local, majority, copies, zones }, lost, policy, behind)
   }
 
   expect @gate.stop_reason == @model.stop_reason
@@ -521,6 +529,7 @@ test "a gate agrees with the model through restarts" (policies: [Policy; 8], see
     }
 
     for _ in 0..rng.below(5) { pair.run(likely_step(edit rng)) }
-    pair.restart(Requirement {}, Few(rng.below(4)), policy)
+    behind = Few.of(rng.below(6))
+    pair.restart(Requirement {}, Few(rng.below(4)), policy, behind)
   }
 }
