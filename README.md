@@ -61,7 +61,7 @@ That prints `1: saved` and `2: green`. In a service, call `start_flush` and `rel
 Elections, sending the log and checking that a replica's log matches this one are your job, and the gate believes what you report. A report from beyond the end of the log shows that the replica has some other log, so it fails and ends that session, as `disconnect` would. Mend that replica's log before you `connect` it again. Shedding load is your job too: the gate sets no limit on what it holds, and `held_replies()`, `queued_bytes()` and `last() - safe_through()` show the backlog.
 
 ### Restarting
-Give `Gate.resume` a `Takeover` with a new term, the log's last position, and the most that any write in the log may have asked for. The gate appends your marker, and shows none of the recovered writes until that's safe. The term has to be new even if the leader is the same. A gate doesn't save its groups, so you have to.
+Give `Gate.resume` a `Takeover` with a new term, the log's last position, and the most that any write in the log may have asked for. The gate appends your marker, and shows none of the recovered writes until that's safe, unless they're known to be safe, as below. The term has to be new even if the leader is the same. A gate doesn't save its groups, so you have to.
 
 | When the node stopped | `members` | `Takeover.incoming` |
 |-|-|-|
@@ -75,6 +75,16 @@ What you save has to match the log. So record a change just after `begin_change`
 Pass the same requirement even if the group has shrunk below it, or is doing so. The marker then waits for as many copies and zones as both groups have, since a write that asked for more was safe before the change could begin. The gate can't check the groups that you pass, so never pass a smaller one to get around lost replicas.
 
 If you record changes in the log, ask for `majority`, and **shut no replica down until the entry that ends the change is safe.** A restart before then needs both groups. That entry also carries every earlier write to the group that's left, even a local-only one. So if this node is leaving, take no local-only write after it.
+
+### What's known to be safe
+`Takeover.safe_through` lets reads go on while the marker waits, as it may all through an outage. The writes up to there are safe from the start. The gate trusts you, so a wrong position shows data that can still be lost. Leaving it out is always safe.
+
+- **Save `safe_through()` now and then, with the term of the log's entry there,** or whatever else tells that entry from any other. An old value is still good, and only makes more reads wait. Never use `last()`, a flush's end, a replica's report or the latest write that was answered, since earlier writes may still be waiting.
+- **Pass it only if the log that you resume has the very same writes up to there.** In Raft, that's so if the entry at that position has the term that you saved. Otherwise pass an older saved position that passes this check, or 0.
+- **Check most carefully when another node takes over.** It may use the old leader's position, but a local-only write was safe on the old leader's disk alone. So the new log may end before that position, or have other writes there that were never safe. Even the same node's log may be shorter, since a majority needn't include its disk.
+- **Don't cut a position down to fit, or keep one for later without its term.** One beyond the end of the log is refused with `safe_beyond_the_log`, but once the log has grown past it, the gate can't tell that it was about other writes.
+
+The marker waits for as much as ever, and so does finishing or canceling a resumed change. The takeover's requirement still has to cover the writes that are known to be safe, since a new group owes their copies too.
 
 ### Canceling a resumed change
 An earlier gate may have finished the change, and answered callers on the new group alone, before its record of that reached a disk. So `cancel_change` fails with `not_caught_up` until `release` has found the marker safe, which is when `safe_through()` passes `Takeover.last`. The old group has then been given every recovered write, with the copies that the marker asks for. A change that was begun on this gate can be canceled at once.

@@ -12,7 +12,7 @@ type Node = Int where 0 <= it < 6
 type Membership = List<List<Node>>
 
 // As in Raft, two logs that have the same term at a position agree up to there.
-data Entry { term: Int, membership: Membership }
+data Entry { term: Int, membership: Membership, needs_majority: Bool = true }
 
 // The entry at each position, from 0.
 type Entries = List<Entry>
@@ -27,6 +27,8 @@ type Service {
   // The latest write of each term that was said to be on a majority.
   promises: Map<Int, Position> = Map(),
   finished_changes: List<Membership> = [],
+  // Each `safe_through()` that a gate has given, with the term of the entry there.
+  saved: Set<(Position, Int)> = Set(),
 }
 
 fn now() -> MonotonicTime { MonotonicTime.distant_past() }
@@ -49,7 +51,7 @@ fn Service.membership(self) -> Membership { @log[@gate.last()].membership }
 fn Service.append(edit self, requirement: Requirement, take membership: Membership) {
   reply = Reply<Position, ()> { caller: @gate.last() + 1, answer: () }
   _ = @gate.append([], requirement, if requirement.majority { reply } else { none }, now())
-  @log.push(Entry { term: @term, membership })
+  @log.push(Entry { term: @term, membership, needs_majority: requirement.majority })
 }
 
 fn Service.begin_change(edit self, incoming: List<Node>) {
@@ -113,11 +115,21 @@ fn Service.sync(edit self, node: Node, behind: Int) {
 
 fn Service.release(edit self) {
   for release in @gate.release(now()) {
-    if release.outcome is :safe(_) {
-      edit latest = @promises.get_or_insert(@term, 0)
-      latest = max(latest, release.caller)
-    }
+    if release.outcome is :safe(_) { @promise(release.caller) }
   }
+
+  @saved.add((@gate.safe_through(), @log[@gate.safe_through()].term))
+}
+
+fn Service.promise(edit self, position: Position) {
+  edit latest = @promises.get_or_insert(@log[position].term, 0)
+  latest = max(latest, position)
+}
+
+// As README.md says, a saved position counts only if the leader's log has the same entry there.
+fn Service.known_safe(self) -> Position {
+  @saved.filter(((position, term)) => @has(@leader, position, term)).map(saved => saved.0).max()
+    else 0
 }
 
 fn Service.last_entry(self, node: Node) -> read Entry { @disks[node][@disks[node].size - 1] }
@@ -144,10 +156,16 @@ fn Service.restart(edit self, edit rng: random.Rng) {
     marker: [],
     requirement: durable.majority,
     incoming: membership.get(1).map(group => group_of(group)),
+    safe_through: @known_safe(),
   }
 
   @gate = Gate.resume("{@leader}", group_of(membership[0]), takeover, now())
   @log.push(Entry { term: @term, membership })
+
+  // Readers are shown these at once, which is as much of a promise as a write's own reply.
+  for position in 1..=@gate.safe_through() {
+    if @log[position].needs_majority { @promise(position) }
+  }
 }
 
 fn Service.has_promises(self, node: Node) -> Bool {
