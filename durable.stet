@@ -10,6 +10,7 @@ must only panic explicitly
 
 import ./core/batcher { Batcher }
 import ./core/cluster { Change, Cluster }
+import ./core/dependencies { Dependencies }
 import ./core/group
 import ./core/held { Held, is_handed_back }
 import ./core/ledger { Ledger }
@@ -27,6 +28,7 @@ pub type NotRunning = batcher.NotRunning
 pub type Session = cluster.Session
 pub type BadReplica = cluster.BadReplica
 pub type Reply<Caller: Owned, Answer: Owned> = held.Reply<Caller, Answer>
+pub type Seen = dependencies.Seen
 pub type Ticket = held.Ticket
 pub type Release<Caller: Owned, Answer: Owned> = held.Release<Caller, Answer>
 pub type Outcome<Answer: Owned> = held.Outcome<Answer>
@@ -105,6 +107,7 @@ pub type Gate<Caller: Owned, Answer: Owned> {
   batcher: Batcher,
   ledger: Ledger,
   held: Held<Caller, Answer>,
+  dependencies: Dependencies,
   reads_taken: Size = 0,
   pub readonly stop_reason: Reason? = none,
 }
@@ -344,6 +347,7 @@ fn Gate.starting_after(
     batcher: Batcher.new(policy, term, last),
     ledger: Ledger.new(last, known_safe),
     held: Held.new(),
+    dependencies: Dependencies.new(),
   }
 }
 
@@ -431,6 +435,18 @@ pub fn Gate.hold_read(
   @reads_taken += 1
   ticket = Ticket { position: saw, read_number: @reads_taken }
   @held.put(ticket, reply)
+  ticket
+}
+
+// Like `hold_read`, but the reply waits only for the writes in `saw`, so it can get past one that's
+// stuck. Its ticket has the latest position that `saw` names.
+pub fn Gate.hold_read_of(
+  edit self,
+  take saw: Seen,
+  take reply: Reply<Caller, Answer>,
+) -> ignorable Ticket fails NotAppended {
+  ticket = @hold_read(saw.latest(), reply)
+  @dependencies.add(ticket, saw, @ledger)
   ticket
 }
 
@@ -726,11 +742,18 @@ pub fn Gate.release(edit self, now: MonotonicTime) -> List<Release<Caller, Answe
   claim @stop_reason is not none or not @ledger.is_safe(@safe_through() + 1)
 
   // Another leader may be cutting the logs short, so copies that were reported prove nothing.
-  if @stop_reason is some(reason) { return @held.give_up(MonotonicTime.distant_future(), reason) }
+  if @stop_reason is some(reason) { return @give_up(MonotonicTime.distant_future(), reason) }
 
   newly_safe = @ledger.advance(@cluster)
-  var releases = @held.release_safe(newly_safe, @ledger.safe_through())
-  releases.append(@held.give_up(now, :timed_out))
+  reads = @dependencies.advance(newly_safe, @ledger)
+  var releases = @held.release_safe(newly_safe, @ledger.safe_through(), reads)
+  releases.append(@give_up(now, :timed_out))
+  releases
+}
+
+fn Gate.give_up(edit self, time: MonotonicTime, reason: Reason) -> List<Release<Caller, Answer>> {
+  releases = @held.give_up(time, reason)
+  for release in releases { @dependencies.forget(release.ticket) }
   releases
 }
 

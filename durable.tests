@@ -691,3 +691,56 @@ test "a resumed change waits for the marker, even if the whole log is known to b
   expect gate.cancel_change() fails :not_caught_up
   expect gate.finish_change() fails :not_caught_up
 }
+
+fn read_of(edit gate: TestGate, caller: Str, saw: Seen, timeout: Duration = 1h) {
+  gate.hold_read_of(saw, reply_to(caller, timeout))
+}
+
+fn singles(writes: [Position]) -> Seen { Seen { writes } }
+
+test "a read waits for what it says that it saw, and for nothing else" {
+  var gate = three_nodes()
+  write(edit gate, "1", two_zones)
+  write(edit gate, "2", majority)
+  write(edit gate, "3", majority)
+  flush_all(edit gate)
+  report_all(edit gate, "east2", 3)
+  read_of(edit gate, "P", singles([3, 2, 0, 3]))
+  read_of(edit gate, "Q", Seen { through: 2 })
+  read_of(edit gate, "R", singles([1, 3]))
+  read_of(edit gate, "S", Seen {})
+  expect sent(edit gate) == "2:ok 3:ok S:ok P:ok" and gate.safe_through() == 0
+
+  report_all(edit gate, "west1", 1)
+  expect sent(edit gate) == "1:ok Q:ok R:ok" and gate.safe_through() == 3
+}
+
+test "a read of writes that are safe already leaves at the next release, past one that's stuck" {
+  var gate = three_nodes()
+  write(edit gate, "1", two_zones)
+  write(edit gate, "2", local_flush)
+  flush_all(edit gate)
+  expect sent(edit gate) == "2:ok"
+  read_of(edit gate, "P", singles([2]))
+  expect gate.held_replies() == 2 and sent(edit gate) == "P:ok"
+}
+
+test "a read that names any position beyond the log fails, and isn't held" {
+  var gate = three_nodes()
+  write(edit gate, "1", majority)
+  write(edit gate, "2", majority)
+  saw = each(singles([1, 3]), singles([3, 1]), Seen { through: 3, writes: [1] })
+  expect read_of(edit gate, "P", saw) fails NotAppended { position: 3, last: 2 }
+  expect gate.held_replies() == 2
+}
+
+test "nothing is kept of a read that has timed out, or was given to a stopped gate" {
+  var gate = three_nodes()
+  write(edit gate, "1", two_zones)
+  read_of(edit gate, "P", each(singles([1]), Seen { through: 1 }), 1s)
+  expect sent(edit gate, 1s) == "P:timed_out" and gate.dependencies.waits.is_empty()
+
+  gate.stop()
+  read_of(edit gate, "Q", each(singles([1]), Seen {}), 2h)
+  expect sent(edit gate, 1s) == "1:stopped Q:stopped" and gate.dependencies.waits.is_empty()
+}

@@ -86,18 +86,20 @@ pub fn Held.first_deadline(self) -> MonotonicTime? {
   (try @by_deadline.first()).key.0
 }
 
-// Releases the replies of these writes, and then the reads that saw nothing after `through`.
+// Releases the replies of these writes, then the reads that saw nothing after `through`, and then
+// any of `reads` that are left.
 pub fn Held.release_safe(
   edit self,
   writes: [Position],
   through: Position,
+  reads: [Ticket],
 ) -> List<Release<Caller, Answer>> {
   claim is_handed_back(old @replies, @replies, result)
   claim every release in result {
-    release.outcome is :safe(_) and is_covered(release.ticket, writes, through)
+    release.outcome is :safe(_) and is_covered(release.ticket, writes, through, reads)
   }
 
-  claim every ticket, _ in @replies { not is_covered(ticket, writes, through) }
+  claim every ticket, _ in @replies { not is_covered(ticket, writes, through, reads) }
   claim terminates
 
   var releases = List<Release<Caller, Answer>>()
@@ -115,6 +117,11 @@ pub fn Held.release_safe(
     invariant every done in writes { not @replies.has(Ticket { position: done }) }
 
     reply = @remove(ticket) else panic("every read has a reply")
+    releases.push(Release { caller: reply.caller, ticket, outcome: :safe(reply.answer) })
+  }
+
+  for ticket in reads {
+    reply = @remove(ticket) else continue
     releases.push(Release { caller: reply.caller, ticket, outcome: :safe(reply.answer) })
   }
 
@@ -165,8 +172,14 @@ pub spec fn is_handed_back<Caller: Owned, Answer: Owned>(
     }
 }
 
-pub spec fn is_covered(ticket: Ticket, writes: [Position], through: Position) -> Bool {
-  if ticket.is_read() { ticket.position <= through } else { writes.has(ticket.position) }
+pub spec fn is_covered(
+  ticket: Ticket,
+  writes: [Position],
+  through: Position,
+  reads: [Ticket],
+) -> Bool {
+  reads.has(ticket)
+    or if ticket.is_read() { ticket.position <= through } else { writes.has(ticket.position) }
 }
 
 pub spec fn is_late<Caller: Owned, Answer: Owned>(

@@ -63,6 +63,13 @@ pub fn Ledger.safe_through(self) -> Position {
   if @window_after > @recovered { @window_after } else { @known_safe }
 }
 
+pub fn Ledger.has_found_safe(self, position: Position) -> Bool {
+  claim result == @is_safe(position)
+
+  if position <= @window_after { return position <= @safe_through() }
+  position <= @last and @window[position - @window_after - 1] is none
+}
+
 pub fn Ledger.add(edit self, requirement: Requirement) -> Position {
   require @last < Int.max_value()
 

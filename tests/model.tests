@@ -3,7 +3,7 @@
 
 import durable {
   FlushId, FlushPolicy, Gate, Group, NotAppended, NotRunning, Outcome, Position, Reason, Refusal,
-  Replica, Reply, Requirement, Session, Takeover,
+  Replica, Reply, Requirement, Seen, Session, Takeover,
 }
 import random
 
@@ -15,6 +15,10 @@ type Small = Int where 1 <= it <= 6
 // A flush policy, whose delay is in seconds. A limit that's none is left at its default.
 data Policy { delay: Few, bytes: Small?, writes: Small? }
 
+// What an answer saw. Each number counts back from the end of the log, and -1 is beyond it.
+type Back = Int where -1 <= it <= 8
+data Saw { through: Back?, writes: List<Back> }
+
 const zone_of: List<Text> = ["east", "east", "west", "west", "north"]
 const longest_wait = 9  // In seconds. No timeout or delay is longer.
 
@@ -23,6 +27,7 @@ type Step =
   // The requirement's four parts, the write's size and a reply's timeout.
   | append(Bool, Bool, Few, Few, Few, Few?)
   | hold_read(Few, Few)
+  | hold_read_of(Saw, Few)
   | start_flush
   | end_flush
   | fail_flush
@@ -44,7 +49,9 @@ type Step =
   | restart(Bool, Bool, Few, Few, Few, Policy, Few?)
 
 data Write { requirement: Requirement, is_safe: Bool = false }
-data Waiter { caller: Int, position: Int, is_read: Bool, deadline: Int }
+
+// A waiter needs its own write, or each write that it read.
+data Waiter { caller: Int, needs: List<Int>, deadline: Int }
 data Queued { bytes: List<u8>, arrived: Int }
 
 type Model {
@@ -167,13 +174,7 @@ fn Model.release(edit self, now: Int) -> List<(Int, Outcome<Int>)> {
 
   var answered = List<(Int, Outcome<Int>)>(), left = List<Waiter>()
   for waiter in @waiters {
-    is_safe = if waiter.is_read {
-      @is_safe_through(waiter.position)
-    } else {
-      @is_safe(waiter.position)
-    }
-
-    if is_safe {
+    if waiter.needs.all(position => @is_safe(position)) {
       answered.push((waiter.caller, :safe(-waiter.caller)))
     } else if now >= waiter.deadline {
       answered.push((waiter.caller, :unknown(:timed_out)))
@@ -284,12 +285,33 @@ fn Pair.restart(edit self, extra: Requirement, lost: Few, policy: Policy, behind
   }
 }
 
-fn Pair.position(self, back: Few) -> Position { max(@model.last() - back, 0) }
+fn Pair.position(self, back: Back) -> Position { max(@model.last() - back, 0) }
 
-fn Pair.new_reply(edit self, position: Int, is_read: Bool, timeout: Few) -> Reply<Int, Int> {
+fn Pair.seen(self, saw: Saw) -> Seen {
+  Seen {
+    through: saw.through.map(back => @position(back)) else 0,
+    writes: saw.writes.map(back => @position(back)),
+  }
+}
+
+fn writes_in(seen: Seen) -> List<Int> {
+  List.filled_by(seen.through, at => at + 1)
+    + seen.writes.filter(write => write != 0).map(write => Int(write))
+}
+
+fn Pair.hold_read_of(edit self, seen: Seen, timeout: Few) {
+  if writes_in(seen).any(write => write > @model.last()) {
+    expect @gate.hold_read_of(seen, Reply { caller: 0, answer: 0 }) fails NotAppended { .. }
+    return
+  }
+
+  @gate.hold_read_of(seen, @new_reply(writes_in(seen), timeout))
+}
+
+fn Pair.new_reply(edit self, needs: List<Int>, timeout: Few) -> Reply<Int, Int> {
   @callers += 1
   deadline = @now + timeout * timeout
-  @model.waiters.push(Waiter { caller: @callers, position, is_read, deadline })
+  @model.waiters.push(Waiter { caller: @callers, needs, deadline })
   Reply { caller: @callers, answer: -@callers, deadline: at_second(deadline) }
 }
 
@@ -304,7 +326,7 @@ fn Pair.append(edit self, requirement: Requirement, size: Few, timeout: Few?) {
   @model.writes.push(Write { requirement })
   bytes = List.filled(size, u8.wrap(@model.last()))
   @model.queue.push(Queued { bytes, arrived: @now })
-  reply = if timeout is some(time) { some(@new_reply(@model.last(), false, time)) } else { none }
+  reply = if timeout is some(time) { some(@new_reply([@model.last()], time)) } else { none }
   expect @gate.append(bytes, requirement, reply, at_second(@now)) == @model.last()
 }
 
@@ -388,9 +410,10 @@ fn Pair.run(edit self, step: Step) {
     :append(local, majority, copies, zones, size, timeout) =>
       @append(Requirement { local, majority, copies, zones }, size, timeout)
     :hold_read(back, timeout) => {
-      reply = @new_reply(@position(back), true, timeout)
+      reply = @new_reply(writes_in(Seen { through: @position(back) }), timeout)
       @gate.hold_read(@position(back), reply)
     }
+    :hold_read_of(saw, timeout) => @hold_read_of(@seen(saw), timeout)
     :start_flush => @start_flush()
     :end_flush => if @model.flush.take() is some(id) {
       @gate.flush_succeeded(id)
@@ -476,13 +499,22 @@ fn likely_members(edit rng: random.Rng) -> [Bool; 5] {
   chosen
 }
 
+fn likely_saw(edit rng: random.Rng) -> Saw {
+  var saw = Saw { through: Back.of(rng.below(30)), writes: [] }
+  for _ in 0..rng.below(4) {
+    saw.writes.push(if rng.below(40) == 0 { -1 } else { Back(rng.below(9)) })
+  }
+
+  saw
+}
+
 // Generated steps seldom get a write to a majority, so these are weighted toward progress.
 fn likely_step(edit rng: random.Rng) -> Step {
   node = Node(rng.below(5))
   few = Few(rng.below(4))
   size = Few(rng.below(4))
   timeout = Few(rng.below(4))
-  match rng.below(32) {
+  match rng.below(35) {
     0..=1 => :append(true, false, 0, 0, size, timeout)
     2..=3 => :append(few == 0, true, 0, 0, size, if few == 1 { none } else { timeout })
     4 => :append(false, node == 0, few, Few(rng.below(4)), size, timeout)
@@ -500,6 +532,7 @@ fn likely_step(edit rng: random.Rng) -> Step {
     24 => :wait
     25 => :end_old_flush(few < 2)
     26 => :report_beyond_the_log(node, few)
+    27..=29 => :hold_read_of(likely_saw(edit rng), timeout)
     else => :release
   }
 }
