@@ -64,6 +64,7 @@ pub type Refusal =
   | group_too_small
   | out_of_positions
   | stopped
+  | saw_beyond_the_log
   | safe_beyond_the_log
 
 pub Refusal is Shown {
@@ -73,6 +74,7 @@ pub Refusal is Shown {
       :group_too_small => "the requirement asks for more copies or zones than the group has"
       :out_of_positions => "the log has no positions left"
       :stopped => "the gate has stopped"
+      :saw_beyond_the_log => "the write is said to have seen one that isn't in the log"
       :safe_beyond_the_log => "the log is said to be safe beyond its end"
     }
   }
@@ -371,13 +373,14 @@ pub fn Gate.queued_bytes(self) -> Int {
 }
 
 // Why `append` would refuse a write, if it would.
-pub fn Gate.refusal(self, requirement: Requirement) -> Refusal? {
+pub fn Gate.refusal(self, requirement: Requirement, saw: Seen = Seen {}) -> Refusal? {
   claim (result is none)
     == (@stop_reason is none
       and (requirement.local or requirement.majority or requirement.copies + requirement.zones > 0)
       and @cluster.group.can_meet(requirement)
       and (if @cluster.change is some(change) { change.incoming.can_meet(requirement) })
-      and @ledger.last < Int.max_value())
+      and @ledger.last < Int.max_value()
+      and saw.is_within(@ledger.last))
 
   if @stop_reason is not none { return :stopped }
   if requirement == Requirement {} { return :asks_for_no_copy }
@@ -385,18 +388,23 @@ pub fn Gate.refusal(self, requirement: Requirement) -> Refusal? {
   // It would never be safe, and would hold up every later read.
   if not @cluster.can_meet(requirement) { return :group_too_small }
   if @last() == Int.max_value() { return :out_of_positions }
+  if saw.latest() > @last() { return :saw_beyond_the_log }
   none
 }
 
 // Queues a write for the next flush, holds its reply if it has one, and returns its position.
+//
+// If the write was worked out from earlier ones, as an increment is, name them in `saw`. Its reply
+// then waits for them too, and so does whatever sees this write, even if it has no reply.
 pub fn Gate.append(
   edit self,
   take write: List<u8>,
   requirement: Requirement,
   take reply: Reply<Caller, Answer>?,
   now: MonotonicTime,
+  take saw: Seen = Seen {},
 ) -> Position fails Refusal {
-  claim fails == ((old self).refusal(requirement) is not none)
+  claim fails == ((old self).refusal(requirement, old saw) is not none)
   claim if fails { identical(self, old self) }
   claim if succeeds {
     result == old @ledger.last + 1
@@ -407,11 +415,12 @@ pub fn Gate.append(
       and identical(@held.replies.get(Ticket { position: result }), old reply)
   }
 
-  if @refusal(requirement) is some(refusal) { fail refusal }
+  if @refusal(requirement, saw) is some(refusal) { fail refusal }
 
   position = @ledger.add(requirement)
   @batcher.add(write, now)
   if take reply is some(waiting) { @held.put(Ticket { position }, waiting) }
+  @dependencies.add(Ticket { position }, saw, @ledger)
   position
 }
 
@@ -438,8 +447,9 @@ pub fn Gate.hold_read(
   ticket
 }
 
-// Like `hold_read`, but the reply waits only for the writes in `saw`, so it can get past one that's
-// stuck. Its ticket has the latest position that `saw` names.
+// Like `hold_read`, but the reply waits only for the writes in `saw`, and for what those saw in
+// turn. So it can get past a write that's stuck. Its ticket has the latest position that `saw`
+// names.
 pub fn Gate.hold_read_of(
   edit self,
   take saw: Seen,
@@ -745,8 +755,8 @@ pub fn Gate.release(edit self, now: MonotonicTime) -> List<Release<Caller, Answe
   if @stop_reason is some(reason) { return @give_up(MonotonicTime.distant_future(), reason) }
 
   newly_safe = @ledger.advance(@cluster)
-  reads = @dependencies.advance(newly_safe, @ledger)
-  var releases = @held.release_safe(newly_safe, @ledger.safe_through(), reads)
+  ready = @dependencies.advance(newly_safe, @ledger)
+  var releases = @held.release_safe(ready.writes, @ledger.safe_through(), ready.reads)
   releases.append(@give_up(now, :timed_out))
   releases
 }

@@ -744,3 +744,114 @@ test "nothing is kept of a read that has timed out, or was given to a stopped ga
   read_of(edit gate, "Q", each(singles([1]), Seen {}), 2h)
   expect sent(edit gate, 1s) == "1:stopped Q:stopped" and gate.dependencies.waits.is_empty()
 }
+
+fn write_on(
+  edit gate: TestGate,
+  saw: Seen,
+  caller: Str,
+  requirement: Requirement,
+  timeout: Duration = 1h,
+) {
+  _ = gate.append([], requirement, reply_to(caller, timeout), at(0s), saw)
+}
+
+test "whatever sees a write waits for what it saw, even through a write that has no reply" {
+  var gate = three_nodes()
+  write(edit gate, "1", two_zones)
+  _ = gate.append([], majority, none, at(0s), singles([1]))
+  write_on(edit gate, singles([2]), "3", majority)
+  write_on(edit gate, Seen {}, "4", majority)
+  flush_all(edit gate)
+  east = gate.connect("east2")
+  gate.report(east, 4)
+  read_of(edit gate, "P", singles([3]))
+  read_of(edit gate, "Q", singles([4]))
+  expect sent(edit gate) == "4:ok Q:ok"
+
+  // Writes 2 and 3 were safe, and stay so.
+  gate.disconnect(east)
+  report_all(edit gate, "west1", 1)
+  expect sent(edit gate) == "1:ok 3:ok P:ok" and gate.dependencies.waits.is_empty()
+}
+
+test "what a write saw holds up reads of it after its caller has timed out" {
+  var gate = three_nodes()
+  write(edit gate, "1", two_zones, 10ms)
+  write_on(edit gate, Seen { through: 1 }, "2", local_flush, 20ms)
+  flush_all(edit gate)
+  expect sent(edit gate, 20ms) == "1:timed_out 2:timed_out"
+  read_of(edit gate, "P", singles([2]))
+  expect sent(edit gate, 20ms) == ""
+  report_all(edit gate, "west1", 1)
+  expect sent(edit gate, 20ms) == "P:ok"
+}
+
+test "a stop gives up on replies that are waiting for what they saw" {
+  var gate = three_nodes()
+  write(edit gate, "1", local_flush)
+  write_on(edit gate, singles([1]), "2", two_zones)
+  write_on(edit gate, singles([2]), "3", local_flush)
+  flush_all(edit gate)
+  read_of(edit gate, "P", Seen { through: 1, writes: [3] })
+  expect sent(edit gate) == "1:ok" and gate.held_replies() == 3
+  gate.stop()
+  expect sent(edit gate) == "2:stopped 3:stopped P:stopped"
+}
+
+test "a write that saw one that isn't in the log is refused, if nothing else is wrong with it" {
+  var gate = three_nodes()
+  write(edit gate, "1", majority)
+  write(edit gate, "2", majority)
+  saw = each(singles([3]), Seen { through: 3 })
+  expect write_on(edit gate, saw, "x", majority) fails :saw_beyond_the_log
+  expect write_on(edit gate, saw, "x", Requirement {}) fails :asks_for_no_copy
+  expect write_on(edit gate, saw, "x", Requirement { zones: 3 }) fails :group_too_small
+  expect gate.held_replies() == 2 and gate.append([], majority, none, at(0s)) == 3
+
+  gate.stop()
+  expect write_on(edit gate, singles([9]), "x", majority) fails :stopped
+}
+
+test "a recovered write that isn't known to be safe waits for the marker, however it's named" {
+  var gate = resumed_safe_through(3, two_zones)
+  read_of(edit gate, "P", Seen { through: 3 })
+  read_of(edit gate, "Q", singles([2]))
+  read_of(edit gate, "R", singles([4]))
+  expect sent(edit gate) == "Q:ok P:ok"
+
+  write_on(edit gate, singles([3]), "7", majority)
+  write_on(edit gate, singles([5]), "8", majority)
+  flush_all(edit gate)
+  report_all(edit gate, "east2", 8)
+  expect sent(edit gate) == "7:ok"
+  report_all(edit gate, "west1", 6)
+  expect sent(edit gate) == "8:ok R:ok" and gate.safe_through() == 8
+}
+
+test "a reply that waited for what it saw keeps its place in a release" {
+  var gate = three_nodes()
+  write(edit gate, "1", two_zones)
+  write_on(edit gate, singles([1]), "2", majority)
+  write(edit gate, "3", majority)
+  write(edit gate, "late", Requirement { copies: 3 }, 1s)
+  read_of(edit gate, "saw3", singles([3]))
+  gate.hold_read(2, reply_to("saw2", 1h))
+  flush_all(edit gate)
+  report_all(edit gate, "west1", 4)
+  expect sent(edit gate, 1s) == "1:ok 2:ok 3:ok saw2:ok saw3:ok late:timed_out"
+}
+
+test "a write counts in a membership change by its own copies, whatever it saw" {
+  var gate = three_nodes()
+  gate.begin_change(group_of("east1 east2 north1"))
+  write(edit gate, "entry", majority)
+  write(edit gate, "2", two_zones)
+  write_on(edit gate, singles([2]), "3", majority)
+  flush_all(edit gate)
+  report_all(edit gate, "east2", 3)
+  expect sent(edit gate) == "entry:ok" and gate.can_finish_change()
+
+  // Write 3 is safe, so the new group owes it a majority, though its reply is still held.
+  report_all(edit gate, "east2", 2)
+  expect not gate.can_finish_change()
+}

@@ -1,7 +1,8 @@
 // Knows which answers are still waiting for the writes that they saw.
 //
-// Each waits for one thing at a time, and isn't looked at again until that's safe. So the work for
-// an answer is bounded by what it named, however many others are waiting.
+// A write is settled once it's safe, and each write that it saw is settled. An answer waits for one
+// thing at a time, and isn't looked at again until that's settled. So the work for an answer is
+// bounded by what it named, however many others are waiting and however long their chains are.
 
 must only panic explicitly
 
@@ -26,7 +27,11 @@ Blocker is Ordered
 // What an answer is waiting for now, and the single writes that it may yet have to wait for.
 pub type Wait { blocker: Blocker, writes: List<Position> }
 
+// The writes that have just been settled, and the reads whose writes all are.
+pub data Ready { writes: List<Position>, reads: List<Ticket> }
+
 pub type Dependencies {
+  // A write is here until all that it saw is settled, whether or not it has a reply.
   pub readonly waits: Map<Ticket, Wait> = Map(),
   by_blocker: SortedMap<(Blocker, Ticket), ()> = SortedMap.new(),
 }
@@ -43,47 +48,63 @@ pub fn Dependencies.add(edit self, ticket: Ticket, take seen: Seen, ledger: Ledg
     @put(ticket, Wait { blocker: prefix, writes: seen.writes })
   } else if @next_wait(seen.writes, ledger) is some(wait) {
     @put(ticket, wait)
-  } else {
+  } else if ticket.is_read() {
     // It has nothing to wait for, and this is how the next `advance` finds it.
     @put(ticket, Wait { blocker: prefix, writes: [] })
   }
 }
 
-// Returns the reads that have nothing left to wait for, now that these writes are safe.
-pub fn Dependencies.advance(edit self, newly_safe: [Position], ledger: Ledger) -> List<Ticket> {
-  var reads = List<Ticket>()
-  if @waits.is_empty() { return reads }
+// Returns what has nothing left to wait for, now that these writes are safe.
+pub fn Dependencies.advance(edit self, take newly_safe: List<Position>, ledger: Ledger) -> Ready {
+  var ready = Ready { writes: newly_safe, reads: [] }
+  if @waits.is_empty() { return ready }
 
+  ready.writes.retain(write => not @waits.has(Ticket { position: write }))
+  never_waited = ready.writes.size
   while @by_blocker.first()?.key is some((blocker, ticket))
       and not blocker.is_single
       and blocker.position <= ledger.safe_through() {
-    @move_on(ticket, ledger, edit reads)
+    @move_on(ticket, ledger, edit ready)
   }
 
-  for write in newly_safe {
-    while @first_blocked_by(write) is some(ticket) { @move_on(ticket, ledger, edit reads) }
+  // The list grows as each write frees those that were built on it.
+  var done = 0
+  while ready.writes.get(done) is some(write) {
+    if @first_blocked_by(write) is some(ticket) {
+      @move_on(ticket, ledger, edit ready)
+    } else {
+      done += 1
+    }
   }
 
-  reads.sort()
-  reads
+  // The ledger lists the writes of each requirement in order, and those that waited mustn't upset
+  // that.
+  if ready.writes.size > never_waited { ready.writes.sort() }
+  ready.reads.sort()
+  ready
 }
 
-// Drops a read that has left without its answer.
-pub fn Dependencies.forget(edit self, ticket: Ticket) { _ = @remove(ticket) }
+// Drops a read that has left without its answer. A write goes on waiting, for the sake of whatever
+// sees it.
+pub fn Dependencies.forget(edit self, ticket: Ticket) {
+  if ticket.is_read() { _ = @remove(ticket) }
+}
 
-// Has an answer whose blocker is out of the way wait for its next one, or else lists it as ready.
-fn Dependencies.move_on(edit self, ticket: Ticket, ledger: Ledger, edit reads: List<Ticket>) {
+// Has an answer whose blocker is out of the way wait for its next one, if it has another.
+fn Dependencies.move_on(edit self, ticket: Ticket, ledger: Ledger, edit ready: Ready) {
   ended = @remove(ticket) else panic("every blocker has a wait")
   if @next_wait(ended.writes, ledger) is some(wait) {
     @put(ticket, wait)
-  } else {
-    reads.push(ticket)
+  } else if ticket.is_read() {
+    ready.reads.push(ticket)
+  } else if ledger.has_found_safe(ticket.position) {
+    ready.writes.push(ticket.position)
   }
 }
 
 fn Dependencies.next_wait(self, take writes: List<Position>, ledger: Ledger) -> Wait? {
   while writes.last() is some(write) {
-    if not ledger.has_found_safe(write) {
+    if not ledger.has_found_safe(write) or @waits.has(Ticket { position: write }) {
       // The recovered writes become safe all at once, and the ledger doesn't list them.
       return Wait {
         blocker: Blocker { is_single: write > ledger.recovered, position: write },
@@ -114,4 +135,8 @@ fn Dependencies.remove(edit self, ticket: Ticket) -> Wait? {
   wait = try @waits.swap_remove(ticket)
   _ = @by_blocker.remove((wait.blocker, ticket))
   wait
+}
+
+pub spec fn Seen.is_within(self, last: Int) -> Bool {
+  @through <= last and every write in @writes { write <= last }
 }

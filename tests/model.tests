@@ -24,8 +24,8 @@ const longest_wait = 9  // In seconds. No timeout or delay is longer.
 
 // A Few that picks a position counts back from the end of the log.
 type Step =
-  // The requirement's four parts, the write's size and a reply's timeout.
-  | append(Bool, Bool, Few, Few, Few, Few?)
+  // The requirement's four parts, the write's size, a reply's timeout and what it saw.
+  | append(Bool, Bool, Few, Few, Few, Few?, Saw?)
   | hold_read(Few, Few)
   | hold_read_of(Saw, Few)
   | start_flush
@@ -48,9 +48,10 @@ type Step =
   // how far behind the saved `safe_through()` is, if there is one.
   | restart(Bool, Bool, Few, Few, Few, Policy, Few?)
 
-data Write { requirement: Requirement, is_safe: Bool = false }
+// `rests_on` is every write that it saw, directly or through others.
+data Write { requirement: Requirement, rests_on: List<Int> = [], is_safe: Bool = false }
 
-// A waiter needs its own write, or each write that it read.
+// A waiter needs its own write, if it has one, and all that it saw.
 data Waiter { caller: Int, needs: List<Int>, deadline: Int }
 data Queued { bytes: List<u8>, arrived: Int }
 
@@ -116,10 +117,16 @@ fn Model.is_safe_through(self, position: Int) -> Bool {
   true
 }
 
-fn Model.refusal(self, requirement: Requirement) -> Refusal? {
+// The writes that were seen, and all that those rest on.
+fn Model.basis(self, seen: Seen) -> List<Int> {
+  Set.of(writes_in(seen).flat_map(write => @writes[write - 1].rests_on + [write])).keys()
+}
+
+fn Model.refusal(self, requirement: Requirement, seen: Seen) -> Refusal? {
   if @stop_reason is not none { return :stopped }
   if requirement == Requirement {} { return :asks_for_no_copy }
   if @groups.any(group => not is_large_enough(group, requirement)) { return :group_too_small }
+  if writes_in(seen).any(write => write > @last()) { return :saw_beyond_the_log }
   none
 }
 
@@ -305,7 +312,7 @@ fn Pair.hold_read_of(edit self, seen: Seen, timeout: Few) {
     return
   }
 
-  @gate.hold_read_of(seen, @new_reply(writes_in(seen), timeout))
+  @gate.hold_read_of(seen, @new_reply(@model.basis(seen), timeout))
 }
 
 fn Pair.new_reply(edit self, needs: List<Int>, timeout: Few) -> Reply<Int, Int> {
@@ -315,19 +322,26 @@ fn Pair.new_reply(edit self, needs: List<Int>, timeout: Few) -> Reply<Int, Int> 
   Reply { caller: @callers, answer: -@callers, deadline: at_second(deadline) }
 }
 
-fn Pair.append(edit self, requirement: Requirement, size: Few, timeout: Few?) {
-  refusal = @model.refusal(requirement)
-  expect @gate.refusal(requirement) == refusal
+fn Pair.append(edit self, requirement: Requirement, size: Few, timeout: Few?, saw: Saw? = none) {
+  seen = saw.map(given => @seen(given)) else Seen {}
+  refusal = @model.refusal(requirement, seen)
+  expect @gate.refusal(requirement, seen) == refusal
   if refusal is not none {
-    expect @gate.append([], requirement, none, at_second(@now)) fails _
+    expect @gate.append([], requirement, none, at_second(@now), seen) fails _
     return
   }
 
-  @model.writes.push(Write { requirement })
+  rests_on = @model.basis(seen)
+  @model.writes.push(Write { requirement, rests_on })
   bytes = List.filled(size, u8.wrap(@model.last()))
   @model.queue.push(Queued { bytes, arrived: @now })
-  reply = if timeout is some(time) { some(@new_reply([@model.last()], time)) } else { none }
-  expect @gate.append(bytes, requirement, reply, at_second(@now)) == @model.last()
+  reply = if timeout is some(time) {
+    some(@new_reply(rests_on + [@model.last()], time))
+  } else {
+    none
+  }
+
+  expect @gate.append(bytes, requirement, reply, at_second(@now), seen) == @model.last()
 }
 
 fn Pair.start_flush(edit self) {
@@ -407,10 +421,10 @@ fn Pair.release(edit self) {
 
 fn Pair.run(edit self, step: Step) {
   match step {
-    :append(local, majority, copies, zones, size, timeout) =>
-      @append(Requirement { local, majority, copies, zones }, size, timeout)
+    :append(local, majority, copies, zones, size, timeout, saw) =>
+      @append(Requirement { local, majority, copies, zones }, size, timeout, saw)
     :hold_read(back, timeout) => {
-      reply = @new_reply(writes_in(Seen { through: @position(back) }), timeout)
+      reply = @new_reply(@model.basis(Seen { through: @position(back) }), timeout)
       @gate.hold_read(@position(back), reply)
     }
     :hold_read_of(saw, timeout) => @hold_read_of(@seen(saw), timeout)
@@ -514,10 +528,11 @@ fn likely_step(edit rng: random.Rng) -> Step {
   few = Few(rng.below(4))
   size = Few(rng.below(4))
   timeout = Few(rng.below(4))
+  saw = if rng.below(2) == 0 { some(likely_saw(edit rng)) } else { none }
   match rng.below(35) {
-    0..=1 => :append(true, false, 0, 0, size, timeout)
-    2..=3 => :append(few == 0, true, 0, 0, size, if few == 1 { none } else { timeout })
-    4 => :append(false, node == 0, few, Few(rng.below(4)), size, timeout)
+    0..=1 => :append(true, false, 0, 0, size, timeout, saw)
+    2..=3 => :append(few == 0, true, 0, 0, size, if few == 1 { none } else { timeout }, saw)
+    4 => :append(false, node == 0, few, Few(rng.below(4)), size, timeout, saw)
     5..=7 => :hold_read(few, timeout)
     8..=9 => :start_flush
     10..=11 => :end_flush
