@@ -855,3 +855,16 @@ test "a write counts in a membership change by its own copies, whatever it saw" 
   report_all(edit gate, "east2", 2)
   expect not gate.can_finish_change()
 }
+
+test "what was seen doesn't pile up, though the replicas are always a little behind" {
+  var gate = three_nodes()
+  west = gate.connect("west1")
+  for position in 1..=2000 {
+    write_on(edit gate, Seen { through: position / 2, writes: [position - 1] }, "w", two_zones)
+    read_of(edit gate, "r", singles([position]))
+    flush_all(edit gate)
+    gate.report(west, max(position - 5, 0))
+    _ = sent(edit gate)
+    expect gate.dependencies.waits.size <= 10
+  }
+}

@@ -1,0 +1,16 @@
+#!/bin/sh
+# Holds a chain of a million writes behind one that's stuck, and frees them all in one release.
+set -e
+
+out=$(mktemp -d)
+trap 'rm -rf "$out"' EXIT
+stet build bench/chain.stet -o "$out/chain"
+
+# The outage has to take under 10 seconds, and here the steady run has to fit in them too.
+timeout 10 "$out/chain" 1000000 > "$out/printed"
+diff - "$out/printed" <<'END'
+chain: 0 safe, 1000000 held
+reads: 0 safe, 1010000 held
+recovery: 1010000 safe, 0 held
+steady: 2000000 safe, 0 held
+END
