@@ -1,19 +1,21 @@
 // A service whose callers, disk and replicas are tasks that run at the same time. It's judged by
 // what's really on the disks when each reply leaves, and not by what the gate was told.
 
-import durable { Flush, Gate, Group, Position, Replica, Reply, Requirement, Session }
+import durable { Flush, Gate, Group, Position, Replica, Reply, Requirement, Seen, Session }
 import sim
 import tasks
 
 const names: List<Text> = ["a", "b", "c"]
 const requirements: List<Requirement> = [durable.local_flush, durable.majority, durable.two_zones]
 
-// The answer to each request is the position that it wrote or read.
 type Service {
-  gate: Gate<Text, Position>,
+  gate: Gate<Text, ()>,
   asked_for: List<Requirement> = [],
   // How far each disk has ever got. A write that was safe stays so, though a copy is later wiped.
   synced: List<Position> = [0, 0, 0],
+  // The writes that made each counter what it is, and those that each caller's answer reveals.
+  counters: List<List<Position>> = [[], []],
+  reveals: Map<Text, List<Position>> = Map(),
   answered: List<Text> = [],
   unknown: Int = 0,
   broken_promises: List<Text> = [],
@@ -22,6 +24,8 @@ type Service {
 shared port Leader = Service {
   put,
   get,
+  increment,
+  get_counter,
   start_flush,
   end_flush,
   connect,
@@ -44,14 +48,50 @@ fn Service.put(
   now: MonotonicTime,
   timeout: Duration,
 ) {
-  reply = Reply<Text, Position> { caller, answer: @gate.last() + 1, deadline: now + timeout }
+  reply = Reply<Text, ()> { caller, answer: (), deadline: now + timeout }
   _ = @gate.append([], requirement, reply, now) catch _ { panic("the group can meet it") }
   @asked_for.push(requirement)
+  @reveals[caller] = [@gate.last()]
 }
 
 fn Service.get(edit self, caller: Str, deadline: MonotonicTime) {
-  reply = Reply<Text, Position> { caller, answer: @gate.last(), deadline }
+  reply = Reply<Text, ()> { caller, answer: (), deadline }
   _ = @gate.hold_read(@gate.last(), reply) catch _ { panic("the last write exists") }
+  @reveals[caller] = List.filled_by(@gate.last(), at => Position(at + 1))
+}
+
+// The gate is told only of a counter's latest write, and has to find the others by itself.
+fn Service.latest_of(self, counter: Int) -> Seen {
+  Seen { writes: [@counters[counter].last() else 0] }
+}
+
+fn Service.increment(
+  edit self,
+  caller: Str,
+  counter: Int,
+  requirement: Requirement,
+  deadline: MonotonicTime,
+) {
+  reply = Reply<Text, ()> { caller, answer: (), deadline }
+  position = @gate.append(
+    [],
+    requirement,
+    reply,
+    MonotonicTime.distant_past(),
+    @latest_of(counter),
+  ) catch _ {
+    panic("the group can meet it")
+  }
+
+  @asked_for.push(requirement)
+  @counters[counter].push(position)
+  @reveals[caller] = @counters[counter]
+}
+
+fn Service.get_counter(edit self, caller: Str, counter: Int, deadline: MonotonicTime) {
+  reply = Reply<Text, ()> { caller, answer: (), deadline }
+  _ = @gate.hold_read_of(@latest_of(counter), reply) catch _ { panic("the write exists") }
+  @reveals[caller] = @counters[counter]
 }
 
 fn Service.start_flush(edit self, now: MonotonicTime) -> Flush? { @gate.start_flush(now) }
@@ -88,13 +128,12 @@ fn Service.is_on_disks(self, position: Int) -> Bool {
 fn Service.release(edit self, now: MonotonicTime) {
   for release in @gate.release(now) {
     @answered.push(release.caller)
-    :safe(position) = release.outcome else {
+    if release.outcome is not :safe(_) {
       @unknown += 1
       continue
     }
 
-    first = if release.caller.starts_with("get") { 1 } else { position }
-    for write in first..=position {
+    for write in @reveals[release.caller] {
       if not @is_on_disks(write) { @broken_promises.push(release.caller) }
     }
   }
@@ -115,6 +154,14 @@ fn call(client: Int, timeout: Duration) {
     )
     pause()
     Leader.get("get {client} {round}", Clock.monotonic() + timeout)
+    Leader.increment(
+      "increment {client} {round}",
+      round % 2,
+      requirements[client],
+      Clock.monotonic() + timeout,
+    )
+    pause()
+    Leader.get_counter("counter {client} {round}", client % 2, Clock.monotonic() + timeout)
   }
 }
 
@@ -140,7 +187,7 @@ fn run_replica(node: Int) {
 }
 
 fn answer_all() {
-  while Leader.totals().0.size < 18 and tasks.sleep(1ms) is :woke {
+  while Leader.totals().0.size < 36 and tasks.sleep(1ms) is :woke {
     Leader.release(Clock.monotonic())
   }
 }
@@ -155,7 +202,7 @@ test "callers at the same time are each answered once, and never too soon" with 
   })
 
   (answered, unknown, broken_promises) = Leader.totals()
-  expect answered.size == 18 and Set.of(answered).size == 18
+  expect answered.size == 36 and Set.of(answered).size == 36
   expect broken_promises.is_empty()
   expect timeout == 4ms or unknown == 0
 }
