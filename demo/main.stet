@@ -1,13 +1,14 @@
 // The leader of a small key-value store. A real one would get its events from sockets, a disk and a
 // timer. Here they come from a script, so that every run prints the same story.
 
-import durable { FlushId, Gate, Group, Position, Replica, Reply, Requirement, Session }
+import durable { FlushId, Gate, Group, Position, Replica, Reply, Requirement, Seen, Session }
 
 const timeout = 100ms
 
 type Event =
   | put(Text, Text, Text, Requirement)  // The caller, a key, its value and the copies to wait for.
   | get(Text, Text)
+  | increment(Text, Text, Requirement)
   | disk_synced
   | connected(Text)
   | replica_synced(Text, Position)
@@ -25,6 +26,13 @@ type Leader {
   flush: FlushId? = none,
 }
 
+// A key's value, and what that rests on. This store doesn't remember which write left a key empty,
+// so a missing one rests on them all.
+fn Leader.look_up(self, key: Str) -> (Text?, Seen) {
+  found = @values.get(key) else return (none, Seen { through: @gate.last() })
+  (found.value, Seen { writes: [found.position] })
+}
+
 fn Leader.put(
   edit self,
   caller: Str,
@@ -32,9 +40,10 @@ fn Leader.put(
   value: Str,
   requirement: Requirement,
   now: MonotonicTime,
+  saw: Seen = Seen {},
 ) {
-  reply = Reply<Text, Text> { caller, answer: "saved", deadline: now + timeout }
-  position = @gate.append(concat([key, "=", value]), requirement, reply, now) catch refusal {
+  reply = Reply<Text, Text> { caller, answer: "saved {key}={value}", deadline: now + timeout }
+  position = @gate.append(concat([key, "=", value]), requirement, reply, now, saw) catch refusal {
     Console.print("  -> {caller}: refused, as {refusal}")
     return
   }
@@ -44,14 +53,29 @@ fn Leader.put(
 }
 
 fn Leader.get(edit self, caller: Str, key: Str, now: MonotonicTime) {
-  found = @values.get(key) else Stored { value: "not found", position: @gate.last() }
-  @gate.hold_read(found.position, Reply { caller, answer: found.value, deadline: now + timeout })
+  (value, saw) = @look_up(key)
+  @gate.hold_read_of(saw, Reply { caller, answer: value else "not found", deadline: now + timeout })
+}
+
+// The new value reveals the old one, so the write has to say that it saw that. A key that has no
+// number counts from 0.
+fn Leader.increment(
+  edit self,
+  caller: Str,
+  key: Str,
+  requirement: Requirement,
+  now: MonotonicTime,
+) {
+  (value, saw) = @look_up(key)
+  count = (value?.to_int() else 0) + 1
+  @put(caller, key, "{count}", requirement, now, saw)
 }
 
 fn Leader.handle(edit self, event: Event, now: MonotonicTime) {
   match event {
     :put(caller, key, value, requirement) => @put(caller, key, value, requirement, now)
     :get(caller, key) => @get(caller, key, now)
+    :increment(caller, key, requirement) => @increment(caller, key, requirement, now)
     :disk_synced => if @flush.take() is some(id) { @gate.flush_succeeded(id) }
     :connected(name) => @sessions[name] = @gate.connect(name)
     :replica_synced(name, through) => @gate.report(@sessions[name], through)
@@ -97,13 +121,20 @@ fn story() -> List<(Text, Event)> {
     ("b has 3 writes", :replica_synced("b", 3)),
     ("c, the only replica in the west, fails", :disconnected("c")),
     ("time passes", :timer),
+    ("flo puts cups, for two zones, which is stuck", :put("flo", "cups", "7", durable.two_zones)),
+    ("gus increments cups, for a majority", :increment("gus", "cups", durable.majority)),
+    ("hal puts jam, for a majority", :put("hal", "jam", "fig", durable.majority)),
+    ("ivy gets jam", :get("ivy", "jam")),
+    ("the disk syncs", :disk_synced),
+    ("the disk syncs", :disk_synced),
+    ("b has 6 writes, so ivy gets past flo's, but gus saw it and waits", :replica_synced("b", 6)),
     (
       "d is to replace c",
       :move_to([replica("a", "east"), replica("b", "east"), replica("d", "west")]),
     ),
     ("ed gets bun", :get("ed", "bun")),
     ("d connects", :connected("d")),
-    ("d has 3 writes", :replica_synced("d", 3)),
+    ("d has 4 writes", :replica_synced("d", 4)),
   ]
 }
 

@@ -16,18 +16,31 @@ cy puts bun, for two zones
 di gets jam
 the disk syncs
   flushing writes 2 to 3
-  -> ann: saved
+  -> ann: saved tea=green
 the disk syncs
 b has 3 writes
-  -> bo: saved
+  -> bo: saved jam=plum
   -> di: plum
 c, the only replica in the west, fails
 time passes
   -> cy: outcome unknown (timed_out)
+flo puts cups, for two zones, which is stuck
+  flushing writes 4 to 4
+gus increments cups, for a majority
+hal puts jam, for a majority
+ivy gets jam
+the disk syncs
+  flushing writes 5 to 6
+the disk syncs
+b has 6 writes, so ivy gets past flo's, but gus saw it and waits
+  -> hal: saved jam=fig
+  -> ivy: fig
 d is to replace c
 ed gets bun
 d connects
-d has 3 writes
+d has 4 writes
   the membership change has finished
+  -> flo: saved cups=7
+  -> gus: saved cups=8
   -> ed: rye
 END
