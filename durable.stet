@@ -113,12 +113,33 @@ pub type Gate<Caller: Owned, Answer: Owned> {
   reads_taken: Size = 0,
   pub readonly stop_reason: Reason? = none,
 }
-  // No ticket is given twice, and a write's reply is held only while the write is waiting.
+  // No ticket is given twice, and a write's reply is held only while the write is waiting, for
+  // its own copies or for what it saw.
   claim every ticket, _ in @held.replies {
     if ticket.is_read() {
       ticket.read_number <= @reads_taken
     } else {
-      @ledger.waiting_for(ticket.position) is not none
+      @ledger.waiting_for(ticket.position) is not none or @dependencies.waits.has(ticket)
+    }
+  }
+
+  claim @dependencies.agrees_with(@ledger, [])
+  claim every ticket: Ticket {
+    if @dependencies.history.told.has(ticket) { @has_given(ticket) }
+  }
+
+  // What a read said that it saw is kept for just as long as its reply is.
+  claim every ticket: Ticket {
+    if ticket.is_read() {
+      @dependencies.waits.has(ticket)
+        == (@dependencies.history.told.has(ticket) and @held.replies.has(ticket))
+    }
+  }
+
+  // What an answer saw never changes.
+  claim every pub method {
+    every ticket: Ticket {
+      if (old self).has_given(ticket) { @saw(ticket) == (old self).saw(ticket) }
     }
   }
 
@@ -410,6 +431,7 @@ pub fn Gate.append(
     result == old @ledger.last + 1
       and result == @ledger.last
       and @ledger.waiting_for(result) == requirement
+      and @saw(Ticket { position: result }) == old saw
       and @batcher.unflushed() == (old @batcher).unflushed() + [old write]
       and @batcher.due_times() == (old @batcher).due_times() + [now + @batcher.policy.max_delay]
       and identical(@held.replies.get(Ticket { position: result }), old reply)
@@ -436,6 +458,7 @@ pub fn Gate.hold_read(
   claim if succeeds {
     result.is_read()
       and result.position == saw
+      and @saw(result) == Seen { through: saw }
       and identical(@held.replies.get(result), some(old reply))
   }
 
@@ -455,6 +478,14 @@ pub fn Gate.hold_read_of(
   take saw: Seen,
   take reply: Reply<Caller, Answer>,
 ) -> ignorable Ticket fails NotAppended {
+  claim fails == not (old saw).is_within(@ledger.last)
+  claim if fails { identical(self, old self) }
+  claim if succeeds {
+    result.is_read()
+      and @saw(result) == old saw
+      and identical(@held.replies.get(result), some(old reply))
+  }
+
   ticket = @hold_read(saw.latest(), reply)
   @dependencies.add(ticket, saw, @ledger)
   ticket
@@ -737,6 +768,15 @@ pub fn Gate.release(edit self, now: MonotonicTime) -> List<Release<Caller, Answe
     }
   }
 
+  // Nobody learns of a write that could still be lost, even by way of one that was built on it.
+  claim every release in result {
+    every write: Position {
+      if release.outcome is :safe(_) and @saw(release.ticket).includes(write) {
+        @ledger.is_safe(write) and @is_safe(Ticket { position: write })
+      }
+    }
+  }
+
   // Nothing is held for longer than it has to be.
   claim every ticket, reply in @held.replies {
     @stop_reason is none and not @is_safe(ticket) and now < reply.deadline
@@ -751,19 +791,59 @@ pub fn Gate.release(edit self, now: MonotonicTime) -> List<Release<Caller, Answe
   // `safe_through` is then as far on as it can be.
   claim @stop_reason is not none or not @ledger.is_safe(@safe_through() + 1)
 
+  // Nothing is kept about what a write saw once all the writes up to it are safe.
+  claim every ticket, _ in @dependencies.waits {
+    @stop_reason is not none or ticket.position > @safe_through()
+  }
+
   // Another leader may be cutting the logs short, so copies that were reported prove nothing.
   if @stop_reason is some(reason) { return @give_up(MonotonicTime.distant_future(), reason) }
 
   newly_safe = @ledger.advance(@cluster)
+  prove every position: Position {
+    if (old @ledger).is_safe(position) { @ledger.is_safe(position) }
+  }
+
   ready = @dependencies.advance(newly_safe, @ledger)
+  proof dependencies.prefix_is_settled(@dependencies.history, @ledger, @ledger.safe_through())
   var releases = @held.release_safe(ready.writes, @ledger.safe_through(), ready.reads)
+  prove every release in releases { @is_safe(release.ticket) }
+  prove every ticket, _ in @held.replies { not @is_safe(ticket) } by {
+    if ticket.is_read() and not @dependencies.waits.has(ticket) {
+      prove @saw(ticket).includes(@ledger.safe_through() + 1)
+      prove not @dependencies.history.is_settled(@ledger.safe_through() + 1, @ledger)
+    }
+  }
+
   releases.append(@give_up(now, :timed_out))
   releases
 }
 
 fn Gate.give_up(edit self, time: MonotonicTime, reason: Reason) -> List<Release<Caller, Answer>> {
+  claim is_handed_back(old @held.replies, @held.replies, result)
+  claim every release in result { held.is_late(release, old @held.replies, time, reason) }
+  claim every _, reply in @held.replies { time < reply.deadline }
+  claim identical(self, Gate { ..old self, held: @held, dependencies: @dependencies })
+  claim identical(@dependencies.history, old @dependencies.history)
+  claim every ticket, _ in @dependencies.waits { (old @dependencies.waits).has(ticket) }
+
   releases = @held.give_up(time, reason)
-  for release in releases { @dependencies.forget(release.ticket) }
+  for at, release in releases {
+    invariant identical(@dependencies.history, old @dependencies.history)
+    invariant every ticket: Ticket {
+      identical(
+        @dependencies.waits.get(ticket),
+        if ticket.is_read() and releases[..at].any(done => done.ticket == ticket) {
+          none
+        } else {
+          (old @dependencies.waits).get(ticket)
+        },
+      )
+    }
+
+    @dependencies.forget(release.ticket)
+  }
+
   releases
 }
 
@@ -787,12 +867,20 @@ pub fn Gate.next_wake(self) -> MonotonicTime {
   if @held.first_deadline() is some(deadline) { min(flush, deadline) } else { flush }
 }
 
-// A write's reply needs that write to be safe, and a read's needs every write that it saw.
+// An answer needs every write that it saw to be safe, directly or through other writes, and a
+// write's reply needs that write too.
 pub spec fn Gate.is_safe(self, ticket: Ticket) -> Bool {
+  @dependencies.history.is_safe(ticket, @ledger)
+}
+
+pub spec fn Gate.saw(self, ticket: Ticket) -> Seen { @dependencies.history.saw(ticket) }
+
+// Whether the ticket's write is in the log, or its read's number has been used.
+pub spec fn Gate.has_given(self, ticket: Ticket) -> Bool {
   if ticket.is_read() {
-    every position in 1..=ticket.position { @ledger.is_safe(position) }
+    ticket.read_number <= @reads_taken
   } else {
-    @ledger.is_safe(ticket.position)
+    ticket.position <= @ledger.last
   }
 }
 

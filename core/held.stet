@@ -120,7 +120,9 @@ pub fn Held.release_safe(
     releases.push(Release { caller: reply.caller, ticket, outcome: :safe(reply.answer) })
   }
 
-  for ticket in reads {
+  for at, ticket in reads {
+    invariant every other, _ in @replies { not is_covered(other, writes, through, reads[..at]) }
+
     reply = @remove(ticket) else continue
     releases.push(Release { caller: reply.caller, ticket, outcome: :safe(reply.answer) })
   }

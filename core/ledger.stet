@@ -66,8 +66,11 @@ pub fn Ledger.safe_through(self) -> Position {
 pub fn Ledger.has_found_safe(self, position: Position) -> Bool {
   claim result == @is_safe(position)
 
-  if position <= @window_after { return position <= @safe_through() }
-  position <= @last and @window[position - @window_after - 1] is none
+  if position <= @known_safe { return true }
+
+  // A recovered write goes by the first one that was added.
+  at = max(position - 1, @recovered) - @window_after
+  at < 0 or (at < @window.size and @window[at] is none)
 }
 
 pub fn Ledger.add(edit self, requirement: Requirement) -> Position {
