@@ -122,8 +122,22 @@ pub fn Dependencies.advance(edit self, take newly_safe: List<Position>, ledger: 
     invariant @is_past_prefixes(ledger)
 
     if @first_blocked_by(write) is some(ticket) {
+      spec news = ready.writes[done..]
       @move_on(ticket, ledger, edit ready)
+
+      // What was news still is.
+      prove every other in news { ready.writes[done..].has(other) }
+
+      // A write that has just become clear is news too.
+      prove ticket.is_read()
+        or not @is_clear(ticket.position, ledger)
+        or ready.writes[done..].has(ticket.position)
     } else {
+      // Only this write stops being news, and nothing is waiting for it.
+      prove every other in ready.writes[done..] {
+        other == write or ready.writes[done + 1..].has(other)
+      }
+
       done += 1
     }
   }
@@ -193,9 +207,6 @@ fn Dependencies.next_wait(self, take writes: List<Position>, ledger: Ledger) -> 
   claim if result is some(wait) { @follows(wait, old writes, ledger) }
 
   while writes.last() is some(write) {
-    invariant writes.size <= (old writes).size and writes == (old writes)[..writes.size]
-    invariant every at in writes.size..(old writes).size { @is_clear((old writes)[at], ledger) }
-
     if not ledger.has_found_safe(write) or @waits.has(Ticket { position: write }) {
       // The recovered writes become safe all at once, and the ledger doesn't list them.
       return Wait {
@@ -397,6 +408,7 @@ pub proof fn prefix_is_settled(history: History, ledger: Ledger, last: Position)
   if last > 0 { prefix_is_settled(history, ledger, last - 1) }
 }
 
+// By induction along the log, a write is settled exactly if it's safe and has no wait.
 proof fn settled_exactly(dependencies: Dependencies, ledger: Ledger, last: Position) {
   require dependencies.agrees_with(ledger, []) and dependencies.is_past_prefixes(ledger)
   require not ledger.is_safe(ledger.safe_through() + 1)
@@ -410,24 +422,6 @@ proof fn settled_exactly(dependencies: Dependencies, ledger: Ledger, last: Posit
 
   prefix_is_settled(dependencies.history, ledger, ledger.safe_through())
   if last > 0 { settled_exactly(dependencies, ledger, last - 1) }
-  if dependencies.waits.has(Ticket { position: last }) {
-    prove dependencies.history.saw(Ticket { position: last })
-      .includes(culprit(dependencies, Ticket { position: last }, ledger))
-    prove not dependencies.is_clear(
-      culprit(dependencies, Ticket { position: last }, ledger),
-      ledger,
-    )
-  }
-}
-
-// A write that an answer saw, and is rightly waiting for.
-spec fn culprit(dependencies: Dependencies, ticket: Ticket, ledger: Ledger) -> Position {
-  wait = dependencies.waits.get(ticket) else return 0
-  if wait.blocker.is_single or wait.blocker.position <= ledger.recovered {
-    wait.blocker.position
-  } else {
-    min(wait.blocker.position, ledger.safe_through() + 1)
-  }
 }
 
 proof fn all_settled_exactly(dependencies: Dependencies, ledger: Ledger) {
@@ -444,8 +438,4 @@ proof fn all_settled_exactly(dependencies: Dependencies, ledger: Ledger) {
 
   prefix_is_settled(dependencies.history, ledger, ledger.safe_through())
   settled_exactly(dependencies, ledger, Int.max_value())
-  prove every ticket, _ in dependencies.waits {
-    dependencies.history.saw(ticket).includes(culprit(dependencies, ticket, ledger))
-      and not dependencies.is_clear(culprit(dependencies, ticket, ledger), ledger)
-  }
 }
