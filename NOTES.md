@@ -23,6 +23,7 @@ None.
 - What a write saw holds up only replies. The write is flushed, becomes safe and counts in a membership change by its own requirement alone.
 - A write that names one that isn't in the log yet is refused, and so is a takeover that's known to be safe beyond the end of its log. Any other reason for refusing comes first.
 - A read that names several positions beyond the end of the log fails with the highest. Its ticket, if it's held, has the highest position that it named.
+- An answer that names several writes waits for them one at a time. So a release that settles one of them does a little work for that answer even if it can't free it, at most once for each write that it named.
 - In one release, safe writes that share a requirement come in the log's order, and safe reads in the order of their tickets.
 - A write that's safe stays safe, even if a replica then loses its copy. A lost copy stops counting for writes that aren't safe yet.
 - The marker waits for as much of the takeover's requirement as both groups can give, and the recovered writes that aren't known to be safe wait for the marker, however they're named. So if any write asked for two zones, a restart while the second is down shows none of those until it's back or replaced.

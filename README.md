@@ -1,5 +1,5 @@
 # durable
-A storage service mustn't say that something is saved before it is. This package gathers writes into shared flushes, takes in each replica's progress, and holds each reply until the copies that it asked for are safe. Reads that saw those writes are held too.
+A storage service mustn't say that something is saved before it is. This package gathers writes into shared flushes, takes in each replica's progress, and holds each reply until the copies that it asked for are safe. Answers that saw those writes are held too.
 
 It does no I/O, starts no tasks and reads no clock. You tell a `Gate` what has happened, and it tells you what to flush and whom to answer.
 
@@ -41,12 +41,12 @@ fn main() {
 }
 ```
 
-That prints `1: saved` and `2: green`. In a service, call `start_flush` and `release` after each batch of events, and again at `next_wake()`. demo/main.stet shows that loop in a key-value store that loses a replica and replaces it. To try it, run `stet build demo/main.stet -o tmp/demo && tmp/demo`.
+That prints `1: saved` and `2: green`. In a service, call `start_flush` and `release` after each batch of events, and again at `next_wake()`. demo/main.stet shows that loop in a key-value store that loses a zone, goes on answering the reads that it can, and replaces the replica. To try it, run `stet build demo/main.stet -o tmp/demo && tmp/demo`.
 
 | When | Call |
 |-|-|
-| A write arrives | `append`, which numbers it. If that fails, the write had no effect, and its reply is dropped. `refusal` tells you beforehand. |
-| A read has its answer | `hold_read`, with the latest write that it saw, or `last()` if you don't track that |
+| A write arrives | `append`, which numbers it. If it was built on earlier writes, say what it saw, as below. If that fails, the write had no effect, and its reply is dropped. `refusal` tells you beforehand. |
+| A read has its answer | `hold_read_of`, with exactly what it saw. Or `hold_read`, which waits for every write up to a position, such as `last()` if you don't track what was seen |
 | A flush ends | `flush_succeeded`, or `flush_failed`, which stops the gate |
 | A replica connects, syncs or fails | `connect`, `report` or `disconnect` |
 | The membership changes | `begin_change`, and then `finish_change` once `can_finish_change()`, or `cancel_change` |
@@ -56,9 +56,29 @@ That prints `1: saved` and `2: green`. In a service, call `start_flush` and `rel
 - **Requirements.** `local_flush`, `majority` and `two_zones` are ready-made. Combine their parts as in `Requirement { local: true, majority: true, copies: 3, zones: 2 }`.
 - **Outcomes.** Only `:safe` carries the answer. `:unknown` isn't a failure, since the write may still be saved.
 - **Flushes.** One runs at a time, and writes gather behind it. A `FlushPolicy` can delay one to gather more, and limits its size (4 MiB unless you say otherwise).
-- **A write's reply waits only for that write.** If it reveals what earlier writes did, as a counter's new value does, append with `none` for the reply, and pass the reply to `hold_read`.
 
 Elections, sending the log and checking that a replica's log matches this one are your job, and the gate believes what you report. A report from beyond the end of the log shows that the replica has some other log, so it fails and ends that session, as `disconnect` would. Mend that replica's log before you `connect` it again. Shedding load is your job too: the gate sets no limit on what it holds, and `held_replies()`, `queued_bytes()` and `last() - safe_through()` show the backlog.
+
+### Saying what an answer saw
+One stuck write holds up every `hold_read` of a later position. To keep other reads going, store each value with the position of its write, and name just those in a `Seen`. That has two parts: every write up to `through`, and any single `writes`. The single ones may come in any order, repeat or overlap the first part, and 0 stands for no write.
+
+```stet
+saw = Seen { writes: [stored.position] }
+
+// A read of the value waits for that write, and for whatever that one saw.
+gate.hold_read_of(saw, read_reply)
+
+// An increment reveals the value that it read, so it has to say so too.
+position = gate.append(bytes, durable.majority, write_reply, now, saw)
+```
+
+- **A write that doesn't say has seen nothing.** So pass `saw` for any write that's worked out from earlier ones, such as an increment, a transfer or a compare-and-set, even if it has no reply. Otherwise a read of it can reveal a write that's then lost.
+- **Name only what was read directly.** Whatever sees a write has also seen what that saw, and so on down the chain, even if its caller has timed out.
+- **An absence rests on writes too.** "Not found" saw the write that deleted the key, and a scan saw the deletes in its range. If you don't keep those, set `through` to the latest delete, or to `last()`. After a restart, a value whose position you don't know rests on `through: Takeover.last`.
+- **What a write saw holds up only replies.** It's flushed, becomes safe and counts in a membership change by its own requirement.
+- **Only writes that are in the log can be named.** Otherwise a read fails with `NotAppended`, and a write is refused with `saw_beyond_the_log`.
+
+A held answer costs nothing until a write that it named directly is out of the way, and it's looked at again at most once for each thing that it named. The gate forgets what a read saw when it leaves, and what a write saw once all of that is safe.
 
 ### Restarting
 Give `Gate.resume` a `Takeover` with a new term, the log's last position, and the most that any write in the log may have asked for. The gate appends your marker, and shows none of the recovered writes until that's safe, unless they're known to be safe, as below. The term has to be new even if the leader is the same. A gate doesn't save its groups, so you have to.
@@ -96,10 +116,12 @@ If the new replicas are dead, the marker may never be safe. An operator can then
 ## What's proved
 Replies:
 - A write's answer leaves only after its requirement has been met. During a membership change, that means in both groups.
-- A read's answer leaves only after every write up to the one that it saw is safe, whether or not their callers have timed out. A write that's safe stays so.
+- No answer leaves until every write that it saw is safe, directly or through other writes, whether or not those have replies or their callers have timed out. For `hold_read`, that's every write up to the one that it names. A write that's safe stays so.
+- On a running gate, once those are safe, and a write's own copies too, its reply leaves at the next `release`, whatever else is stuck.
 - A reply leaves only once, with its own caller and answer. `release` keeps none that's safe or past its deadline.
 - A reply that isn't safe leaves only as unknown, and only at its deadline or after the gate has stopped.
-- A write is refused exactly if it asks for nothing or for more than a group has, the gate has stopped, or the log has no positions left.
+- A write is refused exactly if it asks for nothing or for more than a group has, the gate has stopped, the log has no positions left, or it saw a write that isn't in the log. A read fails exactly if it saw such a write.
+- Nothing is kept about what a read saw once it has left, or about what a write saw once `safe_through()` has reached that write.
 
 Flushes:
 - Flushes take the writes in order, each once, and one flush runs at a time.
@@ -119,21 +141,24 @@ Copies and groups:
 
 Stopping and restarting:
 - A gate stops only by `stop` or a failed flush. From then on it takes no write, starts no flush, begins or ends no change, and releases no answer.
-- A gate that's resumed with an incoming group counts both groups from the start. `Gate.resume` fails only for a requirement that asks for nothing, or a log with no positions left.
-- Recovered writes aren't safe until the marker after them is. If you resume with the earlier gate's groups, copies that are enough for the marker are enough for each write that was still waiting, provided that the takeover's requirement covers it.
+- A gate that's resumed with an incoming group counts both groups from the start. `Gate.resume` fails only for a requirement that asks for nothing, a log with no positions left, or one that's said to be safe beyond its end.
+- Recovered writes up to `Takeover.safe_through` are safe from the start, and the others aren't until the marker after them is. If you resume with the earlier gate's groups, copies that are enough for the marker are enough for each write that was still waiting, provided that the takeover's requirement covers it.
 
 ## Where the proofs stop
-- They're for a `Gate<Int, Int>`, and for calls that return. Five `panic` calls in core/ check at run time what should never happen, such as a count of queued bytes that overflows.
+- They're for a `Gate<Int, Int>`, and for calls that return. Six `panic` calls in core/ check at run time what should never happen, such as a count of queued bytes that overflows.
 - They're about the copies that were reported, and not what's really on a disk.
-- They trust a `Takeover` and the groups that come with it. Nothing checks that its term is new, or that its requirement and groups are the ones that the log had.
+- They trust a `Takeover` and the groups that come with it. Nothing checks that its term is new, that its requirement and groups are the ones that the log had, or that the log was ever safe as far as it says.
+- They trust what each answer says that it saw.
 - A local flush promises only this node's disk. A change doesn't wait for the new group to have a local-only write that was made during it.
 - A cancel doesn't check that the old group still has the copies that it reported, and `cancel_change_risking_data_loss` doesn't check that it ever had them.
 
 ## What's only tested
 - Which reason a refusal gives, the order of the replies in one `release`, and the default flush policy.
+- That a position which is saved and checked as above shows no write that was promised a majority and can then be lost, whichever node takes over.
+- That held replies and long chains don't slow other calls down.
 - That a change can finish while some new members are still behind.
 - That the writes that were promised a majority are on any replica that could be elected, and on a majority of the group that a change leaves. Those tests have restarts and new leaders around the end of a change, but no lost disk.
 - That `cancel_change_risking_data_loss` loses none of those writes if no earlier gate finished the change.
 - That a promise made by one gate is handed over by a later one, through several restarts and changes.
 
-The tests run the gate beside a plain model, with varied flush policies, stops, failed flushes and restarts in the middle of changes. They also run it in a service whose callers, disk and replicas run at the same time. test/load.sh runs 1.2 million writes and as many reads. With three members, a write and a read of it took about 0.2 µs together, and under 2 µs in an outage that held millions of replies, at roughly 170 bytes each (bench/main.stet).
+The tests run the gate beside a plain model, with varied flush policies, stops, failed flushes and restarts in the middle of changes. They also run it in a service whose callers, disk and replicas run at the same time. test/load.sh runs 1.2 million writes and as many reads. With three members, a write and a read of it took about 0.2 µs together, and under 2 µs in an outage that held millions of replies, at roughly 170 bytes each (bench/main.stet). test/chain.sh holds a chain of a million writes behind one that's stuck. Building it took about 0.7 s and 300 MB, 10,000 reads and releases behind it 3 ms, and freeing it all 0.7 s (bench/chain.stet).
