@@ -350,6 +350,10 @@ pub fn Gate.resume(
 
   var requirement = gate.cluster.group.nearest(takeover.requirement)
   if takeover.incoming is some(incoming) { requirement = incoming.nearest(requirement) }
+
+  // Cutting a requirement down leaves one that the group can meet, and that still asks for a copy.
+  prove requirement != Requirement {} and gate.cluster.group.can_meet(requirement)
+  prove takeover.last == Int.max_value() or gate.refusal(requirement) is none
   _ = gate.append(take takeover.marker, requirement, none, now)
   if take takeover.incoming is some(incoming) { gate.start_change(incoming, is_resumed: true) }
   gate
