@@ -8,7 +8,7 @@ None.
 2. While the membership is changing, a majority means a majority of the old group and of the new one, even across a restart.
 3. No answer leaves until every write that it saw, directly or through other writes, is safe, even if one of those has no reply or its caller has timed out.
 4. A caller whose time runs out is told that the outcome is unknown, and never that it succeeded or failed.
-5. Every caller gets exactly one answer, and on a running gate gets it at the first release after its own copies and all that it saw are safe, whatever else is stuck.
+5. Every caller gets exactly one answer, and on a running gate gets it at the first release after its own copies and all that it saw are safe, whatever else is stuck. A caller that `take_back` gives is answered by the service, and by no release.
 6. A copy that was lost, or a flush that failed, is never counted.
 7. The old group isn't let go until the new one holds what callers were promised, and a majority of both have the log's record of the change.
 8. A gate that has stopped starts no flush and leaves the groups as they are, since another leader may own the log.
@@ -16,6 +16,8 @@ None.
 10. Once a replica has claimed a write that doesn't exist, nothing from that connection makes any write safe.
 11. An ordinary cancel of a resumed change never goes back to a group that hasn't been given the recovered writes, with the copies that the marker asks for.
 12. Held replies don't slow down the calls that don't free them, however long their chains are, and what the gate keeps about what was seen doesn't pile up in a healthy run.
+13. A write that was taken back is in no flush, and flushes take all the others in order, each once, with no gap in their positions.
+14. A `take_back` that fails changes nothing.
 
 ## Other rules
 - During a change, a count of copies or of zones is needed in both groups, so that it holds whichever is left.
@@ -32,7 +34,7 @@ None.
 - A local-only write made during a change promises only this node's disk. The new group needs those from before the change, and not these, so they may be lost if this node leaves and is shut down.
 - A reply that's both safe and past its deadline when `release` runs is a success. A deadline equal to the time has passed.
 - A read that times out is unknown too, and its data is dropped.
-- A write that has timed out is still flushed and replicated.
+- A write that has timed out is still flushed and replicated, unless it's taken back.
 - Replies with different requirements can overtake each other.
 - A majority doesn't have to include the local disk, and the local node doesn't have to be a member.
 - A write is refused if it asks for no copy, or for more copies or zones than either group has.
@@ -45,3 +47,9 @@ None.
 - A cancel that's refused gives the first reason that applies, of `not_changing`, `stopped` and `not_caught_up`.
 - A stopped gate gives every held reply an unknown outcome, even one whose copies had been reported. The reason is whatever stopped it first.
 - A stopped gate doesn't begin, finish or cancel a membership change. That's left to the gate that resumes the log.
+- It's too late to take a write back once a replica has reported it, even if that replica has since been lost or has left. It may be saved there, and its copy would pass for the next write's (rule 1). A report that failed or was ignored doesn't count.
+- A takeover's marker is never taken back, since the recovered writes wait for it (rules 3 and 11).
+- A running gate doesn't take back a write while it holds a read that saw it (rule 3), or the first write since a change that's under way began, which may be its record (rule 7). A stopped gate takes back both, since it shows no answer and finishes no change.
+- A write from before a change began can be taken back. The change then doesn't wait for it, and the next write is the first since it began.
+- A write that's taken back after its deadline still gives its caller, if no release has timed it out yet.
+- A `take_back` that fails gives the first reason that applies, of `no_write`, `taken_by_a_flush`, `is_the_marker`, `reported_by_a_replica`, `may_record_a_change` and `seen_by_a_read`.
