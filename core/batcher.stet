@@ -55,6 +55,17 @@ pub fn Batcher.add(edit self, take bytes: List<u8>, now: MonotonicTime) {
   @queue.push_back(Queued { bytes, due: now + @policy.max_delay })
 }
 
+// Drops the newest write.
+pub fn Batcher.take_back(edit self) {
+  proved require @unflushed().size > 0
+
+  claim @unflushed() == (old self).unflushed()[..(old self).unflushed().size - 1]
+  claim @due_times() == (old self).due_times()[..@unflushed().size]
+
+  newest = @queue.pop_back() else panic("the queue has a last write")
+  @queued_bytes -= newest.bytes.size
+}
+
 // When the next flush should start. It's none if one is running, or there's nothing to flush.
 pub fn Batcher.due(self) -> MonotonicTime? {
   claim every now: MonotonicTime { @is_due(now) == (result is some(time) and time <= now) }

@@ -62,6 +62,14 @@ test "a repeated report, or one from another term, doesn't end the running flush
   expect batcher.end(second.id) succeeds
 }
 
+test "a write that's taken back no longer fills a flush, and isn't in one" {
+  var batcher = batcher_with(FlushPolicy { max_delay: 1s, max_bytes: 4 }, ["ab", "cd"])
+  batcher.take_back()
+  expect batcher.queued_bytes == 2 and batcher.due() == at(1s)
+  batcher.add(['e'], at(1ms))
+  expect batcher.drain(at(1s)) == ["ab+e"]
+}
+
 test "every write is flushed once, in order" (writes: List<List<u8>>, policy: FlushPolicy) {
   var batcher = Batcher.new(policy, 0, 10), flushed = List<List<u8>>()
   for write in writes { batcher.add(write, at(0s)) }

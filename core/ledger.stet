@@ -8,11 +8,14 @@ import ./group { Group, Position, Progress, Requirement }
 
 // The writes that share a requirement. They become safe in order, whatever other lanes wait for.
 type Lane {
-  latest: Position,
-  met_through: Position = 0,
+  latest: Position = 0,
+  met_through: Position = 0,  // This can be beyond `latest`, once a write has been taken back.
   // The latest write that's safe, or came before a membership change. The new group has to have it.
   owed: Position = 0,
 }
+
+// `previous` is the write before it in its lane, or 0, so that taking it back needs no search.
+data Waiting { requirement: Requirement, previous: Position }
 
 pub type Ledger {
   // The writes up to here were in the log already. They're safe once the next one is.
@@ -21,7 +24,7 @@ pub type Ledger {
   pub readonly last: Position,
   // What each write after window_after is waiting for, or none once it's safe.
   window_after: Position,
-  window: Deque<Requirement?> = Deque(),
+  window: Deque<Waiting?> = Deque(),
   lanes: Map<Requirement, Lane> = Map(),
 } where last == window_after + window.size
   claim @known_safe <= @recovered <= @window_after
@@ -29,12 +32,12 @@ pub type Ledger {
   // Every write that's waiting is in the part of its lane that `advance` looks at.
   claim every _, lane in @lanes { lane.latest <= @last }
   claim every at, slot in @window.items() {
-    if slot is some(requirement) {
-      @lanes.get(requirement) is some(lane)
+    if slot is some(waiting) {
+      @lanes.get(waiting.requirement) is some(lane)
         and lane.met_through < @window_after + at + 1 <= lane.latest
     }
   }
-  claim every _, lane in @lanes { lane.met_through <= lane.latest and lane.owed <= lane.latest }
+  claim every _, lane in @lanes { lane.met_through <= @last and lane.owed <= lane.latest }
 
   // A lane that's behind has a write that's waiting.
   claim every requirement, lane in @lanes {
@@ -81,10 +84,29 @@ pub fn Ledger.add(edit self, requirement: Requirement) -> Position {
     position == result or @waiting_for(position) == (old self).waiting_for(position)
   }
 
-  @window.push_back(requirement)
+  edit lane = @lanes.get_or_insert(requirement, Lane {})
+  @window.push_back(Waiting { requirement, previous: lane.latest })
   @last += 1
-  @lanes.get_or_insert(requirement, Lane { latest: @last }).latest = @last
+  lane.latest = @last
   @last
+}
+
+// Forgets the latest write. Its lane keeps `met_through`, or it would pass over the same positions
+// again.
+pub fn Ledger.take_back(edit self) {
+  proved require @waiting_for(@last) is not none
+
+  claim @last == old @last - 1
+  claim every position: Position {
+    position > @last or @waiting_for(position) == (old self).waiting_for(position)
+  }
+
+  some(some(newest)) = @window.pop_back() else panic("the latest write is waiting")
+  @last -= 1
+
+  edit lane = @lanes[newest.requirement]
+  lane.latest = newest.previous
+  lane.owed = min(lane.owed, newest.previous)
 }
 
 // Marks the writes whose requirements are now met as safe, and returns their positions.
@@ -181,10 +203,14 @@ fn Ledger.mark_lane(
 
     invariant every i, slot in before {
       @window.items()[i]
-        == if from - @window_after <= i < at and slot == requirement { none } else { slot }
+        == if from - @window_after <= i < at and slot?.requirement == requirement {
+          none
+        } else {
+          slot
+        }
     }
 
-    if @window[at] == requirement {
+    if @window[at]?.requirement == requirement {
       position = @window_after + at + 1
       @window[at] = none
       newly_safe.push(position)
@@ -210,7 +236,7 @@ fn Ledger.drop_safe_prefix(edit self) {
 pub fn Ledger.fits(self, group: Group) -> Bool {
   claim result == @is_within(group)
 
-  @lanes.all((requirement, lane) => lane.met_through == lane.latest or group.can_meet(requirement))
+  @lanes.all((requirement, lane) => lane.met_through >= lane.latest or group.can_meet(requirement))
 }
 
 // Makes every write so far one that the new group has to have.
@@ -271,7 +297,7 @@ fn furthest_met(
 // What a write that was added is still waiting for, if anything.
 pub spec fn Ledger.waiting_for(self, position: Int) -> Requirement? {
   if @window_after < position <= @last {
-    @window.items()[position - @window_after - 1]
+    @window.items()[position - @window_after - 1]?.requirement
   } else {
     none
   }

@@ -45,3 +45,28 @@ test "a lost copy leaves safe writes safe, and doesn't count for the others" {
   cluster.record_flush(2)
   expect ledger.advance(cluster).is_empty() and ledger.safe_through() == 1
 }
+
+test "taking back a write leaves the earlier ones of its lane waiting, and owed" {
+  three_copies = Requirement { copies: 3 }
+  alone = Group.new([Replica { name: "a", zone: "east" }])
+  var ledger = ledger_of([three_copies, local, three_copies])
+  ledger.begin_handover()
+  ledger.take_back()
+  expect ledger.last == 2 and ledger.lanes[three_copies].owed == 1 and not ledger.fits(alone)
+  ledger.take_back()
+  ledger.take_back()
+  expect ledger.fits(alone) and ledger.is_handed_over(alone, Map())
+}
+
+test "a lane doesn't go back over other lanes' writes when its own is taken back" {
+  var cluster = three_nodes(), ledger = ledger_of([local, majority, majority, local])
+  cluster.record_flush(3)
+  expect ledger.advance(cluster) == [1]
+  ledger.take_back()
+  expect ledger.lanes[local].met_through == 3
+
+  expect ledger.add(local) == 4
+  expect ledger.advance(cluster).is_empty()
+  cluster.record_flush(4)
+  expect ledger.advance(cluster) == [4]
+}
