@@ -94,6 +94,31 @@ pub BadChange is Shown {
   }
 }
 
+// A write that's certain not to be saved. It has a caller if its reply was still held.
+pub data TakenBack<Caller: Owned> { position: Position, caller: Caller? }
+
+// Why the latest write can't be taken back.
+pub type BadTakeBack =
+  | no_write
+  | taken_by_a_flush
+  | is_the_marker
+  | reported_by_a_replica
+  | may_record_a_change
+  | seen_by_a_read
+
+pub BadTakeBack is Shown {
+  fn text(self) -> Text {
+    match self {
+      :no_write => "the log has no writes"
+      :taken_by_a_flush => "a flush has taken the latest write"
+      :is_the_marker => "the latest write is the takeover's marker"
+      :reported_by_a_replica => "a replica has reported a copy of the latest write"
+      :may_record_a_change => "the latest write is the first since a membership change began"
+      :seen_by_a_read => "a read that's still held saw the latest write"
+    }
+  }
+}
+
 // A position that no write has been given yet.
 pub data NotAppended { position: Position, last: Position }
 
@@ -448,6 +473,40 @@ pub fn Gate.append(
   if take reply is some(waiting) { @held.put(Ticket { position }, waiting) }
   @dependencies.add(Ticket { position }, saw, @ledger)
   position
+}
+
+// Takes the latest write out of the queue, and frees its position for the next. Undo it in your
+// store, and tell its caller yourself that it wasn't saved, since no release will. Never call this
+// for a write that you've sent anywhere ahead of its flush.
+pub fn Gate.take_back(edit self) -> TakenBack<Caller> fails BadTakeBack {
+  position = @last()
+  if position == 0 { fail :no_write }
+  if position <= @batcher.started_through { fail :taken_by_a_flush }
+
+  // The recovered writes would go by the next write, which may ask for less than they did.
+  if @cluster.term != 0 and position - 1 == @ledger.recovered { fail :is_the_marker }
+
+  // It may be saved there, and that copy would pass for one of the next write.
+  if position <= @cluster.reported_through { fail :reported_by_a_replica }
+
+  // The change would finish without its record, or the read would show what was never saved. A
+  // stopped gate does neither.
+  if @stop_reason is none {
+    if @cluster.change is some(change)
+        and not change.is_resumed
+        and change.began_after == position - 1 {
+      fail :may_record_a_change
+    }
+
+    if @held.latest_read() >= position { fail :seen_by_a_read }
+  }
+
+  @batcher.take_back()
+  @ledger.take_back()
+  @dependencies.take_back(position)
+  @cluster.shorten_log(@ledger.last)
+  reply = @held.remove(Ticket { position }) else return TakenBack { position, caller: none }
+  TakenBack { position, caller: reply.caller }
 }
 
 // Holds a read's reply until every write up to `saw` has met its own requirement. `saw` is the

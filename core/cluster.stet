@@ -22,7 +22,7 @@ pub BadReplica is Shown {
 // A move to another group.
 pub data Change {
   incoming: Group,
-  began_after: Position,  // The latest write when it began.
+  began_after: Position,  // The latest write in the log from before it began.
   is_resumed: Bool,       // It came with a takeover, so an earlier gate may have finished it.
 }
 
@@ -32,6 +32,8 @@ pub type Cluster {
   pub readonly group: Group,
   pub readonly change: Change? = none,
   pub readonly progress: Progress = Map(),
+  // The furthest report that was ever counted. A replica that's forgotten may still have its disk.
+  pub readonly reported_through: Position = 0,
   sessions: Map<Text, Int> = Map(),  // The number of each replica's current session.
   sessions_opened: Size = 0,
 }
@@ -92,10 +94,16 @@ pub fn Cluster.is_current(self, session: Session) -> Bool {
 pub fn Cluster.record_report(edit self, session: Session, through: Position) {
   if @is_current(session) and not holds(@progress, session.replica, through) {
     @progress[session.replica] = through
+    @reported_through = max(@reported_through, through)
   }
 }
 
 pub fn Cluster.begin_change(edit self, take change: Change) { @change = change }
+
+// The log now ends at `last`, so the next write comes after any change began.
+pub fn Cluster.shorten_log(edit self, last: Position) {
+  if edit @change is some(change) { change.began_after = min(change.began_after, last) }
+}
 
 // Leaves just this group, and ends the sessions of replicas that aren't in it.
 pub fn Cluster.end_change(edit self, take remaining: Group) {

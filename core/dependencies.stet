@@ -164,6 +164,13 @@ pub fn Dependencies.forget(edit self, ticket: Ticket) {
   if ticket.is_read() { _ = @remove(ticket) }
 }
 
+// Drops what a write saw, once it has been taken back.
+pub fn Dependencies.take_back(edit self, write: Position) {
+  ticket = Ticket { position: write }
+  @history = proof_only(History { told: @history.told.without(ticket) })
+  _ = @remove(ticket)
+}
+
 // Has an answer whose blocker is out of the way wait for its next one, if it has another.
 fn Dependencies.move_on(edit self, ticket: Ticket, ledger: Ledger, edit ready: Ready) {
   proved require @waits.get(ticket) is some(wait)

@@ -63,7 +63,7 @@ pub fn Held.put(edit self, ticket: Ticket, take reply: Reply<Caller, Answer>) {
   @replies[ticket] = reply
 }
 
-fn Held.remove(edit self, ticket: Ticket) -> Reply<Caller, Answer>? {
+pub fn Held.remove(edit self, ticket: Ticket) -> Reply<Caller, Answer>? {
   claim identical(result, (old @replies).get(ticket)) and not @replies.has(ticket)
   claim every other: Ticket {
     other == ticket or identical(@replies.get(other), (old @replies).get(other))
@@ -84,6 +84,14 @@ pub fn Held.first_deadline(self) -> MonotonicTime? {
   }
 
   (try @by_deadline.first()).key.0
+}
+
+// The latest write that any held read saw, or 0.
+pub fn Held.latest_read(self) -> Position {
+  claim every ticket, _ in @replies { not ticket.is_read() or ticket.position <= result }
+  claim result == 0 or any ticket, _ in @replies { ticket.is_read() and ticket.position == result }
+
+  @reads.last()?.key.position else 0
 }
 
 // Releases the replies of these writes, then the reads that saw nothing after `through`, and then
