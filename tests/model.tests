@@ -2,8 +2,8 @@
 // each step. The model calls none of the package's code.
 
 import durable {
-  FlushId, FlushPolicy, Gate, Group, NotAppended, NotRunning, Outcome, Position, Reason, Refusal,
-  Replica, Reply, Requirement, Seen, Session, Takeover,
+  BadTakeBack, FlushId, FlushPolicy, Gate, Group, NotAppended, NotRunning, Outcome, Position,
+  Reason, Refusal, Replica, Reply, Requirement, Seen, Session, Takeover,
 }
 import random
 
@@ -26,6 +26,7 @@ const longest_wait = 9  // In seconds. No timeout or delay is longer.
 type Step =
   // The requirement's four parts, the write's size, a reply's timeout and what it saw.
   | append(Bool, Bool, Few, Few, Few, Few?, Saw?)
+  | take_back
   | hold_read(Few, Few)
   | hold_read_of(Saw, Few)
   | start_flush
@@ -52,8 +53,9 @@ type Step =
 data Write { requirement: Requirement, rests_on: List<Int> = [], is_safe: Bool = false }
 
 // A waiter needs its own write, if it has one, and all that it saw.
-data Waiter { caller: Int, needs: List<Int>, deadline: Int }
-data Queued { bytes: List<u8>, arrived: Int }
+data Waiter { caller: Int, write: Int?, needs: List<Int>, deadline: Int }
+
+data Queued { bytes: List<u8>, arrived: Int, is_marker: Bool = false, was_reported: Bool = false }
 
 type Model {
   policy: Policy,
@@ -128,6 +130,26 @@ fn Model.refusal(self, requirement: Requirement, seen: Seen) -> Refusal? {
   if @groups.any(group => not is_large_enough(group, requirement)) { return :group_too_small }
   if writes_in(seen).any(write => write > @last()) { return :saw_beyond_the_log }
   none
+}
+
+fn Model.why_not_take_back(self) -> BadTakeBack? {
+  if @writes.is_empty() { return :no_write }
+  newest = @queue.last() else return :taken_by_a_flush
+  if newest.is_marker { return :is_the_marker }
+  if newest.was_reported { return :reported_by_a_replica }
+  if @stop_reason is not none { return none }
+  if @groups.size == 2 and not @is_change_resumed and @writes[@change_began_after..].size == 1 {
+    return :may_record_a_change
+  }
+
+  is_seen = @waiters.any(waiter => waiter.write != @last() and waiter.needs.has(@last()))
+  if is_seen { :seen_by_a_read } else { none }
+}
+
+fn Model.report(edit self, node: Node, through: Int) {
+  @on_disk[node] = max(@on_disk[node], through)
+  first_queued = @last() - @queue.size + 1
+  for position in first_queued..=through { @queue[position - first_queued].was_reported = true }
 }
 
 fn bytes_in(writes: [Queued]) -> Int { writes.sum(write => write.bytes.size) }
@@ -224,6 +246,7 @@ type Pair {
   term: Int = 0,
   now: Int = 0,
   callers: Int = 0,
+  appends: Int = 0,
 }
 
 fn at_second(second: Int) -> MonotonicTime { MonotonicTime.distant_past() + 1s * second }
@@ -285,7 +308,7 @@ fn Pair.restart(edit self, extra: Requirement, lost: Few, policy: Policy, behind
     known_safe,
     recovered_asked: requirement,
     writes: writes + [Write { requirement: marker }],
-    queue: [Queued { bytes: ['m'], arrived: @now }],
+    queue: [Queued { bytes: ['m'], arrived: @now, is_marker: true }],
     groups: @model.groups,
     change_began_after: writes.size + 1,
     is_change_resumed: true,
@@ -315,10 +338,15 @@ fn Pair.hold_read_of(edit self, seen: Seen, timeout: Few) {
   @gate.hold_read_of(seen, @new_reply(@model.basis(seen), timeout))
 }
 
-fn Pair.new_reply(edit self, needs: List<Int>, timeout: Few) -> Reply<Int, Int> {
+fn Pair.new_reply(
+  edit self,
+  needs: List<Int>,
+  timeout: Few,
+  write: Int? = none,
+) -> Reply<Int, Int> {
   @callers += 1
   deadline = @now + timeout * timeout
-  @model.waiters.push(Waiter { caller: @callers, needs, deadline })
+  @model.waiters.push(Waiter { caller: @callers, write, needs, deadline })
   Reply { caller: @callers, answer: -@callers, deadline: at_second(deadline) }
 }
 
@@ -333,15 +361,35 @@ fn Pair.append(edit self, requirement: Requirement, size: Few, timeout: Few?, sa
 
   rests_on = @model.basis(seen)
   @model.writes.push(Write { requirement, rests_on })
-  bytes = List.filled(size, u8.wrap(@model.last()))
+  @appends += 1
+  bytes = List.filled(size, u8.wrap(@appends))
   @model.queue.push(Queued { bytes, arrived: @now })
   reply = if timeout is some(time) {
-    some(@new_reply(rests_on + [@model.last()], time))
+    some(@new_reply(rests_on + [@model.last()], time, @model.last()))
   } else {
     none
   }
 
   expect @gate.append(bytes, requirement, reply, at_second(@now), seen) == @model.last()
+}
+
+fn Pair.take_back(edit self) {
+  if @model.why_not_take_back() is some(reason) {
+    expect @gate.take_back() fails given and given == reason
+    return
+  }
+
+  position = @model.last()
+  taken = @gate.take_back()
+  expect taken.position == position
+  expect taken.caller == @model.waiters.first_where(waiter => waiter.write == position)?.caller
+  @model.waiters.retain(waiter => waiter.write != position)
+  @model.change_began_after = min(@model.change_began_after, position - 1)
+  _ = @model.queue.pop()
+
+  // Its caller is told that it wasn't saved, so it mustn't be on any disk.
+  expect @model.writes.pop()?.is_safe == false
+  expect @model.on_disk.all(through => through < position)
 }
 
 fn Pair.start_flush(edit self) {
@@ -423,6 +471,7 @@ fn Pair.run(edit self, step: Step) {
   match step {
     :append(local, majority, copies, zones, size, timeout, saw) =>
       @append(Requirement { local, majority, copies, zones }, size, timeout, saw)
+    :take_back => @take_back()
     :hold_read(back, timeout) => {
       reply = @new_reply(@model.basis(Seen { through: @position(back) }), timeout)
       @gate.hold_read(@position(back), reply)
@@ -455,7 +504,7 @@ fn Pair.run(edit self, step: Step) {
       if not @sessions.has(node) { @connect(node) }
       if @sessions.get(node) is some(session) {
         @gate.report(session, @position(back))
-        @model.on_disk[node] = max(@model.on_disk[node], @position(back))
+        @model.report(node, @position(back))
       }
     }
     :report_beyond_the_log(node, ahead) => if @sessions.get(node) is some(session) {
@@ -492,6 +541,7 @@ fn Pair.run(edit self, step: Step) {
       @restart(Requirement { local, majority, copies, zones }, lost, policy, behind)
   }
 
+  expect @gate.last() == @model.last()
   expect @gate.stop_reason == @model.stop_reason
   expect @gate.is_changing() == (@model.groups.size == 2)
   expect @gate.can_finish_change() == @model.can_finish_change()
@@ -579,5 +629,28 @@ test "a gate agrees with the model through restarts" (policies: [Policy; 8], see
     for _ in 0..rng.below(5) { pair.run(likely_step(edit rng)) }
     behind = Few.of(rng.below(6))
     pair.restart(Requirement {}, Few(rng.below(4)), policy, behind)
+  }
+}
+
+// The disk is slow and the replicas lag, so that there's usually something to take back.
+fn stalled_step(edit rng: random.Rng) -> Step {
+  if rng.below(8) == 0 { return :take_back }
+  step = likely_step(edit rng)
+  match step {
+    :end_flush if rng.below(2) == 0 => :wait
+    :report(node, _) if rng.below(6) > 0 => :report(node, 3)
+    else => step
+  }
+}
+
+test "a gate agrees with the model while it sheds writes" (policies: [Policy; 3], seed: u32) {
+  var pair = Pair(0, policies[0]), rng = random.new(seed)
+  for policy in policies {
+    for _ in 0..150 { pair.run(stalled_step(edit rng)) }
+
+    pair.run(if rng.below(2) == 0 { :fail_flush } else { :stop })
+    for _ in 0..rng.below(6) { pair.run(:take_back) }
+    pair.run(:release)
+    pair.restart(Requirement {}, Few(rng.below(4)), policy, Few.of(rng.below(6)))
   }
 }
