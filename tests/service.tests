@@ -16,6 +16,7 @@ type Service {
   // The writes that made each counter what it is, and those that each caller's answer reveals.
   counters: List<List<Position>> = [[], []],
   reveals: Map<Text, List<Position>> = Map(),
+  flushed_through: Position = 0,
   answered: List<Text> = [],
   unknown: Int = 0,
   broken_promises: List<Text> = [],
@@ -26,12 +27,13 @@ shared port Leader = Service {
   get,
   increment,
   get_counter,
+  shed,
   start_flush,
   end_flush,
   connect,
   sync,
   report,
-  last,
+  to_send,
   release,
   totals,
 }
@@ -94,7 +96,29 @@ fn Service.get_counter(edit self, caller: Str, counter: Int, deadline: Monotonic
   @reveals[caller] = @counters[counter]
 }
 
-fn Service.start_flush(edit self, now: MonotonicTime) -> Flush? { @gate.start_flush(now) }
+// Takes back all that it can, undoes it, and tells those callers that it wasn't saved.
+fn Service.shed(edit self) {
+  loop {
+    taken = @gate.take_back() catch _ { return }
+    _ = @asked_for.pop()
+    for edit counter in @counters { counter.retain(write => write != taken.position) }
+    if taken.caller is some(caller) { @answered.push(caller) }
+
+    // It's on no disk, and nobody who's still to be answered has seen it.
+    if @synced.any(through => through >= taken.position)
+        or @reveals.any(
+          (caller, writes) => writes.has(taken.position) and not @answered.has(caller)
+        ) {
+      @broken_promises.push("write {taken.position}")
+    }
+  }
+}
+
+fn Service.start_flush(edit self, now: MonotonicTime) -> Flush? {
+  flush = try @gate.start_flush(now)
+  @flushed_through = flush.id.last
+  flush
+}
 
 fn Service.end_flush(edit self, flush: Flush) {
   @synced[0] = flush.id.last
@@ -111,7 +135,10 @@ fn Service.report(edit self, session: Session, through: Position) {
   @gate.report(session, through) catch _ { panic("the write exists") }
 }
 
-fn Service.last(self) -> Position { @gate.last() }
+// A service that sheds writes mustn't send them ahead of their flush.
+fn Service.to_send(self, sends_early: Bool) -> Position {
+  if sends_early { @gate.last() } else { @flushed_through }
+}
 
 fn Service.is_on_disks(self, position: Int) -> Bool {
   (a, b, c) = (@synced[0] >= position, @synced[1] >= position, @synced[2] >= position)
@@ -174,10 +201,10 @@ fn run_disk() {
   }
 }
 
-fn run_replica(node: Int) {
+fn run_replica(node: Int, sends_early: Bool = true) {
   var session = Leader.connect(node)
   while tasks.sleep(1ms) is :woke {
-    through = Leader.last()
+    through = Leader.to_send(sends_early)
     pause()
     Leader.sync(node, through)
     pause()
@@ -198,6 +225,30 @@ test "callers at the same time are each answered once, and never too soon" with 
     _ = tasks.cancel_when(
       () => tasks.all(() => tasks.map_index(3, client => call(client, timeout)), answer_all),
       () => tasks.all(run_disk, () => run_replica(1), () => run_replica(2)),
+    )
+  })
+
+  (answered, unknown, broken_promises) = Leader.totals()
+  expect answered.size == 36 and Set.of(answered).size == 36
+  expect broken_promises.is_empty()
+  expect timeout == 4ms or unknown == 0
+}
+
+fn run_shedder() {
+  while tasks.sleep(1ms) is :woke { Leader.shed() }
+}
+
+test "callers at the same time are each answered once, while writes are shed"
+    with Leader = Service() {
+  timeout = each(4ms, 1h)
+  simulate(only: [], () => {
+    _ = tasks.cancel_when(
+      () => tasks.all(() => tasks.map_index(3, client => call(client, timeout)), answer_all),
+      () => tasks.all(
+        run_disk,
+        run_shedder,
+        () => tasks.map_index(2, at => run_replica(at + 1, sends_early: false)),
+      ),
     )
   })
 
