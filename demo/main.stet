@@ -10,6 +10,7 @@ type Event =
   | get(Text, Text)
   | increment(Text, Text, Requirement)
   | disk_synced
+  | disk_stalled
   | connected(Text)
   | replica_synced(Text, Position)
   | disconnected(Text)
@@ -19,9 +20,13 @@ type Event =
 // A value remembers which write stored it, since that's what a read of it has to wait for.
 data Stored { value: Text, position: Position }
 
+// What a key held before a write.
+data Undo { key: Text, before: Stored? }
+
 type Leader {
   gate: Gate<Text, Text>,
   values: Map<Text, Stored> = Map(),
+  undos: Deque<Undo> = Deque(),          // One for each write that no flush has taken.
   sessions: Map<Text, Session> = Map(),  // A real server keeps each with its connection.
   flush: FlushId? = none,
 }
@@ -49,6 +54,7 @@ fn Leader.put(
   }
 
   // The value can be stored at once, since the gate holds every read of it.
+  @undos.push_back(Undo { key, before: @values.get(key) })
   @values[key] = Stored { value, position }
 }
 
@@ -71,12 +77,23 @@ fn Leader.increment(
   @put(caller, key, "{count}", requirement, now, saw)
 }
 
+// Takes back queued writes, newest first, until it's too late for one.
+fn Leader.shed(edit self) {
+  while not @undos.is_empty() {
+    taken = @gate.take_back() catch _ { return }
+    Undo { key, before } = @undos.pop_back() else panic("it isn't empty")
+    if before is some(stored) { @values[key] = stored } else { @values.swap_remove(key) }
+    if taken.caller is some(caller) { Console.print("  -> {caller}: not saved, try again") }
+  }
+}
+
 fn Leader.handle(edit self, event: Event, now: MonotonicTime) {
   match event {
     :put(caller, key, value, requirement) => @put(caller, key, value, requirement, now)
     :get(caller, key) => @get(caller, key, now)
     :increment(caller, key, requirement) => @increment(caller, key, requirement, now)
     :disk_synced => if @flush.take() is some(id) { @gate.flush_succeeded(id) }
+    :disk_stalled => @shed()
     :connected(name) => @sessions[name] = @gate.connect(name)
     :replica_synced(name, through) => @gate.report(@sessions[name], through)
     :disconnected(name) => @gate.disconnect(@sessions[name])
@@ -91,6 +108,7 @@ fn Leader.act(edit self, now: MonotonicTime) {
     // A real leader would send these to its replicas, and write and sync them in another task.
     Console.print("  flushing writes {flush.first} to {flush.id.last}")
     @flush = flush.id
+    for _ in flush.writes { @undos.pop_front() }
   }
 
   if @gate.can_finish_change() {
@@ -135,6 +153,13 @@ fn story() -> List<(Text, Event)> {
     ("ed gets bun", :get("ed", "bun")),
     ("d connects", :connected("d")),
     ("d has 4 writes", :replica_synced("d", 4)),
+    ("jo puts tea, for a local flush", :put("jo", "tea", "mint", durable.local_flush)),
+    ("kim increments cups", :increment("kim", "cups", durable.local_flush)),
+    ("lee increments cups", :increment("lee", "cups", durable.local_flush)),
+    ("the disk stalls, so the leader sheds what's queued", :disk_stalled),
+    ("the disk syncs at last", :disk_synced),
+    ("kim tries again, and is counted once", :increment("kim", "cups", durable.local_flush)),
+    ("the disk syncs", :disk_synced),
   ]
 }
 

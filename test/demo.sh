@@ -43,4 +43,17 @@ d has 4 writes
   -> flo: saved cups=7
   -> gus: saved cups=8
   -> ed: rye
+jo puts tea, for a local flush
+  flushing writes 7 to 7
+kim increments cups
+lee increments cups
+the disk stalls, so the leader sheds what's queued
+  -> lee: not saved, try again
+  -> kim: not saved, try again
+the disk syncs at last
+  -> jo: saved tea=mint
+kim tries again, and is counted once
+  flushing writes 8 to 8
+the disk syncs
+  -> kim: saved cups=9
 END
