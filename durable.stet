@@ -161,10 +161,17 @@ pub type Gate<Caller: Owned, Answer: Owned> {
     }
   }
 
-  // What an answer saw never changes.
+  // On a running gate, no reply rests on a position that another write could be given.
+  claim every ticket, _ in @held.replies {
+    @stop_reason is not none or ticket.position <= @ledger.last
+  }
+
+  // What an answer saw never changes, unless it's a write that has been taken back.
   claim every pub method {
     every ticket: Ticket {
-      if (old self).has_given(ticket) { @saw(ticket) == (old self).saw(ticket) }
+      if (old self).has_given(ticket) and @has_given(ticket) {
+        @saw(ticket) == (old self).saw(ticket)
+      }
     }
   }
 
@@ -172,7 +179,9 @@ pub type Gate<Caller: Owned, Answer: Owned> {
   claim @ledger.is_within(@cluster.group)
   claim if @cluster.change is some(change) { @ledger.is_within(change.incoming) }
 
-  claim if @cluster.change is some(change) { change.began_after <= @ledger.last }
+  claim if @cluster.change is some(change) {
+    change.began_after <= @ledger.last and (not change.is_resumed or @is_marker(change.began_after))
+  }
 
   // `safe_through` is always as far on as it can be, so it tells whether the marker is safe.
   claim not @ledger.is_safe(@ledger.safe_through() + 1)
@@ -183,8 +192,19 @@ pub type Gate<Caller: Owned, Answer: Owned> {
   // The local disk is never thought to have a write that no flush has taken.
   claim not @cluster.counts_copy(@cluster.local, @batcher.started_through + 1)
 
+  // Every write asks for a copy, so one that's in no flush and no report is still waiting.
+  claim @ledger.has_met_nothing_after(max(@batcher.started_through, @cluster.reported_through))
+
+  // Only a resumed gate has a term, and so a marker.
+  claim if @cluster.term == 0 { @ledger.recovered == 0 }
+
+  // Nothing but a report makes a write count as reported, and nothing undoes that.
+  claim every pub method except [report] {
+    @cluster.reported_through == old @cluster.reported_through
+  }
+
   // Nothing else touches the writes that are queued, or the flush that's running.
-  claim every pub method except [append, start_flush] {
+  claim every pub method except [append, take_back, start_flush] {
     @batcher.unflushed() == (old @batcher).unflushed()
       and @batcher.due_times() == (old @batcher).due_times()
       and @batcher.started_through == old @batcher.started_through
@@ -246,8 +266,9 @@ pub type Gate<Caller: Owned, Answer: Owned> {
     }
   }
 
-  // Once it has stopped, who's in the group is for the next leader to say.
-  claim every pub method {
+  // Once it has stopped, who's in the group is for the next leader to say. `take_back` has its own
+  // claim that it leaves the groups alone.
+  claim every pub method except [take_back] {
     if old @stop_reason is not none {
       identical(@cluster.group, old @cluster.group)
         and identical(@cluster.change, old @cluster.change)
@@ -257,6 +278,7 @@ pub type Gate<Caller: Owned, Answer: Owned> {
   // No promise is forgotten, and the groups change only when asked to.
   claim every pub method { @ledger.keeps_debts_of(old @ledger) }
   claim every pub method except [
+    take_back,
     begin_change,
     finish_change,
     cancel_change,
@@ -278,23 +300,23 @@ pub type Gate<Caller: Owned, Answer: Owned> {
     }
   }
 
-  // Only `release` lets a reply go.
-  claim every pub method except [release] {
+  // Only `release` and `take_back` let a reply go.
+  claim every pub method except [release, take_back] {
     every ticket, reply in old @held.replies { identical(@held.replies.get(ticket), some(reply)) }
   }
 
-  // Only `append` adds a write, and one that's safe stays so.
-  claim every pub method except [append] { @ledger.last == old @ledger.last }
+  // Only `append` adds a write, only `take_back` removes one, and one that's safe stays so.
+  claim every pub method except [append, take_back] { @ledger.last == old @ledger.last }
   claim every pub method {
     every position: Position {
       if (old @ledger).is_safe(position) { @ledger.is_safe(position) }
     }
   }
 
-  // A write waits for the requirement that it was given, until that's met.
+  // A write waits for the requirement that it was given, until that's met or it's taken back.
   claim every pub method {
     every position: Position {
-      if (old @ledger).waiting_for(position) is some(requirement) {
+      if position <= @ledger.last and (old @ledger).waiting_for(position) is some(requirement) {
         @ledger.waiting_for(position) == requirement
           or (@ledger.is_safe(position) and @cluster.is_met(requirement, position))
       }
@@ -360,6 +382,7 @@ pub fn Gate.resume(
   claim if succeeds {
     result.ledger.waiting_for(takeover.last + 1) is some(marker)
       and result.ledger.owes(takeover.requirement, takeover.last)
+      and result.ledger.has_promised(takeover.requirement, takeover.last)
       and every part: Requirement {
         marker.covers(part) == (takeover.requirement.covers(part) and result.cluster.can_meet(part))
       }
@@ -392,7 +415,7 @@ fn Gate.starting_after(
   take members: Group,
   policy: FlushPolicy,
 ) -> Gate<Caller, Answer> {
-  proved require known_safe <= last
+  proved require known_safe <= last and (term != 0 or last == 0)
 
   Gate {
     cluster: Cluster.new(term, local, members),
@@ -479,6 +502,54 @@ pub fn Gate.append(
 // store, and tell its caller yourself that it wasn't saved, since no release will. Never call this
 // for a write that you've sent anywhere ahead of its flush.
 pub fn Gate.take_back(edit self) -> TakenBack<Caller> fails BadTakeBack {
+  spec newest = old @ledger.last
+
+  claim succeeds == (old self).can_take_back()
+  claim if fails { identical(self, old self) }
+
+  // The write leaves the log and the queue, and the others are queued and due as they were.
+  claim if succeeds {
+    result.position == newest
+      and @ledger.last == newest - 1
+      and @batcher.started_through == old @batcher.started_through
+      and @batcher.unflushed().size == (old @batcher).unflushed().size - 1
+      and @batcher.unflushed() == (old @batcher).unflushed()[..@batcher.unflushed().size]
+      and @batcher.due_times() == (old @batcher).due_times()[..@batcher.unflushed().size]
+  }
+
+  // Its reply goes to the service, and every other is still held.
+  claim if succeeds {
+    identical(result.caller, (old @held.replies).get(Ticket { position: newest })?.caller)
+  }
+
+  claim every ticket: Ticket {
+    if succeeds and ticket == Ticket { position: newest } {
+      not @held.replies.has(ticket) and not @dependencies.waits.has(ticket)
+    } else {
+      identical(@held.replies.get(ticket), (old @held.replies).get(ticket))
+    }
+  }
+
+  // "Not saved" is true, and no copy of this write can pass for one of the next.
+  claim if succeeds { not (old @ledger).is_safe(newest) }
+  claim every name: Text { fails or not @cluster.counts_copy(name, newest) }
+
+  // No answer that could still leave has seen it.
+  claim every ticket, _ in @held.replies {
+    if succeeds and @stop_reason is none { not @saw(ticket).includes(newest) }
+  }
+
+  // The groups are as they were, and the next write still comes after a change began.
+  claim identical(@cluster.group, old @cluster.group)
+  claim if old @cluster.change is some(change) {
+    identical(@cluster.change, some(Change {
+      ..change,
+      began_after: min(change.began_after, @ledger.last),
+    }))
+  } else {
+    @cluster.change is none
+  }
+
   position = @last()
   if position == 0 { fail :no_write }
   if position <= @batcher.started_through { fail :taken_by_a_flush }
@@ -545,6 +616,7 @@ pub fn Gate.hold_read_of(
   claim if fails { identical(self, old self) }
   claim if succeeds {
     result.is_read()
+      and (result.position == 0 or (old saw).includes(result.position))
       and @saw(result) == old saw
       and identical(@held.replies.get(result), some(old reply))
   }
@@ -678,6 +750,13 @@ pub fn Gate.report(edit self, session: Session, through: Position) fails NotAppe
     }
   }
 
+  claim @cluster.reported_through
+    == if succeeds and (old @cluster).is_current(session) {
+      max(old @cluster.reported_through, through)
+    } else {
+      old @cluster.reported_through
+    }
+
   if not @cluster.is_current(session) { return }
 
   // The replica has some other log, so none of its reports is about this one's writes.
@@ -721,6 +800,7 @@ pub fn Gate.begin_change(edit self, take incoming: Group) fails BadChange {
 
 fn Gate.start_change(edit self, take incoming: Group, is_resumed: Bool) {
   proved require @ledger.is_within(incoming)
+  proved require not is_resumed or @is_marker(@ledger.last)
 
   @ledger.begin_handover()
   @cluster.begin_change(Change { incoming, began_after: @last(), is_resumed })
@@ -947,6 +1027,23 @@ pub spec fn Gate.has_given(self, ticket: Ticket) -> Bool {
   }
 }
 
+pub spec fn Gate.is_marker(self, position: Int) -> Bool {
+  @cluster.term != 0 and position == @ledger.recovered + 1
+}
+
+// The latest write is queued, no replica has reported it, and nothing rests on it.
+pub spec fn Gate.can_take_back(self) -> Bool {
+  may_be_a_record = @cluster.change is some(change)
+    and not change.is_resumed
+    and @ledger.last == change.began_after + 1
+  is_seen = any ticket, _ in @held.replies { ticket.is_read() and ticket.position == @ledger.last }
+
+  @batcher.unflushed().size > 0
+    and not @is_marker(@ledger.last)
+    and @cluster.reported_through < @ledger.last
+    and (@stop_reason is not none or not (may_be_a_record or is_seen))
+}
+
 // Only the old group is left, and it has the sessions and copies that it had.
 pub spec fn Gate.has_gone_back(self, before: Gate<Caller, Answer>) -> Bool {
   identical(@cluster.group, before.cluster.group)
@@ -971,6 +1068,7 @@ pub spec fn Gate.starts_afresh(
     and @cluster.local == local
     and identical(@cluster.group, members)
     and @cluster.progress.size == 0
+    and @cluster.reported_through == 0
     and @held.replies.size == 0
 }
 

@@ -38,6 +38,7 @@ pub type Cluster {
   sessions_opened: Size = 0,
 }
   claim every name, number in @sessions { name != @local and number <= @sessions_opened }
+  claim every name, through in @progress { name == @local or through <= @reported_through }
 
 pub fn Cluster.new(term: Int, take local: Text, take group: Group) -> Cluster {
   Cluster { term, local, group }
@@ -146,5 +147,16 @@ pub spec fn Cluster.forgets_only_leavers(self, before: Cluster) -> Bool {
     } else {
       not @sessions.has(name) and not @progress.has(name)
     }
+  }
+}
+
+// No copy that counts is of a write after this one.
+pub spec fn Cluster.furthest_copy(self) -> Int {
+  max(@progress.get(@local) else 0, @reported_through)
+}
+
+pub proof fn met_needs_a_copy(cluster: Cluster, requirement: Requirement, position: Position) {
+  claim if requirement != Requirement {} and cluster.is_met(requirement, position) {
+    position <= cluster.furthest_copy()
   }
 }

@@ -166,6 +166,14 @@ pub fn Dependencies.forget(edit self, ticket: Ticket) {
 
 // Drops what a write saw, once it has been taken back.
 pub fn Dependencies.take_back(edit self, write: Position) {
+  claim identical(@history.told, (old @history).told.without(Ticket { position: write }))
+  claim every other: Ticket {
+    identical(
+      @waits.get(other),
+      if other == Ticket { position: write } { none } else { (old @waits).get(other) },
+    )
+  }
+
   ticket = Ticket { position: write }
   @history = proof_only(History { told: @history.told.without(ticket) })
   _ = @remove(ticket)
@@ -316,7 +324,7 @@ pub spec fn History.is_safe(self, ticket: Ticket, ledger: Ledger) -> Bool {
 pub spec fn Dependencies.agrees_with(self, ledger: Ledger, news: [Position]) -> Bool {
   (every ticket: Ticket {
     if @history.told.get(ticket) is some(seen) {
-      seen.is_before(ticket) and ticket.position <= ledger.last
+      seen.is_before(ticket) and (ticket.is_read() or ticket.position <= ledger.last)
     }
   })
     and @waits_rightly(ledger, news)

@@ -3,7 +3,7 @@
 
 must only panic explicitly
 
-import ./cluster { Cluster }
+import ./cluster { Cluster, met_needs_a_copy }
 import ./group { Group, Position, Progress, Requirement }
 
 // The writes that share a requirement. They become safe in order, whatever other lanes wait for.
@@ -12,6 +12,8 @@ type Lane {
   met_through: Position = 0,  // This can be beyond `latest`, once a write has been taken back.
   // The latest write that's safe, or came before a membership change. The new group has to have it.
   owed: Position = 0,
+  // The latest write that's safe or recovered. No taking back can lower `owed` below it.
+  promised: ProofOnly<Position> = proof_only(0),
 }
 
 // `previous` is the write before it in its lane, or 0, so that taking it back needs no search.
@@ -28,6 +30,7 @@ pub type Ledger {
   lanes: Map<Requirement, Lane> = Map(),
 } where last == window_after + window.size
   claim @known_safe <= @recovered <= @window_after
+  claim every position: Position { @waiting_for(position) != Requirement {} }
 
   // Every write that's waiting is in the part of its lane that `advance` looks at.
   claim every _, lane in @lanes { lane.latest <= @last }
@@ -44,6 +47,27 @@ pub type Ledger {
     if lane.met_through < lane.latest { @waiting_for(lane.latest) == requirement }
   }
 
+  claim every _, lane in @lanes {
+    lane.promised <= lane.owed and lane.promised <= lane.met_through
+  }
+
+  // A write's `previous` is in its lane, and skips none that's waiting or promised.
+  claim every position: Position {
+    if @slot(position) is some(waiting) and @lanes.get(waiting.requirement) is some(lane) {
+      lane.promised <= waiting.previous < position
+        and (waiting.previous <= lane.met_through
+          or @waiting_for(waiting.previous) == waiting.requirement)
+    }
+  }
+
+  claim every position: Position {
+    every earlier: Position {
+      if @slot(position) is some(waiting) and waiting.previous < earlier < position {
+        @waiting_for(earlier) != waiting.requirement
+      }
+    }
+  }
+
 pub fn Ledger.new(recovered: Position, known_safe: Position = 0) -> Ledger {
   proved require known_safe <= recovered
 
@@ -55,7 +79,12 @@ pub fn Ledger.new(recovered: Position, known_safe: Position = 0) -> Ledger {
 pub fn Ledger.owe_recovered(edit self, requirement: Requirement) {
   proved require @window.size == 0
 
-  @lanes[requirement] = Lane { latest: @recovered, met_through: @recovered, owed: @recovered }
+  @lanes[requirement] = Lane {
+    latest: @recovered,
+    met_through: @recovered,
+    owed: @recovered,
+    promised: proof_only(@recovered),
+  }
 }
 
 // Every write up to here is safe.
@@ -78,6 +107,7 @@ pub fn Ledger.has_found_safe(self, position: Position) -> Bool {
 
 pub fn Ledger.add(edit self, requirement: Requirement) -> Position {
   require @last < Int.max_value()
+  proved require requirement != Requirement {}
 
   claim result == @last and @last == old @last + 1 and @waiting_for(result) == requirement
   claim every position: Position {
@@ -94,12 +124,14 @@ pub fn Ledger.add(edit self, requirement: Requirement) -> Position {
 // Forgets the latest write. Its lane keeps `met_through`, or it would pass over the same positions
 // again.
 pub fn Ledger.take_back(edit self) {
-  proved require @waiting_for(@last) is not none
+  proved require @last > 0 and @has_met_nothing_after(@last - 1)
 
   claim @last == old @last - 1
   claim every position: Position {
     position > @last or @waiting_for(position) == (old self).waiting_for(position)
   }
+
+  claim @keeps_debts_of(old self)
 
   some(some(newest)) = @window.pop_back() else panic("the latest write is waiting")
   @last -= 1
@@ -124,7 +156,7 @@ pub fn Ledger.advance(edit self, cluster: Cluster) -> List<Position> {
       == ((old self).waiting_for(position) is not none and @waiting_for(position) is none)
   }
 
-  claim @keeps_debts_of(old self)
+  claim @keeps_debts_of(old self) and @goes_no_further_than(cluster, old self)
 
   newly_safe = @mark_safe(cluster)
   @drop_safe_prefix()
@@ -142,7 +174,7 @@ fn Ledger.mark_safe(edit self, cluster: Cluster) -> List<Position> {
       == ((old self).waiting_for(position) is not none and @waiting_for(position) is none)
   }
 
-  claim @keeps_debts_of(old self)
+  claim @keeps_debts_of(old self) and @goes_no_further_than(cluster, old self)
 
   var newly_safe = List<Position>()
   for index in 0..@lanes.size {
@@ -191,15 +223,18 @@ fn Ledger.mark_lane(
         or ((old self).waiting_for(position) is not none and @waiting_for(position) is none))
   }
 
-  claim @keeps_debts_of(old self)
+  claim @keeps_debts_of(old self) and @goes_no_further_than(cluster, old self)
 
   edit lane = @lanes[requirement]
   from = max(lane.met_through, @window_after)
   through = furthest_met(cluster, requirement, from, lane.latest)
+  proof met_needs_a_copy(cluster, requirement, through)
   spec before = @window.items()
   for at in from - @window_after..through - @window_after {
     invariant @window.size == before.size
     invariant (old @lanes)[requirement].owed <= lane.owed <= lane.latest
+    invariant lane.promised == (old @lanes)[requirement].promised
+      or (old self).waiting_for(lane.promised) == requirement
 
     invariant every i, slot in before {
       @window.items()[i]
@@ -215,10 +250,21 @@ fn Ledger.mark_lane(
       @window[at] = none
       newly_safe.push(position)
       lane.owed = max(lane.owed, position)
+      lane.promised = proof_only(position)
     }
   }
 
   if through > from { lane.met_through = through }
+
+  // What the loop did to the window, in the terms that the ledger's claims use.
+  prove every position: Position {
+    @slot(position)
+      == if from < position <= through and (old self).waiting_for(position) == requirement {
+        none
+      } else {
+        (old self).slot(position)
+      }
+  }
 }
 
 fn Ledger.drop_safe_prefix(edit self) {
@@ -295,9 +341,11 @@ fn furthest_met(
 }
 
 // What a write that was added is still waiting for, if anything.
-pub spec fn Ledger.waiting_for(self, position: Int) -> Requirement? {
+pub spec fn Ledger.waiting_for(self, position: Int) -> Requirement? { @slot(position)?.requirement }
+
+spec fn Ledger.slot(self, position: Int) -> Waiting? {
   if @window_after < position <= @last {
-    @window.items()[position - @window_after - 1]?.requirement
+    @window.items()[position - @window_after - 1]
   } else {
     none
   }
@@ -325,19 +373,44 @@ pub spec fn Ledger.is_safe(self, position: Int) -> Bool {
   position <= @known_safe or (deciding <= @last and @waiting_for(deciding) is none)
 }
 
+// Every later write is waiting, and no lane has passed over one.
+pub spec fn Ledger.has_met_nothing_after(self, bound: Position) -> Bool {
+  (every _, lane in @lanes { lane.met_through <= bound }) and every position: Position {
+    if bound < position <= @last { @waiting_for(position) is not none }
+  }
+}
+
+// Nothing has been newly met beyond the cluster's copies.
+pub spec fn Ledger.goes_no_further_than(self, cluster: Cluster, before: Ledger) -> Bool {
+  every bound: Position {
+    if cluster.furthest_copy() <= bound and before.has_met_nothing_after(bound) {
+      @has_met_nothing_after(bound)
+    }
+  }
+}
+
 // Whether a new group has to have a write, with the copies of this requirement.
 pub spec fn Ledger.owes(self, requirement: Requirement, position: Int) -> Bool {
   @lanes.get(requirement) is some(lane) and position <= lane.owed
 }
 
-// What was owed still is, and so is each write that has become safe since.
+// Whether that debt is for a write that's safe or recovered, and so can never be taken back.
+pub spec fn Ledger.has_promised(self, requirement: Requirement, position: Int) -> Bool {
+  @lanes.get(requirement) is some(lane) and position <= lane.promised
+}
+
+// What was promised is still promised and owed, and so is each write that has become safe since.
+// Any other debt stays too, unless it was only for the sake of a write that has been taken back.
 pub spec fn Ledger.keeps_debts_of(self, before: Ledger) -> Bool {
   every requirement: Requirement {
     every position: Position {
-      if before.owes(requirement, position)
-          or (before.waiting_for(position) == requirement and @waiting_for(position) is none) {
-        @owes(requirement, position)
-      }
+      is_promise = before.has_promised(requirement, position)
+        or (before.waiting_for(position) == requirement and @is_safe(position))
+      lane_shrank = @last < before.last and before.waiting_for(before.last) == requirement
+      stays = before.owes(requirement, position)
+        and (not lane_shrank or @waiting_for(position) == requirement)
+      (not is_promise or @has_promised(requirement, position))
+        and if is_promise or stays { @owes(requirement, position) }
     }
   }
 }
