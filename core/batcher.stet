@@ -104,6 +104,8 @@ pub fn Batcher.start(edit self, now: MonotonicTime) -> Flush? {
     decreases @queue.size
     invariant writes + @queue.items().map(queued => queued.bytes) == (old self).unflushed()
     invariant room == @policy.max_bytes - total_bytes(writes)
+
+    // The flush stays within its limits, unless its only write is too large.
     invariant writes.size <= @policy.max_writes and (writes.size <= 1 or room >= 0)
 
     if next.bytes.size > room and not writes.is_empty() { break }
