@@ -41,23 +41,24 @@ fn main() {
 }
 ```
 
-That prints `1: saved` and `2: green`. In a service, call `start_flush` and `release` after each batch of events, and again at `next_wake()`. demo/main.stet shows that loop in a key-value store that loses a zone, goes on answering the reads that it can, and replaces the replica. To try it, run `stet build demo/main.stet -o tmp/demo && tmp/demo`.
+That prints `1: saved` and `2: green`. In a service, call `start_flush` and `release` after each batch of events, and again at `next_wake()`. demo/main.stet shows that loop in a key-value store that loses a zone, goes on answering the reads that it can, replaces the replica, and sheds writes when its disk stalls. To try it, run `stet build demo/main.stet -o tmp/demo && tmp/demo`.
 
 | When | Call |
 |-|-|
 | A write arrives | `append`, which numbers it. If it was built on earlier writes, say what it saw, as below. If that fails, the write had no effect, and its reply is dropped. `refusal` tells you beforehand. |
 | A read has its answer | `hold_read_of`, with exactly what it saw. Or `hold_read`, which waits for every write up to a position, such as `last()` if you don't track what was seen |
+| Writes pile up behind a flush | `take_back`, as below |
 | A flush ends | `flush_succeeded`, or `flush_failed`, which stops the gate |
 | A replica connects, syncs or fails | `connect`, `report` or `disconnect` |
 | The membership changes | `begin_change`, and then `finish_change` once `can_finish_change()`, or `cancel_change` |
-| The node stops leading | `stop`, and then `release` |
+| The node stops leading | `stop`, then `take_back` for any writes that you want to shed, and then `release` |
 | It restarts, or takes over a log | `Gate.resume` in place of `Gate.new`, as below |
 
 - **Requirements.** `local_flush`, `majority` and `two_zones` are ready-made. Combine their parts as in `Requirement { local: true, majority: true, copies: 3, zones: 2 }`.
 - **Outcomes.** Only `:safe` carries the answer. `:unknown` isn't a failure, since the write may still be saved.
 - **Flushes.** One runs at a time, and writes gather behind it. A `FlushPolicy` can delay one to gather more, and limits its size (4 MiB unless you say otherwise).
 
-Elections, sending the log and checking that a replica's log matches this one are your job, and the gate believes what you report. A report from beyond the end of the log shows that the replica has some other log, so it fails and ends that session, as `disconnect` would. Mend that replica's log before you `connect` it again. Shedding load is your job too: the gate sets no limit on what it holds, and `held_replies()`, `queued_bytes()` and `last() - safe_through()` show the backlog.
+Elections, sending the log and checking that a replica's log matches this one are your job, and the gate believes what you report. A report from beyond the end of the log shows that the replica has some other log, so it fails and ends that session, as `disconnect` would. Mend that replica's log before you `connect` it again.
 
 ### Saying what an answer saw
 One stuck write holds up every `hold_read` of a later position. To keep other reads going, store each value with the position of its write, and name just those in a `Seen`. That has two parts: every write up to `through`, and any single `writes`. The single ones may come in any order, repeat or overlap the first part, and 0 stands for no write.
@@ -79,6 +80,37 @@ position = gate.append(bytes, durable.majority, write_reply, now, saw)
 - **Only writes that are in the log can be named.** Otherwise a read fails with `NotAppended`, and a write is refused with `saw_beyond_the_log`.
 
 A held answer costs nothing until a write that it named directly is out of the way, and it's looked at again at most once for each thing that it named. The gate forgets what a read saw when it leaves, and what a write saw once all of that is safe.
+
+### Shedding load
+The gate sets no limit on what it holds, and `held_replies()`, `queued_bytes()` and `last() - safe_through()` show the backlog. `take_back` removes the latest write while it's still queued, and gives its position, which the next write will get. That write is certain not to be saved, so its caller can safely try even an increment again.
+
+```stet
+while gate.queued_bytes() > limit {
+  taken = gate.take_back() catch _ { break }  // It's too late for this one.
+
+  // Put back the value that the write replaced, along with that value's position.
+  store.undo(taken.position)
+
+  // No release will mention this reply. There's no caller if it had none, or has timed out.
+  if taken.caller is some(caller) { answer(caller, "not saved, try again") }
+}
+```
+
+Shed before you call `release`, which would tell those callers who are out of time that their outcome is unknown. When a leader steps down, that's all of them, so call `stop`, take back writes until it fails, and only then call `release`.
+
+| It fails with | If |
+|-|-|
+| `no_write` | The log is empty |
+| `taken_by_a_flush` | A flush has taken the write |
+| `is_the_marker` | It's a takeover's marker |
+| `reported_by_a_replica` | A replica has reported it, even one that has been lost since |
+| `may_record_a_change` | It's the first write since `begin_change`, that change is under way, and the gate is running |
+| `seen_by_a_read` | A read that saw it is still held, and the gate is running. Try again once that read has timed out |
+
+- **Send replicas only what a flush has taken.** If you send a write sooner, never take it back. The gate can't know of that copy until it's reported, and would count it for the next write at that position.
+- **Undo the write before you serve anything else,** and keep its position nowhere, since it will name another write. Give each read to the gate as soon as you've worked out its answer.
+- **Have reads name just what they saw, and give them deadlines.** A `hold_read` of `last()` keeps every write so far from being taken back for as long as it's held.
+- **Stop at an entry of your own that has to stay,** by checking `last()` first. The gate can't tell the one that ends a membership change from any other. If you do take that back, append it again before any other write.
 
 ### Restarting
 Give `Gate.resume` a `Takeover` with a new term, the log's last position, and the most that any write in the log may have asked for. The gate appends your marker, and shows none of the recovered writes until that's safe, unless they're known to be safe, as below. The term has to be new even if the leader is the same. A gate doesn't save its groups, so you have to.
@@ -124,10 +156,16 @@ Replies:
 - Nothing is kept about what a read saw once it has left, or about what a write saw once `safe_through()` has reached that write.
 
 Flushes:
-- Flushes take the writes in order, each once, and one flush runs at a time.
+- Flushes take the writes that weren't taken back, in order, each once and with no gap in their positions, and one flush runs at a time.
 - `start_flush` gives a flush exactly when the gate is running, the disk is free, and there's a full flush or the oldest write has waited for `max_delay`. It takes as many writes as the policy allows, and a write that's too large goes by itself.
 - A gate keeps the policy that it was given, whether it's new or resumed.
 - Until the gate stops, `next_wake()` is never later than a flush that's due or a reply's deadline.
+
+Taking back:
+- `take_back` succeeds exactly if none of the reasons in its table applies, and a call that fails changes nothing.
+- It removes just the latest write from the log and the queue, and the others are due when they were. It gives that write's position, and its caller exactly if the reply was held. That reply is then no longer held, and every other still is.
+- The write was never safe, and no copy of it counts. On a running gate, no reply that's still held saw it.
+- The groups stay as they were, and a new group still owes the copies of every write that's safe.
 
 Copies and groups:
 - A copy counts only by the running flush's success, or a report on the replica's current session. Connecting or disconnecting forgets that replica's copies and no other's, and a session that has ended never counts again.
@@ -145,20 +183,21 @@ Stopping and restarting:
 - Recovered writes up to `Takeover.safe_through` are safe from the start, and the others aren't until the marker after them is. If you resume with the earlier gate's groups, copies that are enough for the marker are enough for each write that was still waiting, provided that the takeover's requirement covers it.
 
 ## Where the proofs stop
-- They're for a `Gate<Int, Int>`, and for calls that return. Six `panic` calls in core/ check at run time what should never happen, such as a count of queued bytes that overflows.
+- They're for a `Gate<Int, Int>`, and for calls that return. Eight `panic` calls in core/ check at run time what should never happen, such as a count of queued bytes that overflows.
 - They're about the copies that were reported, and not what's really on a disk.
 - They trust a `Takeover` and the groups that come with it. Nothing checks that its term is new, that its requirement and groups are the ones that the log had, or that the log was ever safe as far as it says.
-- They trust what each answer says that it saw.
+- They trust what each answer says that it saw, and that a write which is taken back was sent nowhere and is undone in your store.
 - A local flush promises only this node's disk. A change doesn't wait for the new group to have a local-only write that was made during it.
 - A cancel doesn't check that the old group still has the copies that it reported, and `cancel_change_risking_data_loss` doesn't check that it ever had them.
 
 ## What's only tested
-- Which reason a refusal gives, the order of the replies in one `release`, and the default flush policy.
+- Which reason a refusal or a failed `take_back` gives, the order of the replies in one `release`, and the default flush policy.
 - That a position which is saved and checked as above shows no write that was promised a majority and can then be lost, whichever node takes over.
-- That held replies and long chains don't slow other calls down.
+- That held replies and long chains don't slow other calls down, and that taking a write back is about as quick as appending it.
+- That a change doesn't wait for the copies that a write asked for, once it has been taken back.
 - That a change can finish while some new members are still behind.
 - That the writes that were promised a majority are on any replica that could be elected, and on a majority of the group that a change leaves. Those tests have restarts and new leaders around the end of a change, but no lost disk.
 - That `cancel_change_risking_data_loss` loses none of those writes if no earlier gate finished the change.
 - That a promise made by one gate is handed over by a later one, through several restarts and changes.
 
-The tests run the gate beside a plain model, with varied flush policies, stops, failed flushes and restarts in the middle of changes. They also run it in a service whose callers, disk and replicas run at the same time. test/load.sh runs 1.2 million writes and as many reads. With three members, a write and a read of it took about 0.2 µs together, and under 2 µs in an outage that held millions of replies, at roughly 170 bytes each (bench/main.stet). test/chain.sh holds a chain of a million writes behind one that's stuck. Building it took about 0.7 s and 300 MB, 10,000 reads and releases behind it 3 ms, and freeing it all 0.7 s (bench/chain.stet).
+The tests run the gate beside a plain model, with varied flush policies, writes that are taken back, stops, failed flushes and restarts in the middle of changes. They also run it in a service whose callers, disk and replicas run at the same time. test/load.sh runs 1.2 million writes and as many reads. With three members, a write and a read of it took about 0.2 µs together, and under 2 µs in an outage that held millions of replies, at roughly 210 bytes each (bench/main.stet). test/chain.sh holds a chain of a million writes behind one that's stuck. Building it took about 0.7 s and 330 MB, 10,000 reads and releases behind it 3 ms, and freeing it all 0.7 s (bench/chain.stet). test/shed.sh queues a million writes behind a stalled flush. Appending them took about 0.1 s, and taking them all back 0.15 s (bench/shed.stet).
