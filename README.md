@@ -105,7 +105,7 @@ Shed before you call `release`, which would tell those callers who are out of ti
 | `is_the_marker` | It's a takeover's marker |
 | `reported_by_a_replica` | A replica has reported it, even one that has been lost since |
 | `may_record_a_change` | It's the first write since `begin_change`, that change is under way, and the gate is running |
-| `seen_by_a_read` | A read that saw it is still held, and the gate is running. Try again once that read has timed out |
+| `seen_by_a_read` | A read that saw it is still held, and the gate is running. You can try again once that read has timed out, but by then the writes' callers may have too |
 
 - **Send replicas only what a flush has taken.** If you send a write sooner, never take it back. The gate can't know of that copy until it's reported, and would count it for the next write at that position.
 - **Undo the write before you serve anything else,** and keep its position nowhere, since it will name another write. Give each read to the gate as soon as you've worked out its answer.
@@ -126,7 +126,7 @@ What you save has to match the log. So record a change just after `begin_change`
 
 Pass the same requirement even if the group has shrunk below it, or is doing so. The marker then waits for as many copies and zones as both groups have, since a write that asked for more was safe before the change could begin. The gate can't check the groups that you pass, so never pass a smaller one to get around lost replicas.
 
-If you record changes in the log, ask for `majority`, and **shut no replica down until the entry that ends the change is safe.** A restart before then needs both groups. That entry also carries every earlier write to the group that's left, even a local-only one. So if this node is leaving, take no local-only write after it.
+If you record changes in the log, ask for `majority`, and **shut no replica down until the entry that ends the change is safe.** A restart before then may find a log without that entry, and need both groups. If the log that you resume does have it, pass only the group that's left. That entry also carries every earlier write to the group that's left, even a local-only one. So if this node is leaving, take no local-only write after it.
 
 ### What's known to be safe
 `Takeover.safe_through` lets reads go on while the marker waits, as it may all through an outage. The writes up to there are safe from the start. The gate trusts you, so a wrong position shows data that can still be lost. Leaving it out is always safe.
@@ -146,12 +146,14 @@ If the new replicas are dead, the marker may never be safe. An operator can then
 - **Otherwise it can lose any write that was answered after the finish.** One that's in this node's log may be on this disk alone until the marker is safe, and one that isn't is lost. New replicas that come back may also elect a leader of their own, who lacks what the old group has saved since. So keep them from running, and keep their disks.
 
 ## What's proved
+A write is *safe* once the gate has counted the copies that it asked for. A recovered write is safe once the marker is, or if the takeover says that it's known to be.
+
 Replies:
 - A write's answer leaves only after its requirement has been met. During a membership change, that means in both groups.
 - No answer leaves until every write that it saw is safe, directly or through other writes, whether or not those have replies or their callers have timed out. For `hold_read`, that's every write up to the one that it names. A write that's safe stays so.
-- On a running gate, once those are safe, and a write's own copies too, its reply leaves at the next `release`, whatever else is stuck.
+- On a running gate, a reply leaves at the first `release` after all that it waits for is safe, whatever else is stuck.
 - A reply leaves only once, with its own caller and answer. `release` keeps none that's safe or past its deadline.
-- A reply that isn't safe leaves only as unknown, and only at its deadline or after the gate has stopped.
+- `release` gives a reply that isn't safe only as unknown, and only at its deadline or after the gate has stopped. The only other way for a reply to leave is `take_back`.
 - A write is refused exactly if it asks for nothing or for more than a group has, the gate has stopped, the log has no positions left, or it saw a write that isn't in the log. A read fails exactly if it saw such a write.
 - Nothing is kept about what a read saw once it has left, or about what a write saw once `safe_through()` has reached that write.
 
@@ -172,26 +174,30 @@ Copies and groups:
 - A report on a current session fails exactly if it's from beyond the end of the log. That ends the session, and forgets that replica's copies and no other's. A report on a session that has ended does nothing.
 - Exactly the other members of either group can connect, and replicas that have left are forgotten.
 - A change begins exactly if the gate is running, no other is under way, and no write is waiting for more than the new group has.
-- A change finishes only if a majority of both groups have the writes from before it and the first one since, and the new group meets the requirement of each write that's safe, as far as its size allows. A running gate can finish it once it has those majorities and every new member has caught up.
-- On a running gate, `cancel_change` succeeds exactly if the change was begun there or the marker is safe. So it never ends a resumed change before the old group has reported the marker, with the copies that it asks for.
+- A change finishes only if a majority of both groups have the writes from before it, and the first one since if there is one. The new group also has to have the copies that each safe write asked for, as far as its size allows.
+- A running gate can finish a change once it has those majorities and every new member has caught up.
+- On a running gate, `cancel_change` succeeds exactly if the change was begun there or the marker is safe. So it never ends a resumed change before the old group has the copies that the marker asks for. If that's just a local flush, no replica need have it.
 - `cancel_change_risking_data_loss` cancels any change on a running gate. Either cancel leaves just the old group, and one that fails changes nothing.
 - A write that has a majority still has a copy if any minority is lost, and one that has two zones still has a copy if any zone is.
 
 Stopping and restarting:
-- A gate stops only by `stop` or a failed flush. From then on it takes no write, starts no flush, begins or ends no change, and releases no answer.
+- A gate stops only by `stop` or a failed flush. From then on it takes no write, starts no flush, begins or ends no change, and releases every reply as unknown.
 - A gate that's resumed with an incoming group counts both groups from the start. `Gate.resume` fails only for a requirement that asks for nothing, a log with no positions left, or one that's said to be safe beyond its end.
-- Recovered writes up to `Takeover.safe_through` are safe from the start, and the others aren't until the marker after them is. If you resume with the earlier gate's groups, copies that are enough for the marker are enough for each write that was still waiting, provided that the takeover's requirement covers it.
+- Recovered writes up to `Takeover.safe_through` are safe from the start, and the others aren't until the marker after them is.
+- Once the marker is safe, a recovered write that the earlier gate had appended, and was still waiting for, has the copies that it asked for. That holds if you resume with that gate's groups, and a requirement that covers the write's.
 
 ## Where the proofs stop
 - They're for a `Gate<Int, Int>`, and for calls that return. Eight `panic` calls in core/ check at run time what should never happen, such as a count of queued bytes that overflows.
-- They're about the copies that were reported, and not what's really on a disk.
+- They're about the copies that were reported, and not what's really on a disk. A replica is just a name, so if a new group gives a name another zone, the copies that it has reported count there at once.
 - They trust a `Takeover` and the groups that come with it. Nothing checks that its term is new, that its requirement and groups are the ones that the log had, or that the log was ever safe as far as it says.
 - They trust what each answer says that it saw, and that a write which is taken back was sent nowhere and is undone in your store.
+- They don't keep the entry that ends a membership change from being taken back. If it is, and you don't append it again, a restart gets the wrong groups and can show a write too soon.
+- They don't promise that a backlog can be shed. On a running gate, one held read of the newest write keeps every write from being taken back.
 - A local flush promises only this node's disk. A change doesn't wait for the new group to have a local-only write that was made during it.
 - A cancel doesn't check that the old group still has the copies that it reported, and `cancel_change_risking_data_loss` doesn't check that it ever had them.
 
 ## What's only tested
-- Which reason a refusal or a failed `take_back` gives, the order of the replies in one `release`, and the default flush policy.
+- Which reason a refusal or a failed `take_back` gives, the order of the replies in one `release`, the default flush policy, and what `local_flush`, `majority` and `two_zones` ask for.
 - That a position which is saved and checked as above shows no write that was promised a majority and can then be lost, whichever node takes over.
 - That held replies and long chains don't slow other calls down, and that taking a write back is about as quick as appending it.
 - That a change doesn't wait for the copies that a write asked for, once it has been taken back.
