@@ -1033,3 +1033,49 @@ test "a change waits for its record, and not for an earlier write that was taken
   report_all(edit gate, "east2", 2)
   expect gate.can_finish_change()
 }
+
+fn entry(edit gate: TestGate, requirement: Requirement = majority) {
+  _ = gate.append([], requirement, none, at(0s))
+}
+
+// A gate that has begun to drop the west, and has flushed the entry that says so.
+fn dropping_the_west() -> TestGate {
+  var gate = three_nodes()
+  gate.begin_change(group_of("east1 east2"))
+  entry(edit gate)
+  flush_all(edit gate)
+  gate
+}
+
+test "only a stopped gate takes back what may record the end of a change" {
+  var gate = dropping_the_west()
+  match each(0..3) {
+    0 => gate.cancel_change()
+    1 => gate.cancel_change_risking_data_loss()
+    else => {
+      report_all(edit gate, "east2", 1)
+      gate.finish_change()
+    }
+  }
+
+  entry(edit gate)
+  write(edit gate, "P", majority)
+  expect taken(edit gate) == "3:P"
+  expect gate.take_back() fails :may_record_a_change
+  gate.stop()
+  expect taken(edit gate) == "2:nobody"
+}
+
+test "what may record the end of a change stays, whatever changes follow" {
+  var gate = dropping_the_west()
+  gate.cancel_change()
+  entry(edit gate)
+  gate.begin_change(group_of("east1 east2"))
+  entry(edit gate)
+  gate.cancel_change()
+  expect taken(edit gate) == "3:nobody"
+  expect gate.take_back() fails :may_record_a_change
+
+  write(edit gate, "P", majority)
+  expect gate.last() == 3 and gate.take_back() fails :may_record_a_change
+}
