@@ -84,6 +84,17 @@ fn Service.force_cancel(edit self) {
   @append(durable.majority, [@membership()[0]])
 }
 
+// Takes back all that it can, as README.md's loop may. The log has to go on naming the groups that
+// the gate is counting, or a restart would get the wrong ones.
+fn Service.shed(edit self) {
+  in_force = @membership()
+  loop {
+    _ = @gate.take_back() catch _ { return }
+    _ = @log.pop()
+    expect @membership() == in_force
+  }
+}
+
 fn Service.has(self, node: Node, position: Position, term: Int) -> Bool {
   @disks[node].get(position)?.term == term
 }
@@ -239,6 +250,26 @@ test "no promise is lost by restarts around the end of a change" (seed: u32) {
       if rng.below(2) == 0 { service.cancel_change() }
       service.expect_promises_kept()
     }
+  }
+
+  service.expect_to_settle()
+}
+
+test "shedding never makes the log's record of the groups wrong" (seed: u32) {
+  var service = Service(), rng = random.new(seed)
+  for _ in 0..200 {
+    match rng.below(20) {
+      0..=2 => service.begin_change(some_nodes(edit rng))
+      3..=4 => service.finish_change()
+      5 => if rng.below(2) == 0 { service.cancel_change() } else { service.force_cancel() }
+      6..=7 => service.append(durable.majority, service.membership())
+      8..=10 => service.shed()
+      11 => if rng.below(2) == 0 { service.restart(edit rng) }
+      else => service.sync(Node(rng.below(6)), rng.below(3))
+    }
+
+    service.release()
+    service.expect_promises_kept()
   }
 
   service.expect_to_settle()
