@@ -18,6 +18,7 @@
 12. Held replies don't slow down the calls that don't free them, however long their chains are, and what the gate keeps about what was seen doesn't pile up in a healthy run.
 13. A write that was taken back is in no flush, and flushes take all the others in order, each once, with no gap in their positions.
 14. A `take_back` that fails changes nothing.
+15. If changes are recorded as README.md says, shedding on a running gate never makes that record wrong.
 
 ## Other rules
 - During a change, a count of copies or of zones is needed in both groups, so that it holds whichever is left.
@@ -49,7 +50,7 @@
 - A stopped gate doesn't begin, finish or cancel a membership change. That's left to the gate that resumes the log.
 - It's too late to take a write back once a replica has reported it, even if that replica has since been lost or has left. It may be saved there, and its copy would pass for the next write's (rule 1). A report that failed or was ignored doesn't count.
 - A takeover's marker is never taken back, since the recovered writes wait for it (rules 3 and 11).
-- A running gate doesn't take back a write while it holds a read that saw it (rule 3), or the first write since `begin_change` while that change is under way, since it may be the change's record (rule 7). A stopped gate takes back both, since it shows no answer and finishes no change.
+- A running gate doesn't take back a write while it holds a read that saw it (rule 3), or one that may record a change (rules 7 and 15). That's the first write since `begin_change` while that change is under way, and the first that was appended after any change finished or was canceled, whatever changes follow. A stopped gate takes back all of those, since it shows no answer and finishes no change.
 - A write from before a change began can be taken back. The change then doesn't wait for it, and the next write is the first since it began.
 - A write that's taken back after its deadline still gives its caller, if no release has timed it out yet.
 - A `take_back` that fails gives the first reason that applies, of `no_write`, `taken_by_a_flush`, `is_the_marker`, `reported_by_a_replica`, `may_record_a_change` and `seen_by_a_read`.

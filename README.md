@@ -104,13 +104,13 @@ Shed before you call `release`, which would tell those callers who are out of ti
 | `taken_by_a_flush` | A flush has taken the write |
 | `is_the_marker` | It's a takeover's marker |
 | `reported_by_a_replica` | A replica has reported it, even one that has been lost since |
-| `may_record_a_change` | It's the first write since `begin_change`, that change is under way, and the gate is running |
+| `may_record_a_change` | The gate is running, and it's the first write since the change that's under way began, or the first that was appended after any change finished or was canceled |
 | `seen_by_a_read` | A read that saw it is still held, and the gate is running. You can try again once that read has timed out, but by then the writes' callers may have too |
 
 - **Send replicas only what a flush has taken.** If you send a write sooner, never take it back. The gate can't know of that copy until it's reported, and would count it for the next write at that position.
 - **Undo the write before you serve anything else,** and keep its position nowhere, since it will name another write. Give each read to the gate as soon as you've worked out its answer.
 - **Have reads name just what they saw, and give them deadlines.** A `hold_read` of `last()` keeps every write so far from being taken back for as long as it's held.
-- **Stop at an entry of your own that has to stay,** by checking `last()` first. The gate can't tell the one that ends a membership change from any other. If you do take that back, append it again before any other write.
+- **Stop at an entry of your own that has to stay,** by checking `last()` first. The gate keeps only its marker, and the records of membership changes if you append them when Restarting says to.
 
 ### Restarting
 Give `Gate.resume` a `Takeover` with a new term, the log's last position, and the most that any write in the log may have asked for. The gate appends your marker, and shows none of the recovered writes until that's safe, unless they're known to be safe, as below. The term has to be new even if the leader is the same. A gate doesn't save its groups, so you have to.
@@ -191,7 +191,6 @@ Stopping and restarting:
 - They're about the copies that were reported, and not what's really on a disk. A replica is just a name, so if a new group gives a name another zone, the copies that it has reported count there at once.
 - They trust a `Takeover` and the groups that come with it. Nothing checks that its term is new, that its requirement and groups are the ones that the log had, or that the log was ever safe as far as it says.
 - They trust what each answer says that it saw, and that a write which is taken back was sent nowhere and is undone in your store.
-- They don't keep the entry that ends a membership change from being taken back. If it is, and you don't append it again, a restart gets the wrong groups and can show a write too soon.
 - They don't promise that a backlog can be shed. On a running gate, one held read of the newest write keeps every write from being taken back.
 - A local flush promises only this node's disk. A change doesn't wait for the new group to have a local-only write that was made during it.
 - A cancel doesn't check that the old group still has the copies that it reported, and `cancel_change_risking_data_loss` doesn't check that it ever had them.

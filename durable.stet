@@ -113,7 +113,8 @@ pub BadTakeBack is Shown {
       :taken_by_a_flush => "a flush has taken the latest write"
       :is_the_marker => "the latest write is the takeover's marker"
       :reported_by_a_replica => "a replica has reported a copy of the latest write"
-      :may_record_a_change => "the latest write is the first since a membership change began"
+      :may_record_a_change =>
+        "the latest write is the first since a membership change began or ended"
       :seen_by_a_read => "a read that's still held saw the latest write"
     }
   }
@@ -493,6 +494,7 @@ pub fn Gate.append(
 
   position = @ledger.add(requirement)
   @batcher.add(write, now)
+  @cluster.extend_log(position)
   if take reply is some(waiting) { @held.put(Ticket { position }, waiting) }
   @dependencies.add(Ticket { position }, saw, @ledger)
   position
@@ -560,9 +562,10 @@ pub fn Gate.take_back(edit self) -> TakenBack<Caller> fails BadTakeBack {
   // It may be saved there, and that copy would pass for one of the next write.
   if position <= @cluster.reported_through { fail :reported_by_a_replica }
 
-  // The change would finish without its record, or the read would show what was never saved. A
-  // stopped gate does neither.
+  // The gate would go on with groups that its log doesn't name, or the read would show what was
+  // never saved. A stopped gate does neither.
   if @stop_reason is none {
+    if position == @cluster.end_record { fail :may_record_a_change }
     if @cluster.change is some(change)
         and not change.is_resumed
         and change.began_after == position - 1 {
@@ -1033,9 +1036,10 @@ pub spec fn Gate.is_marker(self, position: Int) -> Bool {
 
 // The latest write is queued, no replica has reported it, and nothing rests on it.
 pub spec fn Gate.can_take_back(self) -> Bool {
-  may_be_a_record = @cluster.change is some(change)
-    and not change.is_resumed
-    and @ledger.last == change.began_after + 1
+  may_be_a_record = @ledger.last == @cluster.end_record
+    or (@cluster.change is some(change)
+      and not change.is_resumed
+      and @ledger.last == change.began_after + 1)
   is_seen = any ticket, _ in @held.replies { ticket.is_read() and ticket.position == @ledger.last }
 
   @batcher.unflushed().size > 0

@@ -55,7 +55,13 @@ data Write { requirement: Requirement, rests_on: List<Int> = [], is_safe: Bool =
 // A waiter needs its own write, if it has one, and all that it saw.
 data Waiter { caller: Int, write: Int?, needs: List<Int>, deadline: Int }
 
-data Queued { bytes: List<u8>, arrived: Int, is_marker: Bool = false, was_reported: Bool = false }
+data Queued {
+  bytes: List<u8>,
+  arrived: Int,
+  is_marker: Bool = false,
+  was_reported: Bool = false,
+  follows_a_change: Bool = false,
+}
 
 type Model {
   policy: Policy,
@@ -72,6 +78,7 @@ type Model {
   groups: List<List<Node>> = [[0, 1, 2]],  // There are two during a change.
   change_began_after: Int = 0,
   is_change_resumed: Bool = false,
+  has_change_just_ended: Bool = false,  // No write has been appended since.
   stop_reason: Reason? = none,
 }
 
@@ -138,6 +145,7 @@ fn Model.why_not_take_back(self) -> BadTakeBack? {
   if newest.is_marker { return :is_the_marker }
   if newest.was_reported { return :reported_by_a_replica }
   if @stop_reason is not none { return none }
+  if newest.follows_a_change { return :may_record_a_change }
   if @groups.size == 2 and not @is_change_resumed and @writes[@change_began_after..].size == 1 {
     return :may_record_a_change
   }
@@ -363,7 +371,8 @@ fn Pair.append(edit self, requirement: Requirement, size: Few, timeout: Few?, sa
   @model.writes.push(Write { requirement, rests_on })
   @appends += 1
   bytes = List.filled(size, u8.wrap(@appends))
-  @model.queue.push(Queued { bytes, arrived: @now })
+  follows_a_change = replace(edit @model.has_change_just_ended, false)
+  @model.queue.push(Queued { bytes, arrived: @now, follows_a_change })
   reply = if timeout is some(time) {
     some(@new_reply(rests_on + [@model.last()], time, @model.last()))
   } else {
@@ -450,6 +459,7 @@ fn Pair.cancel_change(edit self) {
 
 fn Pair.drop_group(edit self, at: Int) {
   @model.groups.remove(at)
+  @model.has_change_just_ended = true
   for node in @sessions.keys() {
     if not @model.groups[0].has(node) { @end_session(node) }
   }
