@@ -16,13 +16,15 @@ pub data Requirement {
 // The zone has no default, since a replica whose zone was left out would pass for a second zone.
 pub data Replica { name: Text, zone: Text }
 
-pub type BadGroup = empty | listed_twice(Text)
+pub type BadGroup = empty | listed_twice(Text) | bad_zone(Text)
 
 pub BadGroup is Shown {
   fn text(self) -> Text {
     match self {
       :empty => "a group needs at least one replica"
       :listed_twice(name) => "the replica {name} is listed twice"
+      :bad_zone(name) =>
+        "the zone of {name} is empty, has a space at one end, or differs from another only in case"
     }
   }
 }

@@ -45,3 +45,23 @@ test "a group that's empty or names a replica twice is refused" {
   twice = [Replica { name: "a", zone: "east" }, Replica { name: "a", zone: "west" }]
   expect Group.new(twice) fails :listed_twice("a")
 }
+
+fn with_b_in(zone: Str) -> List<Replica> {
+  [("a", "east"), ("b", zone), ("c", "west")].map(((name, place)) => Replica { name, zone: place })
+}
+
+test "a zone that's blank, padded or in another case is refused" {
+  zone = each("", " ", "East", " east", "east ", "east\n", "east\r", "\teast", "north ")
+  expect Group.new(with_b_in(zone)) fails :bad_zone("b")
+  expect Group.new(with_b_in("WEST")) fails :bad_zone("c")
+}
+
+test "any other zone is taken as it's spelled" {
+  members = with_b_in(each("east", "east 2", "North", "eest", "Éast"))
+  expect Group.new(members).members == members
+}
+
+test "a replica that's listed twice comes before an earlier one's bad zone" {
+  members = [("a", ""), ("b", "east"), ("b", "east")].map(((name, zone)) => Replica { name, zone })
+  expect Group.new(members) fails :listed_twice("b")
+}
