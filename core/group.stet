@@ -46,6 +46,12 @@ pub type Group { pub readonly members: List<Replica>, zones: List<Text> }
   claim every member in @members { @zones.has(member.zone) }
   claim every zone in @zones { @members.any(member => member.zone == zone) }
 
+  // No zone passes for a second one by being blank or padded, or by its capitals.
+  claim every member in @members { is_bare(member.zone) }
+  claim every member in @members {
+    every other in @members { not differ_only_in_case(member.zone, other.zone) }
+  }
+
 pub fn Group.new(members: [Replica]) -> Group fails BadGroup {
   claim succeeds
     == (members.size > 0 and every i in 0..members.size {
@@ -116,6 +122,16 @@ pub spec fn Requirement.covers(self, other: Requirement) -> Bool {
     and (@majority or not other.majority)
     and @copies >= other.copies
     and @zones >= other.zones
+}
+
+// It isn't empty, and has no space, tab or line break at either end.
+pub spec fn is_bare(zone: Str) -> Bool {
+  zone.size > 0
+    and every end in [zone[0], zone[zone.size - 1]] { end is not ' ' | '\t' | '\n' | '\r' }
+}
+
+pub spec fn differ_only_in_case(zone: Str, other: Str) -> Bool {
+  zone != other and zone.lower_ascii() == other.lower_ascii()
 }
 
 pub spec fn has_copy(progress: Progress, name: Str, position: Int) -> Bool {
