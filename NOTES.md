@@ -39,6 +39,7 @@
 - Replies with different requirements can overtake each other.
 - A majority doesn't have to include the local disk, and the local node doesn't have to be a member.
 - A write is refused if it asks for no copy, or for more copies or zones than either group has.
+- A group that's refused gives the first reason that applies, of `empty`, `listed_twice` and `bad_zone`. A line break in a zone means a line feed or a carriage return, and zones are compared only within one group.
 - A replica is known by its name. If the new group gives a name another zone, that replica's copies count there at once, so a new machine needs a new name.
 - Only members of either group may connect. A lower report than before is ignored.
 - One membership change runs at a time. It can't begin while a write is waiting for more copies or zones than the new group has.

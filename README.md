@@ -55,6 +55,7 @@ That prints `1: saved` and `2: green`. In a service, call `start_flush` and `rel
 | It restarts, or takes over a log | `Gate.resume` in place of `Gate.new`, as below |
 
 - **Requirements.** `local_flush`, `majority` and `two_zones` are ready-made. Combine their parts as in `Requirement { local: true, majority: true, copies: 3, zones: 2 }`.
+- **Zones.** `Group.new` fails with `bad_zone`, naming the first such replica, if a zone is empty, begins or ends with a space, tab or line break, or differs from an earlier member's only in the case of ASCII letters. Other misspellings can't be caught: "eest" counts as a second zone beside "east", and a write for two zones is then answered from one. So check your zones against a list of the real ones.
 - **Outcomes.** Only `:safe` carries the answer. `:unknown` isn't a failure, since the write may still be saved.
 - **Flushes.** One runs at a time, and writes gather behind it. A `FlushPolicy` can delay one to gather more, and limits its size (4 MiB unless you say otherwise).
 

@@ -48,29 +48,51 @@ pub type Group { pub readonly members: List<Replica>, zones: List<Text> }
 
   // No zone passes for a second one by being blank or padded, or by its capitals.
   claim every member in @members { is_bare(member.zone) }
-  claim every member in @members {
-    every other in @members { not differ_only_in_case(member.zone, other.zone) }
+  claim every i in 0..@members.size {
+    every j in 0..i { not differ_only_in_case(@members[i].zone, @members[j].zone) }
   }
 
 pub fn Group.new(members: [Replica]) -> Group fails BadGroup {
   claim succeeds
     == (members.size > 0 and every i in 0..members.size {
-      every j in 0..i { members[i].name != members[j].name }
+      is_bare(members[i].zone) and every j in 0..i {
+        members[i].name != members[j].name
+          and not differ_only_in_case(members[i].zone, members[j].zone)
+      }
     })
 
   claim if succeeds { result.members == members }
 
   if members.is_empty() { fail :empty }
 
-  var zones = List<Text>()
   for at, member in members {
     // Its one disk would be counted as two copies.
     if members[..at].any(other => other.name == member.name) { fail :listed_twice(member.name) }
+  }
+
+  var zones = List<Text>()
+  for at, member in members {
+    // A setting that's missing or mistyped would be counted as another zone.
+    if is_blank_or_padded(member.zone)
+        or members[..at].any(other => is_miscased(member.zone, other.zone)) {
+      fail :bad_zone(member.name)
+    }
+
     if not zones.has(member.zone) { zones.push(member.zone) }
   }
 
   Group { members, zones }
 }
+
+fn is_miscased(zone: Str, other: Str) -> Bool {
+  zone != other and zone.bytes.equals_no_case_ascii(other)
+}
+
+fn is_blank_or_padded(zone: Str) -> Bool {
+  zone.is_empty() or is_padding(zone[0]) or is_padding(zone[zone.size - 1])
+}
+
+fn is_padding(byte: u8) -> Bool { byte is ' ' | '\t' | '\n' | '\r' }
 
 pub fn Group.has(self, name: Str) -> Bool { @members.any(member => member.name == name) }
 
@@ -131,7 +153,7 @@ pub spec fn is_bare(zone: Str) -> Bool {
 }
 
 pub spec fn differ_only_in_case(zone: Str, other: Str) -> Bool {
-  zone != other and zone.lower_ascii() == other.lower_ascii()
+  zone != other and zone.bytes.equals_no_case_ascii(other.bytes)
 }
 
 pub spec fn has_copy(progress: Progress, name: Str, position: Int) -> Bool {
