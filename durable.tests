@@ -1,3 +1,5 @@
+import sim
+
 type TestGate = Gate<Text, Text>
 
 fn at(time: Duration) -> MonotonicTime { MonotonicTime.distant_past() + 1h + time }
@@ -1078,4 +1080,29 @@ test "what may record the end of a change stays, whatever changes follow" {
 
   write(edit gate, "P", majority)
   expect gate.last() == 3 and gate.take_back() fails :may_record_a_change
+}
+
+// Answers this many hundreds of writes, with no help from the west.
+fn answer_hundreds(edit gate: TestGate, hundreds: Int) {
+  for _ in 0..hundreds {
+    for _ in 0..100 { write(edit gate, "P", majority) }
+    flush_all(edit gate)
+    report_all(edit gate, "east2", gate.last())
+    expect gate.release(at(0s)).count(release => release.outcome is :safe(_)) == 100
+  }
+}
+
+test "writes that are answered take no more memory for being behind one that's stuck" {
+  var gate = three_nodes(), healthy = three_nodes()
+  entry(edit gate, two_zones)
+  answer_hundreds(edit gate, 1)
+  answer_hundreds(edit healthy, 1)
+  expect sim.bytes_allocated(() => answer_hundreds(edit gate, 29))
+    == sim.bytes_allocated(() => answer_hundreds(edit healthy, 29))
+
+  read_of(edit gate, "Q", singles([1500]))
+  read_of(edit gate, "R", Seen { through: 1500 })
+  expect sent(edit gate) == "Q:ok" and gate.safe_through() == 0
+  report_all(edit gate, "west1", 1)
+  expect sent(edit gate) == "R:ok" and gate.safe_through() == 3001
 }
