@@ -19,6 +19,7 @@
 13. A write that was taken back is in no flush, and flushes take all the others in order, each once, with no gap in their positions.
 14. A `take_back` that fails changes nothing.
 15. If changes are recorded as README.md says, shedding on a running gate never makes that record wrong.
+16. Writes that are flushed, safe and done with don't pile up, whatever is stuck before them.
 
 ## Other rules
 - During a change, a count of copies or of zones is needed in both groups, so that it holds whichever is left.

@@ -83,7 +83,9 @@ position = gate.append(bytes, durable.majority, write_reply, now, saw)
 A held answer costs nothing until a write that it named directly is out of the way, and it's looked at again at most once for each thing that it named. The gate forgets what a read saw when it leaves, and what a write saw once all of that is safe.
 
 ### Shedding load
-The gate sets no limit on what it holds, and `held_replies()`, `queued_bytes()` and `last() - safe_through()` show the backlog. `take_back` removes the latest write while it's still queued, and gives its position, which the next write will get. That write is certain not to be saved, so its caller can safely try even an increment again.
+The gate sets no limit on what it holds. Its memory grows only with held replies, and with writes that are queued or still waiting, for their copies or for what they saw. A write that's done with costs nothing, whatever is stuck before it. `held_replies()` and `queued_bytes()` show the backlog, and at most `last() - safe_through()` writes are waiting.
+
+`take_back` removes the latest write while it's still queued, and gives its position, which the next write will get. That write is certain not to be saved, so its caller can safely try even an increment again.
 
 ```stet
 while gate.queued_bytes() > limit {

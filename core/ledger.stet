@@ -8,83 +8,64 @@ import ./group { Group, Position, Progress, Requirement }
 
 // The writes that share a requirement. They become safe in order, whatever other lanes wait for.
 type Lane {
-  latest: Position = 0,
-  met_through: Position = 0,  // This can be beyond `latest`, once a write has been taken back.
+  waiting: Deque<Position> = Deque(),
+  promised: Position = 0,  // The latest write that's safe or recovered.
   // The latest write that's safe, or came before a membership change. The new group has to have it.
   owed: Position = 0,
-  // The latest write that's safe or recovered. No taking back can lower `owed` below it.
-  promised: ProofOnly<Position> = proof_only(0),
 }
+  claim every i, later in @waiting.items() {
+    every j in 0..i { @waiting.items()[j] < later }
+  }
 
-// `previous` is the write before it in its lane, or 0, so that taking it back needs no search.
-data Waiting { requirement: Requirement, previous: Position }
+fn Lane.latest(self) -> Position { max(@promised, @waiting.last() else 0) }
 
+// A write that's safe is in no lane, so it takes no memory even if an earlier one is stuck.
 pub type Ledger {
   // The writes up to here were in the log already. They're safe once the next one is.
   pub readonly recovered: Position,
   pub readonly known_safe: Position,  // But those up to here are safe from the start.
   pub readonly last: Position,
-  // What each write after window_after is waiting for, or none once it's safe.
-  window_after: Position,
-  window: Deque<Waiting?> = Deque(),
+  waiting_after: Position,  // No write up to here is in a lane.
   lanes: Map<Requirement, Lane> = Map(),
-} where last == window_after + window.size
-  claim @known_safe <= @recovered <= @window_after
+  // Which lane each waiting write is in, so that no call has to search them all.
+  lane_of: Map<Int, Requirement> = Map(),
+}
+  claim @known_safe <= @recovered <= @waiting_after <= @last
   claim every position: Position { @waiting_for(position) != Requirement {} }
 
-  // Every write that's waiting is in the part of its lane that `advance` looks at.
-  claim every _, lane in @lanes { lane.latest <= @last }
-  claim every at, slot in @window.items() {
-    if slot is some(waiting) {
-      @lanes.get(waiting.requirement) is some(lane)
-        and lane.met_through < @window_after + at + 1 <= lane.latest
+  // Each lane has exactly the writes that are waiting for its requirement.
+  claim every position: Int {
+    if @waiting_for(position) is some(requirement) {
+      @waiting_after < position <= @last
+        and @lanes.get(requirement) is some(lane)
+        and lane.waiting.items().has(position)
     }
   }
-  claim every _, lane in @lanes { lane.met_through <= @last and lane.owed <= lane.latest }
 
-  // A lane that's behind has a write that's waiting.
   claim every requirement, lane in @lanes {
-    if lane.met_through < lane.latest { @waiting_for(lane.latest) == requirement }
+    every position in lane.waiting.items() { @waiting_for(position) == requirement }
   }
 
   claim every _, lane in @lanes {
-    lane.promised <= lane.owed and lane.promised <= lane.met_through
+    lane.promised <= lane.owed <= @last and @waiting_for(lane.promised) is none
   }
 
-  // A write's `previous` is in its lane, and skips none that's waiting or promised.
-  claim every position: Position {
-    if @slot(position) is some(waiting) and @lanes.get(waiting.requirement) is some(lane) {
-      lane.promised <= waiting.previous < position
-        and (waiting.previous <= lane.met_through
-          or @waiting_for(waiting.previous) == waiting.requirement)
-    }
-  }
-
-  claim every position: Position {
-    every earlier: Position {
-      if @slot(position) is some(waiting) and waiting.previous < earlier < position {
-        @waiting_for(earlier) != waiting.requirement
-      }
-    }
+  claim every requirement, lane in @lanes {
+    lane.owed == lane.promised or @waiting_for(lane.owed) == requirement
   }
 
 pub fn Ledger.new(recovered: Position, known_safe: Position = 0) -> Ledger {
   proved require known_safe <= recovered
 
-  Ledger { recovered, known_safe, last: recovered, window_after: recovered }
+  Ledger { recovered, known_safe, last: recovered, waiting_after: recovered }
 }
 
 // Makes the recovered writes ones that a new group has to have, with the copies of this
 // requirement.
 pub fn Ledger.owe_recovered(edit self, requirement: Requirement) {
-  proved require @window.size == 0
+  proved require @last == @recovered
 
-  @lanes[requirement] = Lane {
-    latest: @recovered,
-    met_through: @recovered,
-    owed: @recovered,
-    promised: proof_only(@recovered),
-  }
+  @lanes[requirement] = Lane { promised: @recovered, owed: @recovered }
 }
 
 // Every write up to here is safe.
@@ -92,7 +73,7 @@ pub fn Ledger.safe_through(self) -> Position {
   claim result <= @last
   claim every position in 1..=result { @is_safe(position) }
 
-  if @window_after > @recovered { @window_after } else { @known_safe }
+  if @waiting_after > @recovered { @waiting_after } else { @known_safe }
 }
 
 pub fn Ledger.has_found_safe(self, position: Position) -> Bool {
@@ -101,8 +82,8 @@ pub fn Ledger.has_found_safe(self, position: Position) -> Bool {
   if position <= @known_safe { return true }
 
   // A recovered write goes by the first one that was added.
-  at = max(position - 1, @recovered) - @window_after
-  at < 0 or (at < @window.size and @window[at] is none)
+  after = max(position - 1, @recovered)
+  after < @waiting_after or (after < @last and not @lane_of.has(after + 1))
 }
 
 pub fn Ledger.add(edit self, requirement: Requirement) -> Position {
@@ -114,15 +95,13 @@ pub fn Ledger.add(edit self, requirement: Requirement) -> Position {
     position == result or @waiting_for(position) == (old self).waiting_for(position)
   }
 
-  edit lane = @lanes.get_or_insert(requirement, Lane {})
-  @window.push_back(Waiting { requirement, previous: lane.latest })
   @last += 1
-  lane.latest = @last
+  @lanes.get_or_insert(requirement, Lane {}).waiting.push_back(@last)
+  @lane_of[@last] = requirement
   @last
 }
 
-// Forgets the latest write. Its lane keeps `met_through`, or it would pass over the same positions
-// again.
+// Forgets the latest write.
 pub fn Ledger.take_back(edit self) {
   proved require @last > 0 and @has_met_nothing_after(@last - 1)
 
@@ -133,12 +112,11 @@ pub fn Ledger.take_back(edit self) {
 
   claim @keeps_debts_of(old self)
 
-  some(some(newest)) = @window.pop_back() else panic("the latest write is waiting")
+  requirement = @lane_of.swap_remove(@last) else panic("the latest write is waiting")
+  edit lane = @lanes[requirement]
+  lane.waiting.pop_back()
+  lane.owed = min(lane.owed, lane.latest())
   @last -= 1
-
-  edit lane = @lanes[newest.requirement]
-  lane.latest = newest.previous
-  lane.owed = min(lane.owed, newest.previous)
 }
 
 // Marks the writes whose requirements are now met as safe, and returns their positions.
@@ -159,12 +137,12 @@ pub fn Ledger.advance(edit self, cluster: Cluster) -> List<Position> {
   claim @keeps_debts_of(old self) and @goes_no_further_than(cluster, old self)
 
   newly_safe = @mark_safe(cluster)
-  @drop_safe_prefix()
+  @pass_safe_prefix()
   newly_safe
 }
 
 fn Ledger.mark_safe(edit self, cluster: Cluster) -> List<Position> {
-  claim @window_after == old @window_after and @last == old @last and @recovered == old @recovered
+  claim @waiting_after == old @waiting_after and @last == old @last and @recovered == old @recovered
   claim every position: Position {
     @waiting_for(position) == (old self).waiting_in(cluster, position)
   }
@@ -196,7 +174,7 @@ fn Ledger.mark_safe(edit self, cluster: Cluster) -> List<Position> {
   newly_safe
 }
 
-// Each lane passes over a position once, so the work doesn't grow with the writes that are stuck.
+// It stops at the first write that isn't met, so it never goes over those that are stuck.
 fn Ledger.mark_lane(
   edit self,
   requirement: Requirement,
@@ -205,7 +183,7 @@ fn Ledger.mark_lane(
 ) {
   require @lanes.has(requirement)
 
-  claim @window_after == old @window_after and @last == old @last and @recovered == old @recovered
+  claim @waiting_after == old @waiting_after and @last == old @last and @recovered == old @recovered
   claim @lanes.size == old @lanes.size
   claim every i in 0..@lanes.size { @lanes.key_at(i) == (old @lanes).key_at(i) }
   claim every position: Position {
@@ -226,55 +204,25 @@ fn Ledger.mark_lane(
   claim @keeps_debts_of(old self) and @goes_no_further_than(cluster, old self)
 
   edit lane = @lanes[requirement]
-  from = max(lane.met_through, @window_after)
-  through = furthest_met(cluster, requirement, from, lane.latest)
+  first = lane.waiting.first() else return
+  through = furthest_met(cluster, requirement, first - 1, lane.latest())
   proof met_needs_a_copy(cluster, requirement, through)
-  spec before = @window.items()
-  for at in from - @window_after..through - @window_after {
-    invariant @window.size == before.size
-    invariant (old @lanes)[requirement].owed <= lane.owed <= lane.latest
-    invariant lane.promised == (old @lanes)[requirement].promised
-      or (old self).waiting_for(lane.promised) == requirement
-
-    invariant every i, slot in before {
-      @window.items()[i]
-        == if from - @window_after <= i < at and slot?.requirement == requirement {
-          none
-        } else {
-          slot
-        }
-    }
-
-    if @window[at]?.requirement == requirement {
-      position = @window_after + at + 1
-      @window[at] = none
-      newly_safe.push(position)
-      lane.owed = max(lane.owed, position)
-      lane.promised = proof_only(position)
-    }
-  }
-
-  if through > from { lane.met_through = through }
-
-  // What the loop did to the window, in the terms that the ledger's claims use.
-  prove every position: Position {
-    @slot(position)
-      == if from < position <= through and (old self).waiting_for(position) == requirement {
-        none
-      } else {
-        (old self).slot(position)
-      }
+  while lane.waiting.first() is some(position) and position <= through {
+    lane.waiting.pop_front()
+    lane.promised = max(lane.promised, position)
+    lane.owed = max(lane.owed, position)
+    @lane_of.swap_remove(position)
+    newly_safe.push(position)
   }
 }
 
-fn Ledger.drop_safe_prefix(edit self) {
-  claim @last == old @last and @recovered == old @recovered
-  claim every position: Position { @waiting_for(position) == (old self).waiting_for(position) }
-  claim @window_after == @last or @waiting_for(@window_after + 1) is not none
+fn Ledger.pass_safe_prefix(edit self) {
+  claim identical(self, Ledger { ..old self, waiting_after: @waiting_after })
+  claim @waiting_after == @last or @waiting_for(@waiting_after + 1) is not none
 
-  while @window.size > 0 and @window[0] is none {
-    @window.pop_front()
-    @window_after += 1
+  @waiting_after = @last
+  for _, lane in @lanes {
+    if lane.waiting.first() is some(first) { @waiting_after = min(@waiting_after, first - 1) }
   }
 }
 
@@ -282,7 +230,7 @@ fn Ledger.drop_safe_prefix(edit self) {
 pub fn Ledger.fits(self, group: Group) -> Bool {
   claim result == @is_within(group)
 
-  @lanes.all((requirement, lane) => lane.met_through >= lane.latest or group.can_meet(requirement))
+  @lanes.all((requirement, lane) => lane.waiting.is_empty() or group.can_meet(requirement))
 }
 
 // Makes every write so far one that the new group has to have.
@@ -292,7 +240,7 @@ pub fn Ledger.begin_handover(edit self) {
     if @waiting_for(position) is some(requirement) { @owes(requirement, position) }
   }
 
-  for _, edit lane in @lanes { lane.owed = lane.latest }
+  for _, edit lane in @lanes { lane.owed = lane.latest() }
 }
 
 // Whether the incoming group has the copies that were asked for, as far as its size allows, of the
@@ -341,15 +289,7 @@ fn furthest_met(
 }
 
 // What a write that was added is still waiting for, if anything.
-pub spec fn Ledger.waiting_for(self, position: Int) -> Requirement? { @slot(position)?.requirement }
-
-spec fn Ledger.slot(self, position: Int) -> Waiting? {
-  if @window_after < position <= @last {
-    @window.items()[position - @window_after - 1]
-  } else {
-    none
-  }
-}
+pub spec fn Ledger.waiting_for(self, position: Int) -> Requirement? { @lane_of.get(position) }
 
 // The same, once the cluster's copies have been taken into account.
 pub spec fn Ledger.waiting_in(self, cluster: Cluster, position: Int) -> Requirement? {
@@ -373,9 +313,9 @@ pub spec fn Ledger.is_safe(self, position: Int) -> Bool {
   position <= @known_safe or (deciding <= @last and @waiting_for(deciding) is none)
 }
 
-// Every later write is waiting, and no lane has passed over one.
+// Every later write is waiting.
 pub spec fn Ledger.has_met_nothing_after(self, bound: Position) -> Bool {
-  (every _, lane in @lanes { lane.met_through <= bound }) and every position: Position {
+  every position: Position {
     if bound < position <= @last { @waiting_for(position) is not none }
   }
 }

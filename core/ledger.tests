@@ -24,7 +24,8 @@ test "a local write doesn't wait behind one that needs a majority, but the safe 
   expect ledger.advance(cluster) == [2] and ledger.safe_through() == 3
   cluster.record_report(b, 4)
   expect ledger.advance(cluster) == [4] and ledger.safe_through() == 4
-  expect ledger.advance(cluster).is_empty() and ledger.window.is_empty()
+  expect ledger.advance(cluster).is_empty()
+    and ledger.lanes.all((_, lane) => lane.waiting.is_empty())
 }
 
 test "exactly the writes that a flush reached become safe" {
@@ -63,7 +64,7 @@ test "a lane doesn't go back over other lanes' writes when its own is taken back
   cluster.record_flush(3)
   expect ledger.advance(cluster) == [1]
   ledger.take_back()
-  expect ledger.lanes[local].met_through == 3
+  expect ledger.lanes[local].waiting.is_empty()
 
   expect ledger.add(local) == 4
   expect ledger.advance(cluster).is_empty()
