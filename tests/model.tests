@@ -1,6 +1,7 @@
 // Runs a gate beside a slow model that keeps everything in plain lists and rechecks all of it at
 // each step. The model calls none of the package's code.
 
+import arrays
 import durable {
   BadTakeBack, FlushId, FlushPolicy, Gate, Group, NotAppended, NotRunning, Outcome, Position,
   Reason, Refusal, Replica, Reply, Requirement, Seen, Session, Takeover,
@@ -430,7 +431,10 @@ fn Pair.connect(edit self, node: Node) {
 
 fn Pair.begin_change(edit self, incoming: List<Node>) {
   if incoming.is_empty() { return }
-  strands = @model.writes[@model.recovered..].any(
+
+  // A marker is in the way only for the sake of recovered writes that are waiting for it.
+  is_marker_spare = @term > 0 and @model.is_safe_through(@model.recovered)
+  strands = @model.writes[@model.recovered + Int(is_marker_spare)..].any(
     write => not write.is_safe and not is_large_enough(incoming, write.requirement)
   )
   if strands or @model.groups.size == 2 or @model.stop_reason is not none {
@@ -438,7 +442,12 @@ fn Pair.begin_change(edit self, incoming: List<Node>) {
     return
   }
 
-  @gate.begin_change(group_of(incoming))
+  expect @gate.begin_change(group_of(incoming)) succeeds
+  if is_marker_spare {
+    edit marker = @model.writes[@model.recovered]
+    if not marker.is_safe { marker.requirement = cut_down(marker.requirement, incoming) }
+  }
+
   @model.groups.push(incoming)
   @model.change_began_after = @model.last()
   @model.is_change_resumed = false
@@ -662,5 +671,33 @@ test "a gate agrees with the model while it sheds writes" (policies: [Policy; 3]
     for _ in 0..rng.below(6) { pair.run(:take_back) }
     pair.run(:release)
     pair.restart(Requirement {}, Few(rng.below(4)), policy, Few.of(rng.below(6)))
+  }
+}
+
+// The west is seldom heard from, and the operator keeps trying other groups.
+fn outage_step(edit rng: random.Rng) -> Step {
+  step = likely_step(edit rng)
+  match rng.below(12) {
+    0 => :begin_change(arrays.map([2, 2, 5, 5, 5], odds => rng.below(odds) == 0))
+    1 => :cancel_change
+    2 => :take_back
+    3 => step
+    else => if step is :report(2 | 3, _) { :wait } else { step }
+  }
+}
+
+test "a gate agrees with the model as its group shrinks and grows under a marker" (
+  policy: Policy,
+  seed: u32,
+) {
+  var rng = random.new(seed)
+  for behind in [0, 0, 0, 1] {
+    var pair = Pair(0, policy)
+    for _ in 0..rng.below(3) { pair.append(durable.two_zones, 0, none) }
+    for step in [Step.report(1, 0), :report(2, 0), :release] { pair.run(step) }
+
+    extra = Requirement { majority: rng.below(2) == 0, copies: rng.below(4), zones: 2 }
+    pair.restart(extra, 0, policy, Few(behind))
+    for _ in 0..80 { pair.run(outage_step(edit rng)) }
   }
 }
