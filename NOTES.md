@@ -20,6 +20,7 @@
 14. A `take_back` that fails changes nothing.
 15. If changes are recorded as README.md says, shedding on a running gate never makes that record wrong.
 16. Writes that are flushed, safe and done with don't pile up, whatever is stuck before them.
+17. No caller's write, recovered or new, is shown with fewer copies because a marker gave some up.
 
 ## Other rules
 - During a change, a count of copies or of zones is needed in both groups, so that it holds whichever is left.
@@ -31,7 +32,8 @@
 - In one release, safe writes that share a requirement come in the log's order, and safe reads in the order of their tickets.
 - A write that's safe stays safe, even if a replica then loses its copy. A lost copy stops counting for writes that aren't safe yet.
 - The marker waits for as much of the takeover's requirement as both groups can give, and the recovered writes that aren't known to be safe wait for the marker, however they're named. So if any write asked for two zones, a restart while the second is down shows none of those until it's back or replaced.
-- The gate trusts the position that a takeover is known to be safe through. The marker, and finishing or canceling a resumed change, wait for no less because of it.
+- The gate trusts the position that a takeover is known to be safe through. Finishing or canceling a resumed change waits for no less because of it.
+- If the whole recovered log is known to be safe, as an empty one is, a change that begins has the marker give up just what the new group is too small for. A cancel doesn't give that back, and a `begin_change` that fails takes nothing.
 - The gate trusts the groups that it's given, and `Gate.resume` doesn't refuse one that's too small for the takeover's requirement.
 - A local-only write made during a change promises only this node's disk. The new group needs those from before the change, and not these, so they may be lost if this node leaves and is shut down.
 - A reply that's both safe and past its deadline when `release` runs is a success. A deadline equal to the time has passed.
@@ -43,7 +45,7 @@
 - A group that's refused gives the first reason that applies, of `empty`, `listed_twice` and `bad_zone`. A line break in a zone means a line feed or a carriage return, and zones are compared only within one group.
 - A replica is known by its name. If the new group gives a name another zone, that replica's copies count there at once, so a new machine needs a new name.
 - Only members of either group may connect. A lower report than before is ignored.
-- One membership change runs at a time. It can't begin while a write is waiting for more copies or zones than the new group has.
+- One membership change runs at a time. It can't begin while a write is waiting for more copies or zones than the new group has, unless that's a marker which can give them up.
 - If the new group is too small for what an earlier write asked for, the change finishes once it has as many of those copies and zones as it can.
 - If a group that had shrunk grows again, the change waits for all that earlier writes asked for, even after a restart.
 - Once the marker is safe, a resumed change can be canceled even if replicas have been lost since.

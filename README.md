@@ -139,7 +139,16 @@ If you record changes in the log, ask for `majority`, and **shut no replica down
 - **Check most carefully when another node takes over.** It may use the old leader's position, but a local-only write was safe on the old leader's disk alone. So the new log may end before that position, or have other writes there that were never safe. Even the same node's log may be shorter, since a majority needn't include its disk.
 - **Don't cut a position down to fit, or keep one for later without its term.** One beyond the end of the log is refused with `safe_beyond_the_log`, but once the log has grown past it, the gate can't tell that it was about other writes.
 
-The marker waits for as much as ever, and so does finishing or canceling a resumed change. The takeover's requirement still has to cover the writes that are known to be safe, since a new group owes their copies too.
+The marker waits for as much as ever until a change begins, as below, and so does finishing or canceling a resumed change. The takeover's requirement still has to cover the writes that are known to be safe, since a new group owes their copies too.
+
+### Dropping a lost zone after a restart
+If the whole recovered log is known to be safe, the marker doesn't keep a change from beginning. It gives up just the copies and zones that the new group is too small for, even if the change is later canceled. A group that grows again still owes the recovered writes all that the takeover asked for. Begin the change before you restart again, since a marker that's still waiting leaves the next gate a log that isn't all known to be safe.
+
+`begin_change` still fails with `strands_a_write` if any other write is waiting for more than the new group has, or if the marker is and less was known to be safe. An operator can then:
+- **Take the write back,** if it's a new one that's still queued.
+- **Resume again with a later saved position,** if there's one at the very end of the log that passes the checks above.
+- **Replace the zone first.** Change to a group that has a new replica in any second zone, even a temporary one. Of the old group, that needs only a majority. Once the change has finished and `release` has found the waiting writes safe, the group can shrink.
+- **As a last resort, give up the promise.** Resume in a new term with the real groups, and a requirement that leaves out the second zone. Writes that asked for two zones are then shown from one, so losing that zone loses what readers saw, and no later change on that gate waits for their second copy.
 
 ### Canceling a resumed change
 An earlier gate may have finished the change, and answered callers on the new group alone, before its record of that reached a disk. So `cancel_change` fails with `not_caught_up` until `release` has found the marker safe, which is when `safe_through()` passes `Takeover.last`. The old group has then been given every recovered write, with the copies that the marker asks for. A change that was begun on this gate can be canceled at once.

@@ -315,7 +315,8 @@ pub type Gate<Caller: Owned, Answer: Owned> {
   }
 
   // A write waits for the requirement that it was given, until that's met or it's taken back.
-  claim every pub method {
+  // Only `begin_change` lets one ask for less, and only a marker that no recovered write goes by.
+  claim every pub method except [begin_change] {
     every position: Position {
       if position <= @ledger.last and (old @ledger).waiting_for(position) is some(requirement) {
         @ledger.waiting_for(position) == requirement
@@ -774,11 +775,17 @@ pub fn Gate.report(edit self, session: Session, through: Position) fails NotAppe
 // Starts a move to another group, whose members may now connect. Until it ends, a requirement has
 // to be met in both groups. If your protocol logs the change, append that entry straight after this
 // call, and the change won't finish until a majority of both groups have it.
+//
+// If the whole recovered log is known to be safe, the marker gives up what the new group is too
+// small for, even if the change is later canceled.
 pub fn Gate.begin_change(edit self, take incoming: Group) fails BadChange {
   claim succeeds
-    == (@stop_reason is none
-      and old @cluster.change is none
-      and (old @ledger).is_within(old incoming))
+    == (@stop_reason is none and old @cluster.change is none and every position: Position {
+      if (old @ledger).waiting_for(position) is some(requirement) {
+        (old incoming).can_meet(requirement) or @is_spare_marker(position)
+      }
+    })
+
   claim if fails { identical(self, old self) }
   claim if succeeds {
     identical(@cluster.group, old @cluster.group)
@@ -793,11 +800,24 @@ pub fn Gate.begin_change(edit self, take incoming: Group) fails BadChange {
       }
   }
 
+  // That marker gives up just what the new group is too small for, and no other write gives up any.
+  claim every position: Position {
+    if succeeds and (old @ledger).waiting_for(position) is some(asked) {
+      @ledger.waiting_for(position)
+        == if @is_spare_marker(position) { (old incoming).nearest(asked) } else { asked }
+    }
+  }
+
   if @is_changing() { fail :already_changing }
   if @stop_reason is not none { fail :stopped }
 
-  // That write would never be safe, and would hold up every later read.
-  if not @ledger.fits(incoming) { fail :strands_a_write }
+  // No recovered write goes by this marker, so none is shown with less if it's cut down.
+  has_spare_marker = @cluster.term != 0 and @ledger.known_safe == @ledger.recovered
+
+  // Any other write that didn't fit would never be safe, and would hold up every later read.
+  after = if has_spare_marker { @ledger.recovered + 1 } else { 0 }
+  if not @ledger.fits(incoming, after) { fail :strands_a_write }
+  if has_spare_marker { @ledger.cut_down_first(incoming) }
   @start_change(incoming, is_resumed: false)
 }
 
@@ -1032,6 +1052,11 @@ pub spec fn Gate.has_given(self, ticket: Ticket) -> Bool {
 
 pub spec fn Gate.is_marker(self, position: Int) -> Bool {
   @cluster.term != 0 and position == @ledger.recovered + 1
+}
+
+// It's the marker of a log that's all known to be safe.
+pub spec fn Gate.is_spare_marker(self, position: Int) -> Bool {
+  @is_marker(position) and @ledger.known_safe == @ledger.recovered
 }
 
 // The latest write is queued, no replica has reported it, and nothing rests on it.

@@ -226,11 +226,43 @@ fn Ledger.pass_safe_prefix(edit self) {
   }
 }
 
-// Whether the group is large enough for every write that's still waiting.
-pub fn Ledger.fits(self, group: Group) -> Bool {
-  claim result == @is_within(group)
+// Whether the group is large enough for every write that's still waiting, after a position.
+pub fn Ledger.fits(self, group: Group, after: Position = 0) -> Bool {
+  claim result == every position: Position {
+    if position > after and @waiting_for(position) is some(asked) { group.can_meet(asked) }
+  }
 
-  @lanes.all((requirement, lane) => lane.waiting.is_empty() or group.can_meet(requirement))
+  @lanes.all(
+    (requirement, lane) => (lane.waiting.last() else 0) <= after or group.can_meet(requirement)
+  )
+}
+
+// Has the first write that was added give up what the group is too small for, if it's waiting.
+pub fn Ledger.cut_down_first(edit self, group: Group) {
+  proved require @recovered < @last
+
+  claim every position: Position {
+    @waiting_for(position)
+      == if position == @recovered + 1 and (old self).waiting_for(position) is some(asked) {
+        some(group.nearest(asked))
+      } else {
+        (old self).waiting_for(position)
+      }
+  }
+
+  claim @keeps_debts_of(old self)
+
+  first = @recovered + 1
+  asked = @lane_of.get(first) else return
+  if group.can_meet(asked) { return }
+
+  edit lane = @lanes[asked]
+  lane.waiting.pop_front()
+  if lane.owed == first { lane.owed = lane.promised }
+
+  requirement = group.nearest(asked)
+  @lanes.get_or_insert(requirement, Lane {}).waiting.push_front(first)
+  @lane_of[first] = requirement
 }
 
 // Makes every write so far one that the new group has to have.
@@ -340,13 +372,17 @@ pub spec fn Ledger.has_promised(self, requirement: Requirement, position: Int) -
 }
 
 // What was promised is still promised and owed, and so is each write that has become safe since.
-// Any other debt stays too, unless it was only for the sake of a write that has been taken back.
+// Any other debt stays too, unless it was only for the sake of a write that has left its lane by
+// being taken back or cut down.
 pub spec fn Ledger.keeps_debts_of(self, before: Ledger) -> Bool {
   every requirement: Requirement {
     every position: Position {
       is_promise = before.has_promised(requirement, position)
         or (before.waiting_for(position) == requirement and @is_safe(position))
-      lane_shrank = @last < before.last and before.waiting_for(before.last) == requirement
+      lane_shrank = (@last < before.last and before.waiting_for(before.last) == requirement)
+        or (before.waiting_for(@recovered + 1) == requirement
+          and @waiting_for(@recovered + 1) is some(less)
+          and less != requirement)
       stays = before.owes(requirement, position)
         and (not lane_shrank or @waiting_for(position) == requirement)
       (not is_promise or @has_promised(requirement, position))
