@@ -1182,3 +1182,40 @@ test "a marker that gives up a zone waits for its own copies, though a later wri
   report_all(edit gate, "east2", 6)
   expect sent(edit gate) == "" and gate.safe_through() == 7 and not gate.can_finish_change()
 }
+
+test "a service can tell that a cancel has ended the new replica's session" {
+  var gate = three_nodes()
+  stayers = [gate.connect("east2"), gate.connect("west1")]
+  gate.begin_change(group_of("east1 east2 west2"))
+  first = gate.connect("west2")
+  expect gate.is_current(first)
+  gate.cancel_change()
+  gate.begin_change(group_of("east1 east2 west2"))
+  expect not gate.is_current(first) and stayers.all(session => gate.is_current(session))
+
+  write(edit gate, "P", two_zones)
+  flush_all(edit gate)
+  for session in stayers { gate.report(session, 1) }
+  gate.report(first, 1)
+  expect sent(edit gate) == ""
+
+  second = gate.connect("west2")
+  expect gate.is_current(second) and not gate.is_current(first)
+  gate.report(second, 1)
+  expect sent(edit gate) == "P:ok"
+}
+
+test "a session isn't current after a disconnect, a report from beyond the log or a restart" {
+  var gate = three_nodes()
+  east = gate.connect("east2")
+  match each(0..3) {
+    0 => gate.disconnect(east)
+    1 => { expect gate.report(east, 1) fails NotAppended { .. } }
+    else => {
+      gate = resumed(0, majority)
+      _ = gate.connect("east2")
+    }
+  }
+
+  expect not gate.is_current(east)
+}
