@@ -564,6 +564,8 @@ fn Pair.run(edit self, step: Step) {
   expect @gate.stop_reason == @model.stop_reason
   expect @gate.is_changing() == (@model.groups.size == 2)
   expect @gate.can_finish_change() == @model.can_finish_change()
+  expect @sessions.all((_, session) => @gate.is_current(session))
+  expect not @old_sessions.any(session => @gate.is_current(session))
   expect @gate.held_replies() == @model.waiters.size
   expect @gate.queued_bytes() == bytes_in(@model.queue)
   expect max(@gate.next_wake(), at_second(@now))
