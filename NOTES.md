@@ -44,7 +44,7 @@
 - A write is refused if it asks for no copy, or for more copies or zones than either group has.
 - A group that's refused gives the first reason that applies, of `empty`, `listed_twice` and `bad_zone`. A line break in a zone means a line feed or a carriage return, and zones are compared only within one group.
 - A replica is known by its name. If the new group gives a name another zone, that replica's copies count there at once, so a new machine needs a new name.
-- Only members of either group may connect. A lower report than before is ignored.
+- Only members of either group may connect. A lower report than before is ignored. Stopping a gate ends no session, so `is_current` doesn't tell that it has stopped.
 - One membership change runs at a time. It can't begin while a write is waiting for more copies or zones than the new group has, unless that's a marker which can give them up.
 - If the new group is too small for what an earlier write asked for, the change finishes once it has as many of those copies and zones as it can.
 - If a group that had shrunk grows again, the change waits for all that earlier writes asked for, even after a restart.

@@ -51,6 +51,7 @@ That prints `1: saved` and `2: green`. In a service, call `start_flush` and `rel
 | A flush ends | `flush_succeeded`, or `flush_failed`, which stops the gate |
 | A replica connects, syncs or fails | `connect`, `report` or `disconnect` |
 | The membership changes | `begin_change`, and then `finish_change` once `can_finish_change()`, or `cancel_change` |
+| A change has finished or been canceled | `is_current`, for each open connection's session |
 | The node stops leading | `stop`, then `take_back` for any writes that you want to shed, and then `release` |
 | It restarts, or takes over a log | `Gate.resume` in place of `Gate.new`, as below |
 
@@ -60,6 +61,8 @@ That prints `1: saved` and `2: green`. In a service, call `start_flush` and `rel
 - **Flushes.** One runs at a time, and writes gather behind it. A `FlushPolicy` can delay one to gather more, and limits its size (4 MiB unless you say otherwise).
 
 Elections, sending the log and checking that a replica's log matches this one are your job, and the gate believes what you report. A report from beyond the end of the log shows that the replica has some other log, so it fails and ends that session, as `disconnect` would. Mend that replica's log before you `connect` it again.
+
+A report on a session that has ended succeeds and does nothing. Finishing a change or canceling it, in either way, ends the sessions of the replicas that it leaves out, and beginning it again doesn't bring those back. So straight after any of those three calls, ask `is_current` of each open connection's session, and close those that aren't. Such a replica has to `connect` afresh once a group lists it. A session also ends by a `disconnect`, a report from beyond the log, its replica's next `connect`, or a restart.
 
 ### Saying what an answer saw
 One stuck write holds up every `hold_read` of a later position. To keep other reads going, store each value with the position of its write, and name just those in a `Seen`. That has two parts: every write up to `through`, and any single `writes`. The single ones may come in any order, repeat or overlap the first part, and 0 stands for no write.

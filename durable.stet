@@ -731,6 +731,14 @@ pub fn Gate.disconnect(edit self, session: Session) {
   @cluster.disconnect(session)
 }
 
+// Whether reports on a session still count. Ask of each open connection after a change finishes or
+// is canceled, since that ends the sessions of the replicas that it leaves out.
+pub fn Gate.is_current(self, session: Session) -> Bool {
+  claim result == @cluster.is_current(session)
+
+  @cluster.is_current(session)
+}
+
 // Records that a replica has every write of this log up to `through` on disk. A report is ignored
 // if its session has ended. One from beyond the end of the log fails, and ends its session as
 // `disconnect` would.
