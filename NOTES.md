@@ -1,7 +1,7 @@
 # Notes
 
 ## Open questions
-- Should a held read keep a write from being taken back? It does today, until the read times out or the gate stops, so steady reads of the newest writes can keep a service from shedding any. The other safe choice is for `take_back` to hand back those reads' callers too.
+None.
 
 ## Rules that must always hold
 1. Nobody is told that a write is saved before the copies that it asked for are on disk.

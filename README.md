@@ -102,7 +102,9 @@ while gate.queued_bytes() > limit {
 }
 ```
 
-Shed before you call `release`, which would tell those callers who are out of time that their outcome is unknown. When a leader steps down, that's all of them, so call `stop`, take back writes until it fails, and only then call `release`.
+**Shed after each batch of events, before reads see the newest writes,** since a held read keeps the writes that it saw from being taken back. So append the batch's writes, shed, and only then work out its reads.
+
+Shed before you call `release` too, which would tell those callers who are out of time that their outcome is unknown. When a leader steps down, that's all of them, so call `stop`, take back writes until it fails, and only then call `release`.
 
 | It fails with | If |
 |-|-|
