@@ -820,7 +820,8 @@ pub fn Gate.begin_change(edit self, take incoming: Group) fails BadChange {
   if @stop_reason is not none { fail :stopped }
 
   // No recovered write goes by this marker, so none is shown with less if it's cut down.
-  has_spare_marker = @cluster.term != 0 and @ledger.known_safe == @ledger.recovered
+  has_spare_marker =
+    @cluster.term != 0 and @ledger.recovered < @last() and @ledger.known_safe == @ledger.recovered
 
   // Any other write that didn't fit would never be safe, and would hold up every later read.
   after = if has_spare_marker { @ledger.recovered + 1 } else { 0 }

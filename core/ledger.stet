@@ -19,6 +19,28 @@ type Lane {
 
 fn Lane.latest(self) -> Position { max(@promised, @waiting.last() else 0) }
 
+fn Lane.remove_first(edit self) {
+  proved require @waiting.size > 0
+
+  claim @promised == old @promised and @owed == old @owed
+  claim every position: Position {
+    @has(position) == ((old self).has(position) and position != (old @waiting).items()[0])
+  }
+
+  @waiting.pop_front()
+}
+
+fn Lane.add_first(edit self, first: Position) {
+  proved require every position in @waiting.items() { first < position }
+
+  claim @promised == old @promised and @owed == old @owed
+  claim every position: Position {
+    @has(position) == ((old self).has(position) or position == first)
+  }
+
+  @waiting.push_front(first)
+}
+
 // A write that's safe is in no lane, so it takes no memory even if an earlier one is stuck.
 pub type Ledger {
   // The writes up to here were in the log already. They're safe once the next one is.
@@ -34,11 +56,11 @@ pub type Ledger {
   claim every position: Position { @waiting_for(position) != Requirement {} }
 
   // Each lane has exactly the writes that are waiting for its requirement.
-  claim every position: Int {
+  claim every position: Position {
     if @waiting_for(position) is some(requirement) {
       @waiting_after < position <= @last
         and @lanes.get(requirement) is some(lane)
-        and lane.waiting.items().has(position)
+        and lane.has(position)
     }
   }
 
@@ -207,12 +229,43 @@ fn Ledger.mark_lane(
   first = lane.waiting.first() else return
   through = furthest_met(cluster, requirement, first - 1, lane.latest())
   proof met_needs_a_copy(cluster, requirement, through)
+  spec before = (old @lanes)[requirement]
   while lane.waiting.first() is some(position) and position <= through {
-    lane.waiting.pop_front()
+    // Some of the writes that are met have left the lane, and those are now promised.
+    invariant before.promised <= lane.promised and lane.owed == max(before.owed, lane.promised)
+    invariant lane.promised == before.promised
+      or (before.has(lane.promised) and not lane.has(lane.promised))
+    invariant every other in lane.waiting.items() { before.has(other) }
+    invariant every other: Position {
+      if before.has(other) and not lane.has(other) {
+        other <= min(through, lane.promised) and not @lane_of.has(other)
+      } else {
+        @lane_of.get(other) == (old @lane_of).get(other)
+      }
+    }
+
+    invariant every other: Position {
+      newly_safe.has(other)
+        == ((old newly_safe).has(other) or (before.has(other) and not lane.has(other)))
+    }
+
+    lane.remove_first()
     lane.promised = max(lane.promised, position)
     lane.owed = max(lane.owed, position)
     @lane_of.swap_remove(position)
     newly_safe.push(position)
+  }
+
+  prove every position: Position {
+    lane.has(position) == (before.has(position) and position > through)
+  }
+
+  prove every position: Position {
+    before.has(position) == ((old self).waiting_for(position) == requirement)
+  }
+
+  prove every position: Position {
+    if before.has(position) { first <= position <= before.latest() }
   }
 }
 
@@ -220,10 +273,18 @@ fn Ledger.pass_safe_prefix(edit self) {
   claim identical(self, Ledger { ..old self, waiting_after: @waiting_after })
   claim @waiting_after == @last or @waiting_for(@waiting_after + 1) is not none
 
-  @waiting_after = @last
+  var after = @last
   for _, lane in @lanes {
-    if lane.waiting.first() is some(first) { @waiting_after = min(@waiting_after, first - 1) }
+    invariant @waiting_after <= after <= @last
+    invariant after == @last or @waiting_for(after + 1) is not none
+    invariant every requirement, done in @lanes {
+      _rest.has(requirement) or every position in done.waiting.items() { after < position }
+    }
+
+    if lane.waiting.first() is some(first) { after = min(after, first - 1) }
   }
+
+  @waiting_after = after
 }
 
 // Whether the group is large enough for every write that's still waiting, after a position.
@@ -257,11 +318,11 @@ pub fn Ledger.cut_down_first(edit self, group: Group) {
   if group.can_meet(asked) { return }
 
   edit lane = @lanes[asked]
-  lane.waiting.pop_front()
+  lane.remove_first()
   if lane.owed == first { lane.owed = lane.promised }
 
   requirement = group.nearest(asked)
-  @lanes.get_or_insert(requirement, Lane {}).waiting.push_front(first)
+  @lanes.get_or_insert(requirement, Lane {}).add_first(first)
   @lane_of[first] = requirement
 }
 
@@ -319,6 +380,8 @@ fn furthest_met(
 
   low
 }
+
+spec fn Lane.has(self, position: Position) -> Bool { @waiting.items().has(position) }
 
 // What a write that was added is still waiting for, if anything.
 pub spec fn Ledger.waiting_for(self, position: Int) -> Requirement? { @lane_of.get(position) }
