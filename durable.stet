@@ -301,6 +301,21 @@ pub type Gate<Caller: Owned, Answer: Owned> {
     }
   }
 
+  // However a change ends, the next write is taken for the record of that.
+  claim every pub method {
+    if @ledger.last > old @ledger.last and old @cluster.awaits_end_record {
+      @cluster.end_record == @ledger.last and not @cluster.awaits_end_record
+    } else {
+      @cluster.end_record == old @cluster.end_record
+        and @cluster.awaits_end_record
+          == (old @cluster.awaits_end_record
+            or (old @cluster.change is not none and @cluster.change is none))
+    }
+  }
+
+  // A running gate's log never gets too short for the latest such record, or so for any other.
+  claim if @stop_reason is none { @cluster.end_record <= @ledger.last }
+
   // Only `release` and `take_back` let a reply go.
   claim every pub method except [release, take_back] {
     every ticket, reply in old @held.replies { identical(@held.replies.get(ticket), some(reply)) }
@@ -733,37 +748,33 @@ pub fn Gate.disconnect(edit self, session: Session) {
 
 // Whether reports on a session still count. Ask of each open connection after a change finishes or
 // is canceled, since that ends the sessions of the replicas that it leaves out.
-pub fn Gate.is_current(self, session: Session) -> Bool {
-  claim result == @cluster.is_current(session)
-
-  @cluster.is_current(session)
-}
+pub fn Gate.is_current(self, session: Session) -> Bool { @cluster.is_current(session) }
 
 // Records that a replica has every write of this log up to `through` on disk. A report is ignored
 // if its session has ended. One from beyond the end of the log fails, and ends its session as
 // `disconnect` would.
 pub fn Gate.report(edit self, session: Session, through: Position) fails NotAppended {
-  claim fails == ((old @cluster).is_current(session) and through > old @ledger.last)
+  claim fails == ((old self).is_current(session) and through > old @ledger.last)
 
   // A connection that has claimed a write that doesn't exist vouches for nothing, now or later.
   claim if fails {
     @cluster.has_ended(session) and not @cluster.counts_copy(session.replica, 1)
   }
 
-  claim if not (old @cluster).is_current(session) { identical(self, old self) }
+  claim if not (old self).is_current(session) { identical(self, old self) }
   claim every other: Text {
     other == session.replica or @cluster.remembers(other, old @cluster)
   }
 
-  claim if succeeds and (old @cluster).is_current(session) {
-    @cluster.is_current(session) and every position: Position {
+  claim if succeeds and (old self).is_current(session) {
+    @is_current(session) and every position: Position {
       @cluster.counts_copy(session.replica, position)
         == (position <= through or (old @cluster).counts_copy(session.replica, position))
     }
   }
 
   claim @cluster.reported_through
-    == if succeeds and (old @cluster).is_current(session) {
+    == if succeeds and (old self).is_current(session) {
       max(old @cluster.reported_through, through)
     } else {
       old @cluster.reported_through
@@ -1089,8 +1100,8 @@ pub spec fn Gate.has_gone_back(self, before: Gate<Caller, Answer>) -> Bool {
     and @cluster.forgets_only_leavers(before.cluster)
 }
 
-// The gate has just this term, group and policy. It's running, its disk is free, and it counts no
-// copies and holds no replies.
+// The gate has just this term, group and policy. It's running, its disk is free, it has ended no
+// change, and it counts no copies and holds no replies.
 pub spec fn Gate.starts_afresh(
   self,
   term: Int,
@@ -1107,6 +1118,8 @@ pub spec fn Gate.starts_afresh(
     and identical(@cluster.group, members)
     and @cluster.progress.size == 0
     and @cluster.reported_through == 0
+    and @cluster.end_record == 0
+    and not @cluster.awaits_end_record
     and @held.replies.size == 0
 }
 
