@@ -418,6 +418,8 @@ pub fn Gate.resume(
 
   // Cutting a requirement down leaves one that the group can meet, and that still asks for a copy.
   prove requirement != Requirement {} and gate.cluster.group.can_meet(requirement)
+
+  // So the marker is refused only if the log is full.
   prove takeover.last == Int.max_value() or gate.refusal(requirement) is none
   _ = gate.append(take takeover.marker, requirement, none, now)
   if take takeover.incoming is some(incoming) { gate.start_change(incoming, is_resumed: true) }

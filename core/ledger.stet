@@ -256,6 +256,7 @@ fn Ledger.mark_lane(
     newly_safe.push(position)
   }
 
+  // What the loop did to the lane, in the terms that the ledger's claims use.
   prove every position: Position {
     lane.has(position) == (before.has(position) and position > through)
   }
@@ -275,8 +276,6 @@ fn Ledger.pass_safe_prefix(edit self) {
 
   var after = @last
   for _, lane in @lanes {
-    invariant @waiting_after <= after <= @last
-    invariant after == @last or @waiting_for(after + 1) is not none
     invariant every requirement, done in @lanes {
       _rest.has(requirement) or every position in done.waiting.items() { after < position }
     }
