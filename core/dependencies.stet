@@ -123,6 +123,7 @@ pub fn Dependencies.advance(edit self, take newly_safe: List<Position>, ledger: 
 
     if @first_blocked_by(write) is some(ticket) {
       spec news = ready.writes[done..]
+      spec before = self
       @move_on(ticket, ledger, edit ready)
 
       // What was news still is.
@@ -132,6 +133,13 @@ pub fn Dependencies.advance(edit self, take newly_safe: List<Position>, ledger: 
       prove ticket.is_read()
         or not @is_clear(ticket.position, ledger)
         or ready.writes[done..].has(ticket.position)
+
+      // No other write has become clear.
+      prove every other: Position {
+        if @is_clear(other, ledger) {
+          before.is_clear(other, ledger) or ready.writes[done..].has(other)
+        }
+      }
     } else {
       // Only this write stops being news, and nothing is waiting for it.
       prove every other in ready.writes[done..] {
