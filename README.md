@@ -184,13 +184,15 @@ Taking back:
 - `take_back` succeeds exactly if none of the reasons in its table applies, and a call that fails changes nothing.
 - It removes just the latest write from the log and the queue, and the others are due when they were. It gives that write's position, and its caller exactly if the reply was held. That reply is then no longer held, and every other still is.
 - The write was never safe, and no copy of it counts. On a running gate, no reply that's still held saw it.
+- A running gate never takes back the first write that was appended after a change finished or was canceled, whatever changes follow.
 - The groups stay as they were, and a new group still owes the copies of every write that's safe.
 
 Copies and groups:
+- A group is refused exactly if it's empty, lists a name twice, or has a zone that's empty, is padded, or differs from another only in case.
 - A copy counts only by the running flush's success, or a report on the replica's current session. Connecting or disconnecting forgets that replica's copies and no other's, and a session that has ended never counts again.
-- A report on a current session fails exactly if it's from beyond the end of the log. That ends the session, and forgets that replica's copies and no other's. A report on a session that has ended does nothing.
+- A report on a current session fails exactly if it's from beyond the end of the log. That ends the session, and forgets that replica's copies and no other's. A report does nothing if `is_current` is false of its session, and otherwise it counts or fails.
 - Exactly the other members of either group can connect, and replicas that have left are forgotten.
-- A change begins exactly if the gate is running, no other is under way, and no write is waiting for more than the new group has.
+- A change begins exactly if the gate is running, no other is under way, and no write is waiting for more than the new group has, apart from the marker of a log that's all known to be safe. That marker gives up just what the new group is too small for. No other write ever gives up anything, and a new group still owes the recovered writes all that the takeover asked for.
 - A change finishes only if a majority of both groups have the writes from before it, and the first one since if there is one. The new group also has to have the copies that each safe write asked for, as far as its size allows.
 - A running gate can finish a change once it has those majorities and every new member has caught up.
 - On a running gate, `cancel_change` succeeds exactly if the change was begun there or the marker is safe. So it never ends a resumed change before the old group has the copies that the marker asks for. If that's just a local flush, no replica need have it.
@@ -213,13 +215,15 @@ Stopping and restarting:
 - A cancel doesn't check that the old group still has the copies that it reported, and `cancel_change_risking_data_loss` doesn't check that it ever had them.
 
 ## What's only tested
-- Which reason a refusal or a failed `take_back` gives, the order of the replies in one `release`, the default flush policy, and what `local_flush`, `majority` and `two_zones` ask for.
+- Which reason a refusal or a failed `take_back` gives, which replica a refused group names, the order of the replies in one `release`, the default flush policy, and what `local_flush`, `majority` and `two_zones` ask for.
 - That a position which is saved and checked as above shows no write that was promised a majority and can then be lost, whichever node takes over.
 - That held replies and long chains don't slow other calls down, and that taking a write back is about as quick as appending it.
-- That a change doesn't wait for the copies that a write asked for, once it has been taken back.
+- That writes which are done with take no memory, whatever is stuck before them.
+- That shedding leaves the log naming the right groups, if you record changes as above.
+- That a change doesn't wait for the copies that a write asked for, once it has been taken back, or for those that a marker gave up.
 - That a change can finish while some new members are still behind.
 - That the writes that were promised a majority are on any replica that could be elected, and on a majority of the group that a change leaves. Those tests have restarts and new leaders around the end of a change, but no lost disk.
 - That `cancel_change_risking_data_loss` loses none of those writes if no earlier gate finished the change.
 - That a promise made by one gate is handed over by a later one, through several restarts and changes.
 
-The tests run the gate beside a plain model, with varied flush policies, writes that are taken back, stops, failed flushes and restarts in the middle of changes. They also run it in a service whose callers, disk and replicas run at the same time. test/load.sh runs 1.2 million writes and as many reads. With three members, a write and a read of it took about 0.2 µs together, and under 2 µs in an outage that held millions of replies, at roughly 210 bytes each (bench/main.stet). test/chain.sh holds a chain of a million writes behind one that's stuck. Building it took about 0.7 s and 330 MB, 10,000 reads and releases behind it 3 ms, and freeing it all 0.7 s (bench/chain.stet). test/shed.sh queues a million writes behind a stalled flush. Appending them took about 0.1 s, and taking them all back 0.15 s (bench/shed.stet).
+The tests run the gate beside a plain model, with varied flush policies, writes that are taken back, stops, failed flushes and restarts in the middle of changes. They also run it in a service whose callers, disk and replicas run at the same time. test/load.sh runs 1.2 million writes and as many reads. With three members, a write and a read of it took about 0.3 µs together, and about 3 µs in an outage that held millions of replies, at roughly 200 bytes each (bench/main.stet). test/chain.sh holds a chain of a million writes behind one that's stuck. Building it took about 0.8 s and 350 MB, 10,000 reads and releases behind it 3 ms, and freeing it all 0.7 s (bench/chain.stet). test/shed.sh queues a million writes behind a stalled flush. Appending them took about 0.3 s, and so did taking them all back (bench/shed.stet). test/outage.sh answers 30 million writes behind one that's stuck, which took about 3.5 s and 13 MB (bench/outage.stet).
