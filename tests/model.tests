@@ -1,7 +1,6 @@
 // Runs a gate beside a slow model that keeps everything in plain lists and rechecks all of it at
 // each step. The model calls none of the package's code.
 
-import arrays
 import durable {
   BadTakeBack, FlushId, FlushPolicy, Gate, Group, NotAppended, NotRunning, Outcome, Position,
   Reason, Refusal, Replica, Reply, Requirement, Seen, Session, Takeover,
@@ -680,7 +679,11 @@ test "a gate agrees with the model while it sheds writes" (policies: [Policy; 3]
 fn outage_step(edit rng: random.Rng) -> Step {
   step = likely_step(edit rng)
   match rng.below(12) {
-    0 => :begin_change(arrays.map([2, 2, 5, 5, 5], odds => rng.below(odds) == 0))
+    0 => {
+      var chosen = [false; 5]
+      for node, odds in [2, 2, 5, 5, 5] { chosen[node] = rng.below(odds) == 0 }
+      :begin_change(chosen)
+    }
     1 => :cancel_change
     2 => :take_back
     3 => step
