@@ -151,7 +151,7 @@ If the whole recovered log is known to be safe, the marker doesn't keep a change
 
 `begin_change` still fails with `strands_a_write` if any other write is waiting for more than the new group has, or if the marker is and less was known to be safe. An operator can then:
 - **Take the write back,** if it's a new one that's still queued.
-- **Resume again with a later saved position,** if there's one at the very end of the log that passes the checks above.
+- **Resume again with a later saved position,** if the marker hasn't been flushed, and there's one at the very end of the log that passes the checks above.
 - **Replace the zone first.** Change to a group that has a new replica in any second zone, even a temporary one. Of the old group, that needs only a majority. Once the change has finished and `release` has found the waiting writes safe, the group can shrink.
 - **As a last resort, give up the promise.** Resume in a new term with the real groups, and a requirement that leaves out the second zone. Writes that asked for two zones are then shown from one, so losing that zone loses what readers saw, and no later change on that gate waits for their second copy.
 
