@@ -134,8 +134,8 @@ pub type Gate<Caller: Owned, Answer: Owned> {
   cluster: Cluster,
   batcher: Batcher,
   ledger: Ledger,
-  held: Held<Caller, Answer>,
-  dependencies: Dependencies,
+  held: Held<Caller, Answer> = Held.new(),
+  dependencies: Dependencies = Dependencies.new(),
   reads_taken: Size = 0,
   pub readonly stop_reason: Reason? = none,
 }
@@ -196,8 +196,8 @@ pub type Gate<Caller: Owned, Answer: Owned> {
   // Every write asks for a copy, so one that's in no flush and no report is still waiting.
   claim @ledger.has_met_nothing_after(max(@batcher.started_through, @cluster.reported_through))
 
-  // Only a resumed gate has a term, and so a marker.
-  claim if @cluster.term == 0 { @ledger.recovered == 0 }
+  // Only a resumed gate has a term or a marker, and it has both.
+  claim (@cluster.term == 0) == (@ledger.marker is none)
 
   // Nothing but a report makes a write count as reported, and nothing undoes that.
   claim every pub method except [report] {
@@ -223,6 +223,7 @@ pub type Gate<Caller: Owned, Answer: Owned> {
       and @cluster.local == old @cluster.local
       and @ledger.recovered == old @ledger.recovered
       and @ledger.known_safe == old @ledger.known_safe
+      and @ledger.marker == old @ledger.marker
   }
 
   // Only a report or a flush adds a copy, and a session that has ended never counts again.
@@ -294,10 +295,10 @@ pub type Gate<Caller: Owned, Answer: Owned> {
   claim every pub method except [finish_change, cancel_change_risking_data_loss] {
     if old @cluster.change is some(change)
         and change.is_resumed
-        and (old @ledger).waiting_for(@ledger.recovered + 1) is some(marker)
-        and not (old @cluster.group).is_met(marker, @ledger.recovered + 1, @cluster.progress) {
-      identical(@cluster.change, old @cluster.change)
-        and @ledger.waiting_for(@ledger.recovered + 1) == marker
+        and @ledger.marker is some(marker)
+        and (old @ledger).waiting_for(marker) is some(asked)
+        and not (old @cluster.group).is_met(asked, marker, @cluster.progress) {
+      identical(@cluster.change, old @cluster.change) and @ledger.waiting_for(marker) == asked
     }
   }
 
@@ -330,7 +331,7 @@ pub type Gate<Caller: Owned, Answer: Owned> {
   }
 
   // A write waits for the requirement that it was given, until that's met or it's taken back.
-  // Only `begin_change` lets one ask for less, and only a marker that no recovered write goes by.
+  // Only `begin_change` lets one ask for less, and only a spare marker.
   claim every pub method except [begin_change] {
     every position: Position {
       if position <= @ledger.last and (old @ledger).waiting_for(position) is some(requirement) {
@@ -350,7 +351,11 @@ pub fn Gate.new(
   claim result.starts_afresh(0, local, old members, policy)
   claim result.ledger.last == 0 and result.cluster.change is none
 
-  Gate.starting_after(0, 0, 0, local, members, policy)
+  Gate {
+    cluster: Cluster.new(0, local, members),
+    batcher: Batcher.new(policy, 0, 0),
+    ledger: Ledger.new(),
+  }
 }
 
 // A gate for a log that has writes already, as after a restart or an election. If a membership
@@ -384,7 +389,9 @@ pub fn Gate.resume(
 
   // The other recovered writes wait for the marker, and for nothing less.
   claim if succeeds {
-    result.ledger.recovered == takeover.last and result.ledger.known_safe == takeover.safe_through
+    result.ledger.recovered == takeover.last
+      and result.ledger.known_safe == takeover.safe_through
+      and result.ledger.marker == result.ledger.last
   }
 
   // A change that was under way still is.
@@ -406,43 +413,26 @@ pub fn Gate.resume(
   }
 
   if takeover.requirement == Requirement {} { fail :asks_for_no_copy }
+  if takeover.last == Int.max_value() { fail :out_of_positions }
   if takeover.safe_through > takeover.last { fail :safe_beyond_the_log }
 
-  var gate = Gate<Caller, Answer>.starting_after(
-    takeover.last, takeover.safe_through, takeover.term, local, members, policy,
-  )
-  gate.ledger.owe_recovered(takeover.requirement)
-
-  var requirement = gate.cluster.group.nearest(takeover.requirement)
-  if takeover.incoming is some(incoming) { requirement = incoming.nearest(requirement) }
+  var marker_needs = members.nearest(takeover.requirement)
+  if takeover.incoming is some(incoming) { marker_needs = incoming.nearest(marker_needs) }
 
   // Cutting a requirement down leaves one that the group can meet, and that still asks for a copy.
-  prove requirement != Requirement {} and gate.cluster.group.can_meet(requirement)
+  prove marker_needs != Requirement {} and members.can_meet(marker_needs)
 
-  // So the marker is refused only if the log is full.
-  prove takeover.last == Int.max_value() or gate.refusal(requirement) is none
-  _ = gate.append(take takeover.marker, requirement, none, now)
+  var queue = Batcher.new(policy, takeover.term, takeover.last)
+  queue.add(take takeover.marker, now)
+
+  var gate = Gate<Caller, Answer> {
+    cluster: Cluster.new(takeover.term, local, members),
+    batcher: queue,
+    ledger: Ledger.resume(takeover.last, takeover.safe_through, takeover.requirement, marker_needs),
+  }
+
   if take takeover.incoming is some(incoming) { gate.start_change(incoming, is_resumed: true) }
   gate
-}
-
-fn Gate.starting_after(
-  last: Position,
-  known_safe: Position,
-  term: Int,
-  local: Str,
-  take members: Group,
-  policy: FlushPolicy,
-) -> Gate<Caller, Answer> {
-  proved require known_safe <= last and (term != 0 or last == 0)
-
-  Gate {
-    cluster: Cluster.new(term, local, members),
-    batcher: Batcher.new(policy, term, last),
-    ledger: Ledger.new(last, known_safe),
-    held: Held.new(),
-    dependencies: Dependencies.new(),
-  }
 }
 
 // The position of the latest write.
@@ -575,7 +565,7 @@ pub fn Gate.take_back(edit self) -> TakenBack<Caller> fails BadTakeBack {
   if position <= @batcher.started_through { fail :taken_by_a_flush }
 
   // The recovered writes would go by the next write, which may ask for less than they did.
-  if @cluster.term != 0 and position - 1 == @ledger.recovered { fail :is_the_marker }
+  if @ledger.marker == position { fail :is_the_marker }
 
   // It may be saved there, and that copy would pass for one of the next write.
   if position <= @cluster.reported_through { fail :reported_by_a_replica }
@@ -832,14 +822,10 @@ pub fn Gate.begin_change(edit self, take incoming: Group) fails BadChange {
   if @is_changing() { fail :already_changing }
   if @stop_reason is not none { fail :stopped }
 
-  // No recovered write goes by this marker, so none is shown with less if it's cut down.
-  has_spare_marker =
-    @cluster.term != 0 and @ledger.recovered < @last() and @ledger.known_safe == @ledger.recovered
+  // A write that didn't fit would never be safe, and would hold up every later read.
+  if not @ledger.fits(incoming) { fail :strands_a_write }
 
-  // Any other write that didn't fit would never be safe, and would hold up every later read.
-  after = if has_spare_marker { @ledger.recovered + 1 } else { 0 }
-  if not @ledger.fits(incoming, after) { fail :strands_a_write }
-  if has_spare_marker { @ledger.cut_down_first(incoming) }
+  @ledger.cut_down_spare_marker(incoming)
   @start_change(incoming, is_resumed: false)
 }
 
@@ -913,12 +899,13 @@ pub fn Gate.cancel_change(edit self) fails BadChange {
   claim succeeds
     == (@stop_reason is none
       and old @cluster.change is some(change)
-      and (not change.is_resumed or (old @ledger).is_safe(@ledger.recovered + 1)))
+      and (not change.is_resumed
+        or (@ledger.marker is some(marker) and (old @ledger).is_safe(marker))))
   claim if succeeds { @has_gone_back(old self) } else { identical(self, old self) }
 
   change = @cluster.change else fail :not_changing
   if @stop_reason is not none { fail :stopped }
-  if change.is_resumed and @safe_through() <= @ledger.recovered { fail :not_caught_up }
+  if change.is_resumed and @ledger.is_marker_waiting() { fail :not_caught_up }
   @cluster.end_change(@cluster.group)
 }
 
@@ -1073,13 +1060,11 @@ pub spec fn Gate.has_given(self, ticket: Ticket) -> Bool {
 }
 
 pub spec fn Gate.is_marker(self, position: Int) -> Bool {
-  @cluster.term != 0 and position == @ledger.recovered + 1
+  @ledger.marker is some(marker) and position == marker
 }
 
 // It's the marker of a log that's all known to be safe.
-pub spec fn Gate.is_spare_marker(self, position: Int) -> Bool {
-  @is_marker(position) and @ledger.known_safe == @ledger.recovered
-}
+pub spec fn Gate.is_spare_marker(self, position: Int) -> Bool { @ledger.is_spare_marker(position) }
 
 // The latest write is queued, no replica has reported it, and nothing rests on it.
 pub spec fn Gate.can_take_back(self) -> Bool {

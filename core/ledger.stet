@@ -1,5 +1,9 @@
 // Remembers what each write is waiting for, until it's safe. It knows nothing of replies, so a
 // write whose caller has timed out goes on holding up the reads that saw it.
+//
+// A resumed log has a marker, which is the write just after the recovered ones. Those wait for no
+// copies of their own. Each is safe once the marker is, unless it was known to be safe already. If
+// they all were, the marker is spare, and may be cut down to fit a smaller group.
 
 must only panic explicitly
 
@@ -43,16 +47,22 @@ fn Lane.add_first(edit self, first: Position) {
 
 // A write that's safe is in no lane, so it takes no memory even if an earlier one is stuck.
 pub type Ledger {
-  // The writes up to here were in the log already. They're safe once the next one is.
-  pub readonly recovered: Position,
-  pub readonly known_safe: Position,  // But those up to here are safe from the start.
-  pub readonly last: Position,
-  waiting_after: Position,  // No write up to here is in a lane.
+  pub readonly recovered: Position = 0,   // The writes up to here were in the log already.
+  pub readonly known_safe: Position = 0,  // Those up to here are safe from the start.
+  pub readonly marker: Position? = none,
+  pub readonly last: Position = 0,
+  waiting_after: Position = 0,  // No write up to here is in a lane.
   lanes: Map<Requirement, Lane> = Map(),
   // Which lane each waiting write is in, so that no call has to search them all.
   lane_of: Map<Int, Requirement> = Map(),
 }
   claim @known_safe <= @recovered <= @waiting_after <= @last
+  claim if @marker is some(marker) {
+    marker == @recovered + 1 and marker <= @last
+  } else {
+    @recovered == 0
+  }
+
   claim every position: Position { @waiting_for(position) != Requirement {} }
 
   // Each lane has exactly the writes that are waiting for its requirement.
@@ -76,18 +86,24 @@ pub type Ledger {
     lane.owed == lane.promised or @waiting_for(lane.owed) == requirement
   }
 
-pub fn Ledger.new(recovered: Position, known_safe: Position = 0) -> Ledger {
-  proved require known_safe <= recovered
+pub fn Ledger.new() -> Ledger { Ledger {} }
 
-  Ledger { recovered, known_safe, last: recovered, waiting_after: recovered }
-}
+// A ledger for the recovered writes and their marker. A new group has to have those writes with the
+// copies of `owed`, even if the marker waits for less.
+pub fn Ledger.resume(
+  recovered: Position,
+  known_safe: Position,
+  owed: Requirement,
+  marker_needs: Requirement,
+) -> Ledger {
+  proved require known_safe <= recovered < Int.max_value() and marker_needs != Requirement {}
 
-// Makes the recovered writes ones that a new group has to have, with the copies of this
-// requirement.
-pub fn Ledger.owe_recovered(edit self, requirement: Requirement) {
-  proved require @last == @recovered
-
-  @lanes[requirement] = Lane { promised: @recovered, owed: @recovered }
+  marker = recovered + 1
+  var lanes = Map<Requirement, Lane>(), lane_of = Map<Int, Requirement>()
+  lanes[owed] = Lane { promised: recovered, owed: recovered }
+  lanes.get_or_insert(marker_needs, Lane {}).waiting.push_back(marker)
+  lane_of[marker] = marker_needs
+  Ledger { recovered, known_safe, marker, last: marker, waiting_after: recovered, lanes, lane_of }
 }
 
 // Every write up to here is safe.
@@ -95,7 +111,7 @@ pub fn Ledger.safe_through(self) -> Position {
   claim result <= @last
   claim every position in 1..=result { @is_safe(position) }
 
-  if @waiting_after > @recovered { @waiting_after } else { @known_safe }
+  if @marker is some(marker) and @waiting_after < marker { @known_safe } else { @waiting_after }
 }
 
 pub fn Ledger.has_found_safe(self, position: Position) -> Bool {
@@ -103,9 +119,16 @@ pub fn Ledger.has_found_safe(self, position: Position) -> Bool {
 
   if position <= @known_safe { return true }
 
-  // A recovered write goes by the first one that was added.
-  after = max(position - 1, @recovered)
-  after < @waiting_after or (after < @last and not @lane_of.has(after + 1))
+  // A recovered write goes by the marker.
+  deciding = if @marker is some(marker) { max(position, marker) } else { position }
+  deciding <= @waiting_after or (deciding <= @last and not @lane_of.has(deciding))
+}
+
+pub fn Ledger.is_marker_waiting(self) -> Bool { @marker is some(marker) and @lane_of.has(marker) }
+
+// The marker, if no recovered write goes by it.
+fn Ledger.spare_marker(self) -> Position? {
+  if @known_safe == @recovered { @marker } else { none }
 }
 
 pub fn Ledger.add(edit self, requirement: Requirement) -> Position {
@@ -125,7 +148,7 @@ pub fn Ledger.add(edit self, requirement: Requirement) -> Position {
 
 // Forgets the latest write.
 pub fn Ledger.take_back(edit self) {
-  proved require @last > 0 and @has_met_nothing_after(@last - 1)
+  proved require @last > 0 and @marker != @last and @has_met_nothing_after(@last - 1)
 
   claim @last == old @last - 1
   claim every position: Position {
@@ -286,24 +309,25 @@ fn Ledger.pass_safe_prefix(edit self) {
   @waiting_after = after
 }
 
-// Whether the group is large enough for every write that's still waiting, after a position.
-pub fn Ledger.fits(self, group: Group, after: Position = 0) -> Bool {
+// Whether the group is large enough for every write that's still waiting, but for a spare marker.
+pub fn Ledger.fits(self, group: Group) -> Bool {
   claim result == every position: Position {
-    if position > after and @waiting_for(position) is some(asked) { group.can_meet(asked) }
+    if @waiting_for(position) is some(asked) { group.can_meet(asked) or @is_spare_marker(position) }
   }
 
-  @lanes.all(
-    (requirement, lane) => (lane.waiting.last() else 0) <= after or group.can_meet(requirement)
-  )
+  // The marker comes before every other write that's waiting, so it's last in a lane only if alone.
+  spare = @spare_marker()
+  @lanes.all((requirement, lane) => {
+    latest = lane.waiting.last() else return true
+    latest == spare or group.can_meet(requirement)
+  })
 }
 
-// Has the first write that was added give up what the group is too small for, if it's waiting.
-pub fn Ledger.cut_down_first(edit self, group: Group) {
-  proved require @recovered < @last
-
+// Has a spare marker that's still waiting give up what the group is too small for.
+pub fn Ledger.cut_down_spare_marker(edit self, group: Group) {
   claim every position: Position {
     @waiting_for(position)
-      == if position == @recovered + 1 and (old self).waiting_for(position) is some(asked) {
+      == if @is_spare_marker(position) and (old self).waiting_for(position) is some(asked) {
         some(group.nearest(asked))
       } else {
         (old self).waiting_for(position)
@@ -312,17 +336,17 @@ pub fn Ledger.cut_down_first(edit self, group: Group) {
 
   claim @keeps_debts_of(old self)
 
-  first = @recovered + 1
-  asked = @lane_of.get(first) else return
+  marker = @spare_marker() else return
+  asked = @lane_of.get(marker) else return
   if group.can_meet(asked) { return }
 
   edit lane = @lanes[asked]
   lane.remove_first()
-  if lane.owed == first { lane.owed = lane.promised }
+  if lane.owed == marker { lane.owed = lane.promised }
 
   requirement = group.nearest(asked)
-  @lanes.get_or_insert(requirement, Lane {}).add_first(first)
-  @lane_of[first] = requirement
+  @lanes.get_or_insert(requirement, Lane {}).add_first(marker)
+  @lane_of[marker] = requirement
 }
 
 // Makes every write so far one that the new group has to have.
@@ -382,7 +406,7 @@ fn furthest_met(
 
 spec fn Lane.has(self, position: Position) -> Bool { @waiting.items().has(position) }
 
-// What a write that was added is still waiting for, if anything.
+// What a write is still waiting for, if anything. A recovered write has no requirement of its own.
 pub spec fn Ledger.waiting_for(self, position: Int) -> Requirement? { @lane_of.get(position) }
 
 // The same, once the cluster's copies have been taken into account.
@@ -401,10 +425,15 @@ pub spec fn Ledger.is_within(self, group: Group) -> Bool {
   }
 }
 
-// A recovered write that isn't known to be safe is as safe as the first one that was added.
+// A recovered write that isn't known to be safe is as safe as the marker.
 pub spec fn Ledger.is_safe(self, position: Int) -> Bool {
-  deciding = max(position, @recovered + 1)
+  deciding = max(position, @marker else 0)
   position <= @known_safe or (deciding <= @last and @waiting_for(deciding) is none)
+}
+
+// It's the marker of a log that's all known to be safe.
+pub spec fn Ledger.is_spare_marker(self, position: Int) -> Bool {
+  @marker is some(marker) and position == marker and @known_safe == @recovered
 }
 
 // Every later write is waiting.
@@ -434,21 +463,32 @@ pub spec fn Ledger.has_promised(self, requirement: Requirement, position: Int) -
 }
 
 // What was promised is still promised and owed, and so is each write that has become safe since.
-// Any other debt stays too, unless it was only for the sake of a write that has left its lane by
-// being taken back or cut down.
+// Any other debt stays too, unless it was only for the sake of a write that has left its lane,
+// which is one that was taken back or a marker that was cut down.
 pub spec fn Ledger.keeps_debts_of(self, before: Ledger) -> Bool {
   every requirement: Requirement {
     every position: Position {
       is_promise = before.has_promised(requirement, position)
         or (before.waiting_for(position) == requirement and @is_safe(position))
-      lane_shrank = (@last < before.last and before.waiting_for(before.last) == requirement)
-        or (before.waiting_for(@recovered + 1) == requirement
-          and @waiting_for(@recovered + 1) is some(less)
-          and less != requirement)
+      lane_shrank =
+        @has_taken_back(requirement, before) or @has_cut_down_marker(requirement, before)
       stays = before.owes(requirement, position)
         and (not lane_shrank or @waiting_for(position) == requirement)
       (not is_promise or @has_promised(requirement, position))
         and if is_promise or stays { @owes(requirement, position) }
     }
   }
+}
+
+// A write that was waiting for this requirement has been taken back.
+pub spec fn Ledger.has_taken_back(self, requirement: Requirement, before: Ledger) -> Bool {
+  @last < before.last and before.waiting_for(before.last) == requirement
+}
+
+// The marker was waiting for this requirement, and is now waiting for another.
+pub spec fn Ledger.has_cut_down_marker(self, requirement: Requirement, before: Ledger) -> Bool {
+  @marker is some(marker)
+    and before.waiting_for(marker) == requirement
+    and @waiting_for(marker) is some(less)
+    and less != requirement
 }

@@ -8,7 +8,7 @@ fn three_nodes() -> Cluster {
 }
 
 fn ledger_of(requirements: [Requirement]) -> Ledger {
-  var ledger = Ledger.new(0)
+  var ledger = Ledger.new()
   for requirement in requirements { _ = ledger.add(requirement) }
   ledger
 }
