@@ -14,6 +14,7 @@ import ./core/dependencies { Dependencies }
 import ./core/group
 import ./core/held { Held, is_handed_back }
 import ./core/ledger { Ledger }
+import ./core/records { Record, Records }
 
 pub type Position = group.Position
 pub type Requirement = group.Requirement
@@ -134,6 +135,7 @@ pub type Gate<Caller: Owned, Answer: Owned> {
   cluster: Cluster,
   batcher: Batcher,
   ledger: Ledger,
+  records: Records = Records.new(),
   held: Held<Caller, Answer> = Held.new(),
   dependencies: Dependencies = Dependencies.new(),
   reads_taken: Size = 0,
@@ -180,8 +182,18 @@ pub type Gate<Caller: Owned, Answer: Owned> {
   claim @ledger.is_within(@cluster.group)
   claim if @cluster.change is some(change) { @ledger.is_within(change.incoming) }
 
-  claim if @cluster.change is some(change) {
-    change.began_after <= @ledger.last and (not change.is_resumed or @is_marker(change.began_after))
+  // A change that's under way has a record in the log, or awaits one.
+  claim if @cluster.change is none {
+    @records.beginning == Record {}
+  } else if @records.beginning.write is some(record) {
+    record <= @ledger.last and not @records.beginning.is_awaited
+  } else {
+    @records.beginning.is_awaited
+  }
+
+  // A resumed change counts as having begun just after the marker.
+  claim if @cluster.change is some(change) and change.is_resumed {
+    @is_marker(if @records.beginning.write is some(record) { record - 1 } else { @ledger.last })
   }
 
   // `safe_through` is always as far on as it can be, so it tells whether the marker is safe.
@@ -268,9 +280,8 @@ pub type Gate<Caller: Owned, Answer: Owned> {
     }
   }
 
-  // Once it has stopped, who's in the group is for the next leader to say. `take_back` has its own
-  // claim that it leaves the groups alone.
-  claim every pub method except [take_back] {
+  // Once it has stopped, who's in the group is for the next leader to say.
+  claim every pub method {
     if old @stop_reason is not none {
       identical(@cluster.group, old @cluster.group)
         and identical(@cluster.change, old @cluster.change)
@@ -280,7 +291,6 @@ pub type Gate<Caller: Owned, Answer: Owned> {
   // No promise is forgotten, and the groups change only when asked to.
   claim every pub method { @ledger.keeps_debts_of(old @ledger) }
   claim every pub method except [
-    take_back,
     begin_change,
     finish_change,
     cancel_change,
@@ -302,20 +312,30 @@ pub type Gate<Caller: Owned, Answer: Owned> {
     }
   }
 
-  // However a change ends, the next write is taken for the record of that.
+  // When a change begins, and however it ends, the next write is taken for the record of that.
   claim every pub method {
-    if @ledger.last > old @ledger.last and old @cluster.awaits_end_record {
-      @cluster.end_record == @ledger.last and not @cluster.awaits_end_record
-    } else {
-      @cluster.end_record == old @cluster.end_record
-        and @cluster.awaits_end_record
-          == (old @cluster.awaits_end_record
-            or (old @cluster.change is not none and @cluster.change is none))
+    if @cluster.change is not none {
+      if old @cluster.change is none {
+        @records.beginning == Record { is_awaited: true }
+      } else {
+        @records.beginning.follows(old @records.beginning, old @ledger.last, @ledger.last)
+      }
     }
   }
 
-  // A running gate's log never gets too short for the latest such record, or so for any other.
-  claim if @stop_reason is none { @cluster.end_record <= @ledger.last }
+  claim every pub method {
+    if old @cluster.change is not none and @cluster.change is none {
+      @records.end == Record { ..old @records.end, is_awaited: true }
+    } else {
+      @records.end.follows(old @records.end, old @ledger.last, @ledger.last)
+    }
+  }
+
+  // A running gate never takes back the latest record of an end, or so any earlier one.
+  claim if @records.end.write is some(record) { record <= @ledger.last }
+  claim every pub method {
+    if @stop_reason is none and old @records.end.write is some(record) { record <= @ledger.last }
+  }
 
   // Only `release` and `take_back` let a reply go.
   claim every pub method except [release, take_back] {
@@ -398,7 +418,7 @@ pub fn Gate.resume(
   claim if succeeds {
     identical(result.cluster.change?.incoming, old takeover.incoming)
       and if result.cluster.change is some(change) {
-        change.is_resumed and change.began_after == takeover.last + 1
+        change.is_resumed and result.records.beginning == Record { is_awaited: true }
       }
   }
 
@@ -502,7 +522,7 @@ pub fn Gate.append(
 
   position = @ledger.add(requirement)
   @batcher.add(write, now)
-  @cluster.extend_log(position)
+  @records.add(position)
   if take reply is some(waiting) { @held.put(Ticket { position }, waiting) }
   @dependencies.add(Ticket { position }, saw, @ledger)
   position
@@ -549,17 +569,6 @@ pub fn Gate.take_back(edit self) -> TakenBack<Caller> fails BadTakeBack {
     if succeeds and @stop_reason is none { not @saw(ticket).includes(newest) }
   }
 
-  // The groups are as they were, and the next write still comes after a change began.
-  claim identical(@cluster.group, old @cluster.group)
-  claim if old @cluster.change is some(change) {
-    identical(@cluster.change, some(Change {
-      ..change,
-      began_after: min(change.began_after, @ledger.last),
-    }))
-  } else {
-    @cluster.change is none
-  }
-
   position = @last()
   if position == 0 { fail :no_write }
   if position <= @batcher.started_through { fail :taken_by_a_flush }
@@ -573,22 +582,22 @@ pub fn Gate.take_back(edit self) -> TakenBack<Caller> fails BadTakeBack {
   // The gate would go on with groups that its log doesn't name, or the read would show what was
   // never saved. A stopped gate does neither.
   if @stop_reason is none {
-    if position == @cluster.end_record { fail :may_record_a_change }
-    if @cluster.change is some(change)
-        and not change.is_resumed
-        and change.began_after == position - 1 {
-      fail :may_record_a_change
-    }
-
+    if @may_record_a_change(position) { fail :may_record_a_change }
     if @held.latest_read() >= position { fail :seen_by_a_read }
   }
 
   @batcher.take_back()
   @ledger.take_back()
   @dependencies.take_back(position)
-  @cluster.shorten_log(@ledger.last)
+  @records.take_back(position)
   reply = @held.remove(Ticket { position }) else return TakenBack { position, caller: none }
   TakenBack { position, caller: reply.caller }
+}
+
+fn Gate.may_record_a_change(self, position: Position) -> Bool {
+  // A resumed change's beginning was recorded before the restart.
+  was_begun_here = @cluster.change is some(change) and not change.is_resumed
+  @records.end.write == position or (was_begun_here and @records.beginning.write == position)
 }
 
 // Holds a read's reply until every write up to `saw` has met its own requirement. `saw` is the
@@ -802,7 +811,6 @@ pub fn Gate.begin_change(edit self, take incoming: Group) fails BadChange {
     identical(@cluster.group, old @cluster.group)
       and @cluster.change is some(change)
       and identical(change.incoming, old incoming)
-      and change.began_after == @ledger.last
       and not change.is_resumed
       and every position: Position {
         if @ledger.waiting_for(position) is some(requirement) {
@@ -834,7 +842,15 @@ fn Gate.start_change(edit self, take incoming: Group, is_resumed: Bool) {
   proved require not is_resumed or @is_marker(@ledger.last)
 
   @ledger.begin_handover()
-  @cluster.begin_change(Change { incoming, began_after: @last(), is_resumed })
+  @records.begin_change()
+  @cluster.begin_change(Change { incoming, is_resumed })
+}
+
+fn Gate.end_change(edit self, take remaining: Group) {
+  proved require @ledger.is_within(remaining)
+
+  @records.end_change()
+  @cluster.end_change(remaining)
 }
 
 pub fn Gate.is_changing(self) -> Bool { @cluster.change is not none }
@@ -845,7 +861,7 @@ pub fn Gate.can_finish_change(self) -> Bool {
   // Replicas that have caught up are never kept waiting.
   claim if @stop_reason is none
       and @cluster.change is some(change)
-      and @cluster.is_met(majority, min(change.began_after + 1, @ledger.last))
+      and @cluster.is_met(majority, @records.beginning.write else @ledger.last)
       and change.incoming.is_caught_up(@ledger.last, @cluster.progress) {
     result
   }
@@ -857,8 +873,7 @@ pub fn Gate.can_finish_change(self) -> Bool {
 
   // The first write since it began may be its record. Old replicas that lack that could elect a
   // leader by themselves, and lose what the new group goes on to save.
-  recorded_by = if @last() > change.began_after { change.began_after + 1 } else { @last() }
-  @cluster.meets(majority, recorded_by)
+  @cluster.meets(majority, @records.beginning.write else @last())
     and @ledger.is_handed_over(change.incoming, @cluster.progress)
 }
 
@@ -870,7 +885,7 @@ pub fn Gate.finish_change(edit self) fails BadChange {
   claim if succeeds {
     @stop_reason is none
       and old @cluster.change is some(ended)
-      and (old @cluster).is_met(majority, min(ended.began_after + 1, @ledger.last))
+      and (old @cluster).is_met(majority, old @records.beginning.write else @ledger.last)
       and identical(@cluster.group, ended.incoming)
       and @cluster.change is none
       and @cluster.forgets_only_leavers(old @cluster)
@@ -889,7 +904,7 @@ pub fn Gate.finish_change(edit self) fails BadChange {
   change = @cluster.change else fail :not_changing
   if @stop_reason is not none { fail :stopped }
   if not @can_finish_change() { fail :not_caught_up }
-  @cluster.end_change(change.incoming)
+  @end_change(change.incoming)
 }
 
 // Goes back to the old group, as when the new replicas have failed. An earlier gate may have
@@ -906,7 +921,7 @@ pub fn Gate.cancel_change(edit self) fails BadChange {
   change = @cluster.change else fail :not_changing
   if @stop_reason is not none { fail :stopped }
   if change.is_resumed and @ledger.is_marker_waiting() { fail :not_caught_up }
-  @cluster.end_change(@cluster.group)
+  @end_change(@cluster.group)
 }
 
 // Cancels a change without waiting for the marker, for an operator whose new replicas are gone for
@@ -918,7 +933,7 @@ pub fn Gate.cancel_change_risking_data_loss(edit self) fails BadChange {
 
   if not @is_changing() { fail :not_changing }
   if @stop_reason is not none { fail :stopped }
-  @cluster.end_change(@cluster.group)
+  @end_change(@cluster.group)
 }
 
 // Returns every reply that can leave: safe writes, then safe reads, then those that are out of
@@ -1068,10 +1083,10 @@ pub spec fn Gate.is_spare_marker(self, position: Int) -> Bool { @ledger.is_spare
 
 // The latest write is queued, no replica has reported it, and nothing rests on it.
 pub spec fn Gate.can_take_back(self) -> Bool {
-  may_be_a_record = @ledger.last == @cluster.end_record
+  may_be_a_record = @records.end.write == @ledger.last
     or (@cluster.change is some(change)
       and not change.is_resumed
-      and @ledger.last == change.began_after + 1)
+      and @records.beginning.write == @ledger.last)
   is_seen = any ticket, _ in @held.replies { ticket.is_read() and ticket.position == @ledger.last }
 
   @batcher.unflushed().size > 0
@@ -1105,8 +1120,7 @@ pub spec fn Gate.starts_afresh(
     and identical(@cluster.group, members)
     and @cluster.progress.size == 0
     and @cluster.reported_through == 0
-    and @cluster.end_record == 0
-    and not @cluster.awaits_end_record
+    and @records.end == Record {}
     and @held.replies.size == 0
 }
 

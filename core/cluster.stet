@@ -22,8 +22,7 @@ pub BadReplica is Shown {
 // A move to another group.
 pub data Change {
   incoming: Group,
-  began_after: Position,  // The latest write in the log from before it began.
-  is_resumed: Bool,       // It came with a takeover, so an earlier gate may have finished it.
+  is_resumed: Bool,  // It came with a takeover, so an earlier gate may have finished it.
 }
 
 pub type Cluster {
@@ -31,9 +30,6 @@ pub type Cluster {
   pub readonly local: Text,
   pub readonly group: Group,
   pub readonly change: Change? = none,
-  // The first write after a change ends may record that. This is the latest such write, or 0.
-  pub readonly end_record: Position = 0,
-  pub readonly awaits_end_record: Bool = false,  // A change has ended, and no write has come since.
   pub readonly progress: Progress = Map(),
   // The furthest report that was ever counted. A replica that's forgotten may still have its disk.
   pub readonly reported_through: Position = 0,
@@ -104,24 +100,12 @@ pub fn Cluster.record_report(edit self, session: Session, through: Position) {
 
 pub fn Cluster.begin_change(edit self, take change: Change) { @change = change }
 
-// A write has been appended at `last`.
-pub fn Cluster.extend_log(edit self, last: Position) {
-  if @awaits_end_record { @end_record = last }
-  @awaits_end_record = false
-}
-
-// The log now ends at `last`, so the next write comes after any change began.
-pub fn Cluster.shorten_log(edit self, last: Position) {
-  if edit @change is some(change) { change.began_after = min(change.began_after, last) }
-}
-
 // Leaves just this group, and ends the sessions of replicas that aren't in it.
 pub fn Cluster.end_change(edit self, take remaining: Group) {
   @sessions.retain((name, _) => remaining.has(name))
   @progress.retain((name, _) => name == @local or remaining.has(name))
   @group = remaining
   @change = none
-  @awaits_end_record = true
 }
 
 pub spec fn Cluster.is_met(self, requirement: Requirement, position: Int) -> Bool {
