@@ -131,6 +131,9 @@ pub NotAppended is Shown {
 }
 
 // Caller is where a reply goes, such as a request's id, and Answer is what it says on success.
+//
+// The claims below hold across all of a gate's methods. They're grouped by subject, and what only
+// one method promises is at the top of that method.
 pub type Gate<Caller: Owned, Answer: Owned> {
   cluster: Cluster,
   batcher: Batcher,
@@ -141,80 +144,28 @@ pub type Gate<Caller: Owned, Answer: Owned> {
   reads_taken: Size = 0,
   pub readonly stop_reason: Reason? = none,
 }
-  // No ticket is given twice, and a write's reply is held only while the write is waiting, for
-  // its own copies or for what it saw.
-  claim every ticket, _ in @held.replies {
-    if ticket.is_read() {
-      ticket.read_number <= @reads_taken
-    } else {
-      @ledger.waiting_for(ticket.position) is not none or @dependencies.waits.has(ticket)
-    }
-  }
-
-  claim @dependencies.agrees_with(@ledger, [])
-  claim every ticket: Ticket {
-    if @dependencies.history.told.has(ticket) { @has_given(ticket) }
-  }
-
-  // What a read said that it saw is kept for just as long as its reply is.
-  claim every ticket: Ticket {
-    if ticket.is_read() {
-      @dependencies.waits.has(ticket)
-        == (@dependencies.history.told.has(ticket) and @held.replies.has(ticket))
-    }
-  }
-
-  // On a running gate, no reply rests on a position that another write could be given.
-  claim every ticket, _ in @held.replies {
-    @stop_reason is not none or ticket.position <= @ledger.last
-  }
-
-  // What an answer saw never changes, unless it's a write that has been taken back.
+  // 1. What a gate was given at the start.
+  // None of it ever changes.
   claim every pub method {
-    every ticket: Ticket {
-      if (old self).has_given(ticket) and @has_given(ticket) {
-        @saw(ticket) == (old self).saw(ticket)
-      }
-    }
+    @batcher.policy == old @batcher.policy
+      and @batcher.term == old @batcher.term
+      and @cluster.term == old @cluster.term
+      and @cluster.local == old @cluster.local
+      and @ledger.recovered == old @ledger.recovered
+      and @ledger.known_safe == old @ledger.known_safe
+      and @ledger.marker == old @ledger.marker
   }
-
-  // No write is stranded: each that's waiting fits in both groups. `resume` relies on this.
-  claim @ledger.is_within(@cluster.group)
-  claim if @cluster.change is some(change) { @ledger.is_within(change.incoming) }
-
-  // A change that's under way has a record in the log, or awaits one.
-  claim if @cluster.change is none {
-    @records.beginning == Record {}
-  } else if @records.beginning.write is some(record) {
-    record <= @ledger.last and not @records.beginning.is_awaited
-  } else {
-    @records.beginning.is_awaited
-  }
-
-  // A resumed change counts as having begun just after the marker.
-  claim if @cluster.change is some(change) and change.is_resumed {
-    @is_marker(if @records.beginning.write is some(record) { record - 1 } else { @ledger.last })
-  }
-
-  // `safe_through` is always as far on as it can be, so it tells whether the marker is safe.
-  claim not @ledger.is_safe(@ledger.safe_through() + 1)
-
-  // The batcher and the ledger give each write the same position.
-  claim @batcher.started_through + @batcher.unflushed().size == @ledger.last
-
-  // The local disk is never thought to have a write that no flush has taken.
-  claim not @cluster.counts_copy(@cluster.local, @batcher.started_through + 1)
-
-  // Every write asks for a copy, so one that's in no flush and no report is still waiting.
-  claim @ledger.has_met_nothing_after(max(@batcher.started_through, @cluster.reported_through))
 
   // Only a resumed gate has a term or a marker, and it has both.
   claim (@cluster.term == 0) == (@ledger.marker is none)
 
-  // Nothing but a report makes a write count as reported, and nothing undoes that.
-  claim every pub method except [report] {
-    @cluster.reported_through == old @cluster.reported_through
-  }
+  // 2. The log, and the queue of writes that no flush has taken.
+
+  // Only `append` adds a write, and only `take_back` removes one.
+  claim every pub method except [append, take_back] { @ledger.last == old @ledger.last }
+
+  // The batcher and the ledger give each write the same position.
+  claim @batcher.started_through + @batcher.unflushed().size == @ledger.last
 
   // Nothing else touches the writes that are queued, or the flush that's running.
   claim every pub method except [append, take_back, start_flush] {
@@ -227,15 +178,14 @@ pub type Gate<Caller: Owned, Answer: Owned> {
     @batcher.running == old @batcher.running
   }
 
-  // What a gate was given at the start never changes.
-  claim every pub method {
-    @batcher.policy == old @batcher.policy
-      and @batcher.term == old @batcher.term
-      and @cluster.term == old @cluster.term
-      and @cluster.local == old @cluster.local
-      and @ledger.recovered == old @ledger.recovered
-      and @ledger.known_safe == old @ledger.known_safe
-      and @ledger.marker == old @ledger.marker
+  // 3. Copies and sessions.
+
+  // The local disk is never thought to have a write that no flush has taken.
+  claim not @cluster.counts_copy(@cluster.local, @batcher.started_through + 1)
+
+  // Nothing but a report makes a write count as reported, and nothing undoes that.
+  claim every pub method except [report] {
+    @cluster.reported_through == old @cluster.reported_through
   }
 
   // Only a report or a flush adds a copy, and a session that has ended never counts again.
@@ -272,24 +222,82 @@ pub type Gate<Caller: Owned, Answer: Owned> {
       }
   }
 
-  // A gate stops only when it's told to. That's final, and no method starts a flush afterward.
-  claim every pub method except [stop, flush_failed] { @stop_reason == old @stop_reason }
-  claim every pub method {
-    if old @stop_reason is not none {
-      @stop_reason == old @stop_reason and @batcher.started_through == old @batcher.started_through
+  // 4. When a write is safe.
+
+  // A write waits for the requirement that it was given, until that's met or it's taken back.
+  // Only `begin_change` lets one ask for less, and only a spare marker.
+  claim every pub method except [begin_change] {
+    every position: Position {
+      if position <= @ledger.last and (old @ledger).waiting_for(position) is some(requirement) {
+        @ledger.waiting_for(position) == requirement
+          or (@ledger.is_safe(position) and @cluster.is_met(requirement, position))
+      }
     }
   }
 
-  // Once it has stopped, who's in the group is for the next leader to say.
+  // Every write asks for a copy, so one that's in no flush and no report is still waiting.
+  claim @ledger.has_met_nothing_after(max(@batcher.started_through, @cluster.reported_through))
+
+  // A write that's safe stays so.
   claim every pub method {
-    if old @stop_reason is not none {
-      identical(@cluster.group, old @cluster.group)
-        and identical(@cluster.change, old @cluster.change)
+    every position: Position {
+      if (old @ledger).is_safe(position) { @ledger.is_safe(position) }
     }
   }
 
-  // No promise is forgotten, and the groups change only when asked to.
-  claim every pub method { @ledger.keeps_debts_of(old @ledger) }
+  // `safe_through` is always as far on as it can be.
+  claim not @ledger.is_safe(@ledger.safe_through() + 1)
+
+  // 5. Replies.
+
+  // Only `release` and `take_back` let a reply go.
+  claim every pub method except [release, take_back] {
+    every ticket, reply in old @held.replies { identical(@held.replies.get(ticket), some(reply)) }
+  }
+
+  // No ticket is given twice, and a write's reply is held only while the write is waiting, for
+  // its own copies or for what it saw.
+  claim every ticket, _ in @held.replies {
+    if ticket.is_read() {
+      ticket.read_number <= @reads_taken
+    } else {
+      @ledger.waiting_for(ticket.position) is not none or @dependencies.waits.has(ticket)
+    }
+  }
+
+  // On a running gate, no reply rests on a position that another write could be given.
+  claim every ticket, _ in @held.replies {
+    @stop_reason is not none or ticket.position <= @ledger.last
+  }
+
+  // 6. What answers saw.
+
+  // Each answer waits for just what it saw and isn't settled, and only a real one saw anything.
+  claim @dependencies.agrees_with(@ledger, [])
+  claim every ticket: Ticket {
+    if @dependencies.history.told.has(ticket) { @has_given(ticket) }
+  }
+
+  // What a read said that it saw is kept for just as long as its reply is.
+  claim every ticket: Ticket {
+    if ticket.is_read() {
+      @dependencies.waits.has(ticket)
+        == (@dependencies.history.told.has(ticket) and @held.replies.has(ticket))
+    }
+  }
+
+  // What an answer saw never changes, unless it's a write that has been taken back.
+  claim every pub method {
+    every ticket: Ticket {
+      if (old self).has_given(ticket) and @has_given(ticket) {
+        @saw(ticket) == (old self).saw(ticket)
+      }
+    }
+  }
+
+  // 7. The groups.
+
+  // They change only when asked to.
   claim every pub method except [
     begin_change,
     finish_change,
@@ -299,6 +307,13 @@ pub type Gate<Caller: Owned, Answer: Owned> {
     identical(@cluster.group, old @cluster.group)
       and identical(@cluster.change, old @cluster.change)
   }
+
+  // No write is stranded: each that's waiting fits in both groups. `restarted` relies on this.
+  claim @ledger.is_within(@cluster.group)
+  claim if @cluster.change is some(change) { @ledger.is_within(change.incoming) }
+
+  // No promise that a new group has to keep is forgotten.
+  claim every pub method { @ledger.keeps_debts_of(old @ledger) }
 
   // A resumed change and its marker both go on waiting until the old group has been given the
   // marker, and so the recovered writes, unless the change finishes or an operator takes the risk.
@@ -311,6 +326,8 @@ pub type Gate<Caller: Owned, Answer: Owned> {
       identical(@cluster.change, old @cluster.change) and @ledger.waiting_for(marker) == asked
     }
   }
+
+  // 8. The writes that may record a change.
 
   // When a change begins, and however it ends, the next write is taken for the record of that.
   claim every pub method {
@@ -331,33 +348,41 @@ pub type Gate<Caller: Owned, Answer: Owned> {
     }
   }
 
+  // A change that's under way has a record in the log, or awaits one.
+  claim if @cluster.change is none {
+    @records.beginning == Record {}
+  } else if @records.beginning.write is some(record) {
+    record <= @ledger.last and not @records.beginning.is_awaited
+  } else {
+    @records.beginning.is_awaited
+  }
+
+  // A resumed change counts as having begun just after the marker.
+  claim if @cluster.change is some(change) and change.is_resumed {
+    @is_marker(if @records.beginning.write is some(record) { record - 1 } else { @ledger.last })
+  }
+
   // A running gate never takes back the latest record of an end, or so any earlier one.
   claim if @records.end.write is some(record) { record <= @ledger.last }
   claim every pub method {
     if @stop_reason is none and old @records.end.write is some(record) { record <= @ledger.last }
   }
 
-  // Only `release` and `take_back` let a reply go.
-  claim every pub method except [release, take_back] {
-    every ticket, reply in old @held.replies { identical(@held.replies.get(ticket), some(reply)) }
-  }
+  // 9. Stopping.
 
-  // Only `append` adds a write, only `take_back` removes one, and one that's safe stays so.
-  claim every pub method except [append, take_back] { @ledger.last == old @ledger.last }
+  // A gate stops only when it's told to. That's final, and no method starts a flush afterward.
+  claim every pub method except [stop, flush_failed] { @stop_reason == old @stop_reason }
   claim every pub method {
-    every position: Position {
-      if (old @ledger).is_safe(position) { @ledger.is_safe(position) }
+    if old @stop_reason is not none {
+      @stop_reason == old @stop_reason and @batcher.started_through == old @batcher.started_through
     }
   }
 
-  // A write waits for the requirement that it was given, until that's met or it's taken back.
-  // Only `begin_change` lets one ask for less, and only a spare marker.
-  claim every pub method except [begin_change] {
-    every position: Position {
-      if position <= @ledger.last and (old @ledger).waiting_for(position) is some(requirement) {
-        @ledger.waiting_for(position) == requirement
-          or (@ledger.is_safe(position) and @cluster.is_met(requirement, position))
-      }
+  // Once it has stopped, who's in the group is for the next leader to say.
+  claim every pub method {
+    if old @stop_reason is not none {
+      identical(@cluster.group, old @cluster.group)
+        and identical(@cluster.change, old @cluster.change)
     }
   }
 
