@@ -3,6 +3,17 @@
 //
 // A Gate does no I/O and reads no clock. Its owner tells it what has happened, and then does what
 // `start_flush` and `release` say, until `next_wake`. demo/main.stet shows the whole loop.
+//
+// Here and in core/, these words each mean one thing:
+// - A write is *safe* once the gate has counted the copies that it asked for, whatever it saw
+//   (`Ledger.is_safe`). core/ledger.stet says when a recovered write is.
+// - A write is *settled* once it's safe, and each write that it saw is settled
+//   (`History.is_settled`).
+// - A write is *clear* once it's safe and has no wait (`Dependencies.is_clear`). That's the code's
+//   quick test for a settled write, and the two agree after each `Dependencies.advance`.
+// - An answer *may be shown* once all that it saw is settled, and so is its own write if it has one
+//   (`History.may_show`). Its reply then gets the outcome `:safe`, so the public `Gate.is_safe`
+//   asks this of a ticket, and "a safe reply" means one that may be shown.
 
 pub module
 
@@ -967,7 +978,7 @@ pub fn Gate.release(edit self, now: MonotonicTime) -> List<Release<Caller, Answe
   // No reply is lost, repeated or mixed up with another.
   claim is_handed_back(old @held.replies, @held.replies, result)
 
-  // An answer leaves only if it's safe. Any other outcome means that it's late, or the gate
+  // An answer leaves only if it may be shown. Any other outcome means that it's late, or the gate
   // stopped.
   claim every release in result {
     match release.outcome {
@@ -1002,9 +1013,6 @@ pub fn Gate.release(edit self, now: MonotonicTime) -> List<Release<Caller, Answe
       not @cluster.is_met(requirement, position)
     }
   }
-
-  // `safe_through` is then as far on as it can be.
-  claim @stop_reason is not none or not @ledger.is_safe(@safe_through() + 1)
 
   // Nothing is kept about what a write saw once all the writes up to it are safe.
   claim every ticket, _ in @dependencies.waits {
@@ -1082,10 +1090,10 @@ pub fn Gate.next_wake(self) -> MonotonicTime {
   if @held.first_deadline() is some(deadline) { min(flush, deadline) } else { flush }
 }
 
-// An answer needs every write that it saw to be safe, directly or through other writes, and a
-// write's reply needs that write too.
+// Whether a reply may leave with the outcome `:safe`. That needs every write that it saw to be
+// safe, directly or through other writes, and a write's reply needs that write too.
 pub spec fn Gate.is_safe(self, ticket: Ticket) -> Bool {
-  @dependencies.history.is_safe(ticket, @ledger)
+  @dependencies.history.may_show(ticket, @ledger)
 }
 
 pub spec fn Gate.saw(self, ticket: Ticket) -> Seen { @dependencies.history.saw(ticket) }

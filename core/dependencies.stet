@@ -1,8 +1,8 @@
 // Knows which answers are still waiting for the writes that they saw.
 //
-// A write is settled once it's safe, and each write that it saw is settled. An answer waits for one
-// thing at a time, and isn't looked at again until that's settled. So the work for an answer is
-// bounded by what it named, however many others are waiting and however long their chains are.
+// An answer waits for one thing at a time, and isn't looked at again until that's settled. So the
+// work for an answer is bounded by what it named, however many others are waiting and however long
+// their chains are. The top of durable.stet says what "safe", "settled" and "clear" mean.
 
 must only panic explicitly
 
@@ -87,10 +87,10 @@ pub fn Dependencies.advance(edit self, take newly_safe: List<Position>, ledger: 
 
   claim @agrees_with(ledger, []) and identical(@history, old @history)
 
-  // What's ready is safe to show, and what's left isn't.
+  // What's ready may be shown, and what's left may not.
   claim every write in result.writes { @history.is_settled(write, ledger) }
-  claim every ticket in result.reads { ticket.is_read() and @history.is_safe(ticket, ledger) }
-  claim every ticket, _ in @waits { not @history.is_safe(ticket, ledger) }
+  claim every ticket in result.reads { ticket.is_read() and @history.may_show(ticket, ledger) }
+  claim every ticket, _ in @waits { not @history.may_show(ticket, ledger) }
 
   claim @has_listed(result, old self, old newly_safe, ledger)
 
@@ -316,8 +316,8 @@ pub spec fn History.is_settled(self, write: Position, ledger: Ledger) -> Bool {
   }
 }
 
-// Whether an answer may be shown.
-pub spec fn History.is_safe(self, ticket: Ticket, ledger: Ledger) -> Bool {
+// A read's answer may be shown once all that it saw is settled, and a write's once the write is.
+pub spec fn History.may_show(self, ticket: Ticket, ledger: Ledger) -> Bool {
   if ticket.is_read() {
     every write: Position {
       if @saw(ticket).includes(write) { @is_settled(write, ledger) }
@@ -457,7 +457,7 @@ proof fn all_settled_exactly(dependencies: Dependencies, ledger: Ledger) {
     }
   }
 
-  claim every ticket, _ in dependencies.waits { not dependencies.history.is_safe(ticket, ledger) }
+  claim every ticket, _ in dependencies.waits { not dependencies.history.may_show(ticket, ledger) }
 
   prefix_is_settled(dependencies.history, ledger, ledger.safe_through())
   settled_exactly(dependencies, ledger, Int.max_value())
