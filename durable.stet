@@ -55,8 +55,8 @@ pub const two_zones: Requirement = Requirement { zones: 2 }
 // a failed flush. `Gate.new` uses 0.
 pub type Term = Int where it >= 1
 
-// How to carry on with a log. Nobody knows whether its last writes were ever safe, so the gate
-// appends a marker, and treats them as safe only once that is. Raft's leaders do the same.
+// How to carry on with a log. Its last writes may never have been safe, so the gate appends a
+// marker, as Raft's leaders do. The writes after `safe_through` are safe only once that is.
 pub data Takeover {
   term: Term,
   last: Position,  // Where the log ends. It has to be on the local disk by the first flush's end.
@@ -155,8 +155,7 @@ pub type Gate<Caller: Owned, Answer: Owned> {
   reads_taken: Size = 0,
   pub readonly stop_reason: Reason? = none,
 }
-  // 1. What a gate was given at the start.
-  // None of it ever changes.
+  // 1. What a gate was given at the start, none of which ever changes.
   claim every pub method {
     @batcher.policy == old @batcher.policy
       and @batcher.term == old @batcher.term
@@ -419,8 +418,9 @@ pub fn Gate.new(
 // gate counts both from the start. Don't call `begin_change` for it again.
 //
 // The marker waits for as much of `takeover.requirement` as both groups are large enough for. Any
-// write that asked for more was safe before the group shrank, or `begin_change` would have failed.
-// So pass the groups that the log really had, and never a smaller one to get around lost replicas.
+// caller's write that asked for more was safe before the group shrank, or `begin_change` would have
+// failed. So pass the groups that the log really had, and never a smaller one to get around lost
+// replicas.
 pub fn Gate.resume(
   local: Str,
   take members: Group,
@@ -523,7 +523,7 @@ pub fn Gate.refusal(self, requirement: Requirement, saw: Seen = Seen {}) -> Refu
   if @stop_reason is not none { return :stopped }
   if requirement == Requirement {} { return :asks_for_no_copy }
 
-  // It would never be safe, and would hold up every later read.
+  // It would never be safe, and would hold up whatever saw it, such as each later `hold_read`.
   if not @cluster.can_meet(requirement) { return :group_too_small }
   if @last() == Int.max_value() { return :out_of_positions }
   if saw.latest() > @last() { return :saw_beyond_the_log }
@@ -637,8 +637,11 @@ fn Gate.may_record_a_change(self, position: Position) -> Bool {
 }
 
 // Holds a read's reply until every write up to `saw` has met its own requirement. `saw` is the
-// latest write that the answer depends on, and `last()` is always a safe choice. Remember that
-// "not found" depends on the write that deleted the key.
+// latest write that the answer depends on. Remember that "not found" depends on the write that
+// deleted the key.
+//
+// `last()` never shows a write too soon, but it prevents shedding: while this read is held, a
+// running gate takes back no write up to `saw`.
 pub fn Gate.hold_read(
   edit self,
   saw: Position,
@@ -738,8 +741,8 @@ pub fn Gate.flush_failed(edit self, id: FlushId) fails NotRunning {
 }
 
 // Call this when the node shuts down or stops leading. From then on, writes are refused, no flush
-// starts, no change begins or ends, and `release` gives every reply an unknown outcome, so call
-// that next.
+// starts, no change begins or ends, and `release` gives every reply an unknown outcome. So first
+// take back the queued writes whose callers you'd rather tell "not saved", and then call `release`.
 pub fn Gate.stop(edit self) {
   claim @stop_reason == (old @stop_reason else :stopped)
 
@@ -784,12 +787,12 @@ pub fn Gate.disconnect(edit self, session: Session) {
 }
 
 // Whether reports on a session still count. Ask of each open connection after a change finishes or
-// is canceled, since that ends the sessions of the replicas that it leaves out.
+// is canceled, since that ends the sessions of the replicas that it leaves out. Stopping ends none.
 pub fn Gate.is_current(self, session: Session) -> Bool { @cluster.is_current(session) }
 
 // Records that a replica has every write of this log up to `through` on disk. A report is ignored
 // if its session has ended. One from beyond the end of the log fails, and ends its session as
-// `disconnect` would.
+// `disconnect` would. Any other is believed, even of writes that no flush has taken yet.
 pub fn Gate.report(edit self, session: Session, through: Position) fails NotAppended {
   claim fails == ((old self).is_current(session) and through > old @ledger.last)
 
@@ -866,7 +869,7 @@ pub fn Gate.begin_change(edit self, take incoming: Group) fails BadChange {
   if @is_changing() { fail :already_changing }
   if @stop_reason is not none { fail :stopped }
 
-  // A write that didn't fit would never be safe, and would hold up every later read.
+  // A write that didn't fit would never be safe, and would hold up whatever saw it.
   if not @ledger.fits(incoming) { fail :strands_a_write }
 
   @ledger.cut_down_spare_marker(incoming)
@@ -946,6 +949,7 @@ pub fn Gate.finish_change(edit self) fails BadChange {
 // Goes back to the old group, as when the new replicas have failed. An earlier gate may have
 // finished a resumed change, and answered callers on the new group alone. So that kind can't be
 // canceled until `release` has found the marker safe, which gives the old group those writes.
+// If your protocol logs the change, append the entry that ends it straight after this call.
 pub fn Gate.cancel_change(edit self) fails BadChange {
   claim succeeds
     == (@stop_reason is none

@@ -14,13 +14,15 @@ pub data FlushPolicy {
   max_writes: Limit = Int.max_value(),
 }
 
-// Tells one flush from another, even if an earlier gate started it.
+// Tells one flush of a log from another, even if an earlier gate started it. It doesn't name the
+// log, so gates for different logs can't tell each other's flushes apart.
 pub data FlushId { term: Int, last: Position }
 
 // Writes to add to the local log and sync. They have the positions from first to id.last.
 pub data Flush { id: FlushId, first: Position, writes: List<List<u8>> }
 
-// The flush that was reported has already ended, or isn't this gate's.
+// The flush that was reported isn't the one that's running, as when it has already ended, or was
+// started in another term.
 pub data NotRunning { id: FlushId }
 
 pub NotRunning is Shown {

@@ -5,7 +5,8 @@ must only panic explicitly
 import ./group { Group, Position, Progress, Requirement, has_copy, holds }
 
 // One connection to a replica. Reports have to name it, so that one which was delayed can't vouch
-// for a disk that has been wiped since.
+// for a disk that has been wiped since. It doesn't name the log, so gates for different logs can't
+// tell each other's sessions apart.
 pub data Session { term: Int, replica: Text, number: Int }
 
 pub type BadReplica = not_a_member(Text) | is_local(Text)

@@ -35,7 +35,8 @@ pub type Wait { blocker: Blocker, writes: List<Position> }
 pub data Ready { writes: List<Position>, reads: List<Ticket> }
 
 pub type Dependencies {
-  // A write is here until all that it saw is settled, whether or not it has a reply.
+  // A write is here until all that it saw is settled, whether or not it has a reply. A read from
+  // `hold_read_of` is here until it leaves.
   pub readonly waits: Map<Ticket, Wait> = Map(),
   by_blocker: SortedMap<(Blocker, Ticket), ()> = SortedMap.new(),
   pub readonly history: ProofOnly<History> = proof_only(History {}),

@@ -13,7 +13,7 @@ pub data Requirement {
   zones: Size = 0,         // Members in at least this many different zones.
 }
 
-// The zone has no default, since a replica whose zone was left out would pass for a second zone.
+// The zone has no default, since a default would pass for a second zone beside the real ones.
 pub data Replica { name: Text, zone: Text }
 
 pub type BadGroup = empty | listed_twice(Text) | bad_zone(Text)
@@ -136,7 +136,8 @@ pub fn holds(progress: Progress, name: Str, position: Position) -> Bool {
   position <= (progress.get(name) else 0)
 }
 
-// The claims are written in these terms, which share no code with the functions above.
+// Terms for the claims, which call none of the functions above. Claims also use `can_meet`, which
+// `can_meet_is_exact` ties to these terms, and `nearest`, which has claims of its own.
 
 // Whether this asks for everything that the other one does.
 pub spec fn Requirement.covers(self, other: Requirement) -> Bool {

@@ -59,7 +59,7 @@ test "taking back a write leaves the earlier ones of its lane waiting, and owed"
   expect ledger.fits(alone) and ledger.is_handed_over(alone, Map())
 }
 
-test "a lane doesn't go back over other lanes' writes when its own is taken back" {
+test "a write that's taken back leaves its lane, and the next one waits for its own flush" {
   var cluster = three_nodes(), ledger = ledger_of([local, majority, majority, local])
   cluster.record_flush(3)
   expect ledger.advance(cluster) == [1]
