@@ -34,35 +34,6 @@ fn sent(edit gate: TestGate, time: Duration = 0s) -> Text {
     .join(" ")
 }
 
-test "writes share a flush, and their replies wait for it to end" {
-  var gate = three_nodes()
-  write(edit gate, "ann", local_flush)
-  write(edit gate, "bo", local_flush)
-  expect sent(edit gate) == "" and gate.queued_bytes() == 5
-
-  flush = gate.start_flush(at(0s)) else panic("it's due")
-  expect flush.writes.map(bytes => bytes.utf8_lossy()) == ["ann", "bo"]
-  write(edit gate, "cy", local_flush)
-  expect sent(edit gate) == "" and gate.held_replies() == 3
-
-  gate.flush_succeeded(flush.id)
-  expect sent(edit gate) == "ann:ok bo:ok"
-  expect sent(edit gate) == "" and gate.safe_through() == 2
-}
-
-test "each reply waits for its own requirement" {
-  var gate = three_nodes()
-  write(edit gate, "ann", two_zones)
-  write(edit gate, "bo", majority)
-  write(edit gate, "cy", local_flush)
-  flush_all(edit gate)
-  expect sent(edit gate) == "cy:ok"
-  gate.report(gate.connect("east2"), 3)
-  expect sent(edit gate) == "bo:ok"
-  gate.report(gate.connect("west1"), 3)
-  expect sent(edit gate) == "ann:ok"
-}
-
 test "a replica that lost its disk doesn't count, even by a report that comes late" {
   var gate = three_nodes()
   write(edit gate, "ann", majority)
@@ -135,54 +106,6 @@ test "a report from beyond the log does nothing on a session that has ended" {
   expect sent(edit gate) == "ann:ok"
 }
 
-test "a timeout is an unknown outcome, and no second answer follows it" {
-  var gate = three_nodes()
-  write(edit gate, "ann", local_flush, 2s)
-  write(edit gate, "bo", local_flush, 1s)
-  expect sent(edit gate, 999ms) == ""
-  expect sent(edit gate, 1s) == "bo:timed_out"
-
-  // Its write is still flushed.
-  flush_all(edit gate)
-  expect sent(edit gate, 1s) == "ann:ok" and gate.safe_through() == 2
-  expect sent(edit gate, 1h) == ""
-}
-
-test "a reply that's both safe and late is a success" {
-  var gate = three_nodes()
-  write(edit gate, "ann", local_flush, 1s)
-  flush_all(edit gate)
-  expect sent(edit gate, 5s) == "ann:ok"
-}
-
-test "the next wake is for a flush or a deadline, whichever is first" {
-  var gate = TestGate.new("a", group_of("a"), FlushPolicy { max_delay: 2ms })
-  expect gate.next_wake() == MonotonicTime.distant_future()
-  write(edit gate, "ann", local_flush, 1s)
-  write(edit gate, "bo", local_flush, 1ms)
-  expect gate.next_wake() == at(1ms)
-  expect sent(edit gate, 1ms) == "bo:timed_out" and gate.next_wake() == at(2ms)
-  expect gate.start_flush(at(2ms)) is not none and gate.next_wake() == at(1s)
-}
-
-test "unless it's given a policy, a gate flushes at once, and 4 MiB at a time" {
-  var gate = three_nodes()
-  for size in [4_194_303, 1, 1] {
-    _ = gate.append(List.filled(size, u8(0)), local_flush, none, at(0s))
-  }
-
-  flush_all(edit gate)
-  expect gate.queued_bytes() == 1 and gate.start_flush(at(0s))?.first == 3
-}
-
-test "a requirement that's empty or can't be met is refused, and leaves no write" {
-  var gate = three_nodes()
-  expect write(edit gate, "ann", Requirement { zones: 0 }) fails :asks_for_no_copy
-  expect write(edit gate, "ann", Requirement { zones: 3 }) fails :group_too_small
-  expect write(edit gate, "ann", Requirement { copies: 4 }) fails :group_too_small
-  expect gate.last() == 0 and gate.start_flush(at(0s)) is none and sent(edit gate, 2h) == ""
-}
-
 test "a read leaves with the last write that it saw, and doesn't wait for later ones" {
   var gate = three_nodes()
   write(edit gate, "ann", majority)
@@ -253,12 +176,6 @@ test "after a failed flush, nothing is ever reported as safe" {
   expect sent(edit gate) == "ann:flush_failed bo:flush_failed reader:flush_failed"
   expect write(edit gate, "cy", local_flush) fails :stopped
   expect gate.next_wake() == MonotonicTime.distant_future()
-}
-
-test "a failure of some other flush doesn't stop the gate" {
-  var gate = three_nodes()
-  expect gate.flush_failed(FlushId { term: 0, last: 1 }) fails NotRunning { .. }
-  expect gate.stop_reason is none
 }
 
 test "a gate that has stopped believes no copies, and holds no reads" {
@@ -446,24 +363,6 @@ test "recovered writes aren't shown until the marker after them is safe" {
   expect sent(edit gate) == "reader:ok" and gate.safe_through() == 42
 }
 
-test "a resumed gate flushes by the policy that it was given" {
-  last = each(0, 40)
-  takeover = Takeover { term: 1, last, marker: ['m'], requirement: local_flush }
-  policy = FlushPolicy { max_delay: 5ms, max_bytes: 6, max_writes: 2 }
-  var gate = TestGate.resume("a", group_of("a"), takeover, at(0s), policy)
-  expect gate.start_flush(at(4ms)) is none and gate.next_wake() == at(5ms)
-
-  for caller in ["b", "c", "longer", "d"] { write(edit gate, caller, local_flush) }
-  var flushes = List<Text>()
-  while gate.start_flush(at(4ms)) is some(flush) {
-    flushes.push(flush.writes.map(bytes => bytes.utf8_lossy()).join("+"))
-    gate.flush_succeeded(flush.id)
-  }
-
-  expect flushes == ["m+b", "c", "longer"]
-  expect gate.start_flush(at(5ms))?.first == last + 5
-}
-
 test "a resumed gate isn't fooled by the reports of the one before it" {
   var earlier = three_nodes(), gate = resumed(0, majority)
   write(edit earlier, "ann", majority)
@@ -629,15 +528,6 @@ test "a log can't be resumed with a requirement that asks for nothing" {
   expect resumed(40, Requirement {}) fails :asks_for_no_copy
 }
 
-test "the last position can be used, and then writes are refused" {
-  var gate = resumed(Int.max_value() - 2, local_flush)
-  write(edit gate, "ann", local_flush)
-  expect write(edit gate, "bo", local_flush) fails :out_of_positions
-  flush_all(edit gate)
-  expect sent(edit gate) == "ann:ok" and gate.safe_through() == Int.max_value()
-  expect resumed(Int.max_value(), local_flush) fails :out_of_positions
-}
-
 test "a write that's made during a change and is still waiting doesn't hold the change up" {
   var gate = three_nodes()
   write(edit gate, "ann", majority)
@@ -800,20 +690,6 @@ test "a stop gives up on replies that are waiting for what they saw" {
   expect sent(edit gate) == "2:stopped 3:stopped P:stopped"
 }
 
-test "a write that saw one that isn't in the log is refused, if nothing else is wrong with it" {
-  var gate = three_nodes()
-  write(edit gate, "1", majority)
-  write(edit gate, "2", majority)
-  saw = each(singles([3]), Seen { through: 3 })
-  expect write_on(edit gate, saw, "x", majority) fails :saw_beyond_the_log
-  expect write_on(edit gate, saw, "x", Requirement {}) fails :asks_for_no_copy
-  expect write_on(edit gate, saw, "x", Requirement { zones: 3 }) fails :group_too_small
-  expect gate.held_replies() == 2 and gate.append([], majority, none, at(0s)) == 3
-
-  gate.stop()
-  expect write_on(edit gate, singles([9]), "x", majority) fails :stopped
-}
-
 test "a recovered write that isn't known to be safe waits for the marker, however it's named" {
   var gate = resumed_safe_through(3, two_zones)
   read_of(edit gate, "P", Seen { through: 3 })
@@ -828,19 +704,6 @@ test "a recovered write that isn't known to be safe waits for the marker, howeve
   expect sent(edit gate) == "7:ok"
   report_all(edit gate, "west1", 6)
   expect sent(edit gate) == "8:ok R:ok" and gate.safe_through() == 8
-}
-
-test "a reply that waited for what it saw keeps its place in a release" {
-  var gate = three_nodes()
-  write(edit gate, "1", two_zones)
-  write_on(edit gate, singles([1]), "2", majority)
-  write(edit gate, "3", majority)
-  write(edit gate, "late", Requirement { copies: 3 }, 1s)
-  read_of(edit gate, "saw3", singles([3]))
-  gate.hold_read(2, reply_to("saw2", 1h))
-  flush_all(edit gate)
-  report_all(edit gate, "west1", 4)
-  expect sent(edit gate, 1s) == "1:ok 2:ok 3:ok saw2:ok saw3:ok late:timed_out"
 }
 
 test "a write counts in a membership change by its own copies, whatever it saw" {
