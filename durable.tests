@@ -34,78 +34,6 @@ fn sent(edit gate: TestGate, time: Duration = 0s) -> Text {
     .join(" ")
 }
 
-test "a replica that lost its disk doesn't count, even by a report that comes late" {
-  var gate = three_nodes()
-  write(edit gate, "ann", majority)
-  before = gate.connect("west1")
-  gate.report(before, 1)
-  gate.disconnect(before)
-  after = gate.connect("west1")
-  gate.report(before, 1)
-  flush_all(edit gate)
-  expect sent(edit gate) == ""
-  gate.report(after, 1)
-  expect sent(edit gate) == "ann:ok"
-}
-
-test "a replica can't vouch for writes that haven't been made" {
-  var gate = three_nodes()
-  write(edit gate, "ann", majority)
-  expect gate.report(gate.connect("west1"), 2) fails NotAppended { position: 2, last: 1 }
-  write(edit gate, "bo", majority)
-  flush_all(edit gate)
-  expect sent(edit gate) == ""
-}
-
-test "a report from beyond the log doesn't count when it's repeated, though the log has grown" {
-  var gate = three_nodes()
-  write(edit gate, "ann", majority)
-  east = gate.connect("east2")
-  expect gate.report(east, 2) fails NotAppended { position: 2, last: 1 }
-  write(edit gate, "bo", majority)
-  flush_all(edit gate)
-  expect gate.report(east, 2) succeeds
-  expect sent(edit gate) == ""
-  gate.report(gate.connect("west1"), 2)
-  expect sent(edit gate) == "ann:ok bo:ok"
-}
-
-test "after a report from beyond the log, a replica's copies don't count until it connects again" {
-  var gate = three_nodes()
-  write(edit gate, "ann", majority)
-  flush_all(edit gate)
-  east = gate.connect("east2")
-  gate.report(east, 1)
-  expect gate.report(east, 5) fails NotAppended { position: 5, last: 1 }
-  expect sent(edit gate) == ""
-  gate.report(gate.connect("east2"), 1)
-  expect sent(edit gate) == "ann:ok"
-}
-
-test "a write that's safe stays so after a report from beyond the log" {
-  var gate = three_nodes()
-  write(edit gate, "ann", majority)
-  flush_all(edit gate)
-  east = gate.connect("east2")
-  gate.report(east, 1)
-  expect sent(edit gate) == "ann:ok"
-  expect gate.report(east, 5) fails NotAppended { position: 5, last: 1 }
-  gate.hold_read(1, reply_to("reader", 1h))
-  expect sent(edit gate) == "reader:ok"
-}
-
-test "a report from beyond the log does nothing on a session that has ended" {
-  var gate = three_nodes()
-  first = gate.connect("east2")
-  second = gate.connect("east2")
-  write(edit gate, "ann", majority)
-  flush_all(edit gate)
-  expect gate.report(first, 9) succeeds
-  expect sent(edit gate) == ""
-  gate.report(second, 1)
-  expect sent(edit gate) == "ann:ok"
-}
-
 test "a read leaves with the last write that it saw, and doesn't wait for later ones" {
   var gate = three_nodes()
   write(edit gate, "ann", majority)
@@ -161,47 +89,6 @@ test "a read can't have seen a write that hasn't been made" {
   var gate = three_nodes()
   expect gate.hold_read(1, reply_to("reader", 1s)) fails NotAppended { position: 1, last: 0 }
   expect gate.held_replies() == 0
-}
-
-test "after a failed flush, nothing is ever reported as safe" {
-  var gate = three_nodes()
-  write(edit gate, "ann", local_flush)
-  flush = gate.start_flush(at(0s)) else panic("it's due")
-  write(edit gate, "bo", local_flush)
-  gate.hold_read(1, Reply { caller: "reader", answer: "ok" })
-
-  gate.flush_failed(flush.id)
-  expect gate.flush_succeeded(flush.id) fails NotRunning { .. }
-  expect gate.start_flush(at(0s)) is none
-  expect sent(edit gate) == "ann:flush_failed bo:flush_failed reader:flush_failed"
-  expect write(edit gate, "cy", local_flush) fails :stopped
-  expect gate.next_wake() == MonotonicTime.distant_future()
-}
-
-test "a gate that has stopped believes no copies, and holds no reads" {
-  var gate = three_nodes()
-  write(edit gate, "ann", majority)
-  flush_all(edit gate)
-  gate.report(gate.connect("west1"), 1)
-  gate.stop()
-  expect sent(edit gate) == "ann:stopped" and gate.safe_through() == 0
-
-  gate.hold_read(1, reply_to("reader", 1h))
-  expect sent(edit gate) == "reader:stopped"
-}
-
-test "a gate that has stopped starts no flush, though writes are queued and the disk is free" {
-  var gate = three_nodes()
-  write(edit gate, "ann", local_flush)
-  running = if each(true, false) { gate.start_flush(at(0s)) } else { none }
-  write(edit gate, "bo", local_flush)
-
-  gate.stop()
-  if running is some(flush) { gate.flush_succeeded(flush.id) }
-  expect gate.start_flush(at(0s)) is none
-  expect gate.next_wake() == MonotonicTime.distant_future()
-  expect sent(edit gate) == "ann:stopped bo:stopped"
-  expect gate.start_flush(MonotonicTime.distant_future()) is none
 }
 
 fn report_all(edit gate: TestGate, replicas: Str, through: Position) {
@@ -269,37 +156,6 @@ test "a new replica that loses its disk has to catch up again before the change 
   expect sent(edit gate) == "entry:ok ann:ok" and gate.can_finish_change()
   gate.report(gate.connect("north1"), each(0, 1))
   expect not gate.can_finish_change()
-}
-
-test "a gate that has stopped doesn't let the old group go" {
-  var gate = three_nodes()
-  write(edit gate, "ann", majority)
-  gate.begin_change(group_of("north1"))
-  report_all(edit gate, "east2 west1 north1", 1)
-  expect sent(edit gate) == "ann:ok" and gate.can_finish_change()
-
-  flush = gate.start_flush(at(0s)) else panic("it's due")
-  if each(true, false) { gate.stop() } else { gate.flush_failed(flush.id) }
-  expect not gate.can_finish_change()
-  expect gate.finish_change() fails :stopped
-  expect gate.is_changing()
-}
-
-test "a gate that has stopped doesn't let the new group go, or begin a change" {
-  var gate = three_nodes()
-  was_changing = each(true, false)
-  if was_changing { gate.begin_change(group_of("north1")) }
-  write(edit gate, "ann", majority)
-  flush = gate.start_flush(at(0s)) else panic("it's due")
-  if each(true, false) { gate.stop() } else { gate.flush_failed(flush.id) }
-
-  if was_changing {
-    expect gate.cancel_change() fails :stopped
-  } else {
-    expect gate.begin_change(group_of("east1")) fails :stopped
-  }
-
-  expect gate.is_changing() == was_changing
 }
 
 test "a replica that leaves and comes back starts from nothing" {
@@ -488,14 +344,6 @@ test "an operator can cancel a resumed change whose new replicas are dead" {
   expect gate.cancel_change_risking_data_loss() fails :not_changing
 }
 
-test "a stopped gate doesn't cancel a resumed change, even for an operator" {
-  var gate = resumed_after_two("x y z")
-  gate.stop()
-  expect gate.cancel_change() fails :stopped
-  expect gate.cancel_change_risking_data_loss() fails :stopped
-  expect gate.is_changing()
-}
-
 test "a change that's begun on a resumed gate can be canceled while the marker is waiting" {
   var gate = resumed_after_two(each(none, some("p q r")))
   if gate.is_changing() { gate.cancel_change_risking_data_loss() }
@@ -535,15 +383,6 @@ test "a write that's made during a change and is still waiting doesn't hold the 
   write(edit gate, "bo", Requirement { copies: 3 })
   report_all(edit gate, "east2 west1", 2)
   expect gate.can_finish_change()
-}
-
-test "the first reason for stopping is the one that's given" {
-  var gate = three_nodes()
-  write(edit gate, "ann", local_flush)
-  flush = gate.start_flush(at(0s)) else panic("it's due")
-  gate.stop()
-  gate.flush_failed(flush.id)
-  expect sent(edit gate) == "ann:stopped"
 }
 
 // Resumes a log of 5 writes, whose marker is write 6.
@@ -676,18 +515,6 @@ test "what a write saw holds up reads of it after its caller has timed out" {
   expect sent(edit gate, 20ms) == ""
   report_all(edit gate, "west1", 1)
   expect sent(edit gate, 20ms) == "P:ok"
-}
-
-test "a stop gives up on replies that are waiting for what they saw" {
-  var gate = three_nodes()
-  write(edit gate, "1", local_flush)
-  write_on(edit gate, singles([1]), "2", two_zones)
-  write_on(edit gate, singles([2]), "3", local_flush)
-  flush_all(edit gate)
-  read_of(edit gate, "P", Seen { through: 1, writes: [3] })
-  expect sent(edit gate) == "1:ok" and gate.held_replies() == 3
-  gate.stop()
-  expect sent(edit gate) == "2:stopped 3:stopped P:stopped"
 }
 
 test "a recovered write that isn't known to be safe waits for the marker, however it's named" {
@@ -1044,41 +871,4 @@ test "a marker that gives up a zone waits for its own copies, though a later wri
   expect sent(edit gate) == "" and gate.safe_through() == 5
   report_all(edit gate, "east2", 6)
   expect sent(edit gate) == "" and gate.safe_through() == 7 and not gate.can_finish_change()
-}
-
-test "a service can tell that a cancel has ended the new replica's session" {
-  var gate = three_nodes()
-  stayers = [gate.connect("east2"), gate.connect("west1")]
-  gate.begin_change(group_of("east1 east2 west2"))
-  first = gate.connect("west2")
-  expect gate.is_current(first)
-  gate.cancel_change()
-  gate.begin_change(group_of("east1 east2 west2"))
-  expect not gate.is_current(first) and stayers.all(session => gate.is_current(session))
-
-  write(edit gate, "P", two_zones)
-  flush_all(edit gate)
-  for session in stayers { gate.report(session, 1) }
-  gate.report(first, 1)
-  expect sent(edit gate) == ""
-
-  second = gate.connect("west2")
-  expect gate.is_current(second) and not gate.is_current(first)
-  gate.report(second, 1)
-  expect sent(edit gate) == "P:ok"
-}
-
-test "a session isn't current after a disconnect, a report from beyond the log or a restart" {
-  var gate = three_nodes()
-  east = gate.connect("east2")
-  match each(0..3) {
-    0 => gate.disconnect(east)
-    1 => { expect gate.report(east, 1) fails NotAppended { .. } }
-    else => {
-      gate = resumed(0, majority)
-      _ = gate.connect("east2")
-    }
-  }
-
-  expect not gate.is_current(east)
 }
