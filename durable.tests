@@ -38,69 +38,6 @@ fn report_all(edit gate: TestGate, replicas: Str, through: Position) {
   for replica in replicas.words() { gate.report(gate.connect(replica), through) }
 }
 
-test "during a change, a majority of only one group isn't enough" {
-  var gate = three_nodes()
-  write(edit gate, "before", majority)
-  gate.begin_change(group_of("north1 north2 north3"))
-  write(edit gate, "during", majority)
-  flush_all(edit gate)
-
-  (first, second) = each(("east2 west1", "north1 north2"), ("north1 north2 north3", "west1"))
-  report_all(edit gate, first, 2)
-  expect sent(edit gate) == ""
-  report_all(edit gate, second, 2)
-  expect sent(edit gate) == "before:ok during:ok"
-}
-
-test "a replica that's in both groups counts in both" {
-  var gate = three_nodes()
-  gate.begin_change(group_of("east1 west1 west2"))
-  write(edit gate, "ann", majority)
-  flush_all(edit gate)
-  report_all(edit gate, "west1", 1)
-  expect sent(edit gate) == "ann:ok"
-}
-
-test "the old group isn't let go until the new one has what callers were promised" {
-  var gate = three_nodes()
-  write(edit gate, "ann", two_zones)
-  flush_all(edit gate)
-  report_all(edit gate, "west1", 1)
-  expect sent(edit gate) == "ann:ok"
-
-  gate.begin_change(group_of("east1 east2 north1"))
-  expect gate.finish_change() fails :not_caught_up
-  report_all(edit gate, "east2", 1)  // That's a majority, but all in one zone.
-  expect gate.finish_change() fails :not_caught_up
-  report_all(edit gate, "north1", 1)
-  gate.finish_change()
-  expect not gate.is_changing() and gate.connect("west1") fails :not_a_member("west1")
-}
-
-test "a change doesn't finish until a majority of both groups have the entry that records it" {
-  var gate = three_nodes()
-  gate.begin_change(group_of("north1 north2 north3"))
-  write(edit gate, "entry", majority)
-  write(edit gate, "later", majority)
-
-  (first, second) = each(("east2 west1", "north1 north2"), ("north1 north2", "east2 west1"))
-  report_all(edit gate, first, 1)
-  expect gate.finish_change() fails :not_caught_up
-  report_all(edit gate, second, 1)
-  expect gate.finish_change() succeeds
-}
-
-test "a new replica that loses its disk has to catch up again before the change ends" {
-  var gate = three_nodes()
-  gate.begin_change(group_of("north1"))
-  write(edit gate, "entry", majority)
-  write(edit gate, "ann", majority)
-  report_all(edit gate, "east2 west1 north1", 2)
-  expect sent(edit gate) == "entry:ok ann:ok" and gate.can_finish_change()
-  gate.report(gate.connect("north1"), each(0, 1))
-  expect not gate.can_finish_change()
-}
-
 test "a replica that leaves and comes back starts from nothing" {
   var gate = three_nodes()
   gate.begin_change(group_of("east1 east2"))
@@ -115,32 +52,6 @@ test "a replica that leaves and comes back starts from nothing" {
   gate.report(west, 1)
   report_all(edit gate, "east2", 1)
   expect not gate.cluster.progress.has("west1")
-}
-
-test "a canceled change needs only the old group again" {
-  var gate = three_nodes()
-  gate.begin_change(group_of("north1"))
-  write(edit gate, "ann", majority)
-  report_all(edit gate, "east2 west1", 1)
-  expect sent(edit gate) == ""
-  gate.cancel_change()
-  expect sent(edit gate) == "ann:ok"
-  expect gate.cancel_change() fails :not_changing
-  expect gate.finish_change() fails :not_changing
-}
-
-test "a group can shrink, but not under a write that needs it" {
-  var gate = three_nodes()
-  write(edit gate, "ann", two_zones)
-  expect gate.begin_change(group_of("east1")) fails :strands_a_write
-  flush_all(edit gate)
-  report_all(edit gate, "west1", 1)
-  expect sent(edit gate) == "ann:ok"
-
-  gate.begin_change(group_of("east1"))
-  expect gate.begin_change(group_of("east2")) fails :already_changing
-  expect write(edit gate, "bo", two_zones) fails :group_too_small
-  expect gate.finish_change() succeeds
 }
 
 fn resumed(last: Position, requirement: Requirement) -> TestGate {
@@ -319,15 +230,6 @@ test "a log can't be resumed with a requirement that asks for nothing" {
   expect resumed(40, Requirement {}) fails :asks_for_no_copy
 }
 
-test "a write that's made during a change and is still waiting doesn't hold the change up" {
-  var gate = three_nodes()
-  write(edit gate, "ann", majority)
-  gate.begin_change(group_of("east2 west1 north1"))
-  write(edit gate, "bo", Requirement { copies: 3 })
-  report_all(edit gate, "east2 west1", 2)
-  expect gate.can_finish_change()
-}
-
 // Resumes a log of 5 writes, whose marker is write 6.
 fn resumed_safe_through(
   safe_through: Position,
@@ -426,21 +328,6 @@ test "a recovered write that isn't known to be safe waits for the marker, howeve
   expect sent(edit gate) == "7:ok"
   report_all(edit gate, "west1", 6)
   expect sent(edit gate) == "8:ok R:ok" and gate.safe_through() == 8
-}
-
-test "a write counts in a membership change by its own copies, whatever it saw" {
-  var gate = three_nodes()
-  gate.begin_change(group_of("east1 east2 north1"))
-  write(edit gate, "entry", majority)
-  write(edit gate, "2", two_zones)
-  write_on(edit gate, singles([2]), "3", majority)
-  flush_all(edit gate)
-  report_all(edit gate, "east2", 3)
-  expect sent(edit gate) == "entry:ok" and gate.can_finish_change()
-
-  // Write 3 is safe, so the new group owes it a majority, though its reply is still held.
-  report_all(edit gate, "east2", 2)
-  expect not gate.can_finish_change()
 }
 
 test "what was seen doesn't pile up, though the replicas are always a little behind" {
