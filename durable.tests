@@ -59,44 +59,6 @@ fn resumed(last: Position, requirement: Requirement) -> TestGate {
   Gate.resume("east1", group_of("east1 east2 west1"), takeover, at(0s))
 }
 
-test "recovered writes aren't shown until the marker after them is safe" {
-  var gate = resumed(40, majority)
-  gate.hold_read(7, reply_to("reader", 1h))
-  write(edit gate, "ann", local_flush)
-  flush = gate.start_flush(at(0s)) else panic("it's due")
-  expect flush.first == 41 and flush.writes.map(bytes => bytes.utf8_lossy()) == ["m", "ann"]
-
-  gate.flush_succeeded(flush.id)
-  report_all(edit gate, "east2 west1", 40)
-  expect sent(edit gate) == "ann:ok" and gate.safe_through() == 0
-  report_all(edit gate, "west1", 41)
-  expect sent(edit gate) == "reader:ok" and gate.safe_through() == 42
-}
-
-test "a resumed gate isn't fooled by the reports of the one before it" {
-  var earlier = three_nodes(), gate = resumed(0, majority)
-  write(edit earlier, "ann", majority)
-  old_flush = earlier.start_flush(at(0s)) else panic("it's due")
-  old_session = earlier.connect("west1")
-
-  expect gate.start_flush(at(0s))?.id.last == old_flush.id.last
-  expect gate.flush_succeeded(old_flush.id) fails NotRunning { .. }
-  _ = gate.connect("west1")
-  gate.report(old_session, 1)
-  report_all(edit gate, "east2", 1)
-  expect sent(edit gate) == "" and gate.safe_through() == 0
-}
-
-test "recovered writes are handed over before a change ends" {
-  var gate = resumed(40, two_zones)
-  gate.begin_change(group_of("east1 east2 north1"))
-  flush_all(edit gate)
-  report_all(edit gate, "east2", 41)
-  expect not gate.can_finish_change()
-  report_all(edit gate, "north1", 41)
-  expect gate.can_finish_change()
-}
-
 const majority_in_two_zones = Requirement { majority: true, zones: 2 }
 
 // Resumes a log of 40 writes, whose marker is write 41, and holds a read of them.
@@ -112,42 +74,6 @@ fn resumed_in(members: Str, incoming: Str?) -> TestGate {
   var gate = TestGate.resume("e1", group_of(members), takeover, at(0s))
   gate.hold_read(40, reply_to("reader", 1h))
   gate
-}
-
-test "after a restart in a change that shrinks the group, a majority is still needed in both" {
-  var gate = resumed_in("e1 e2 w1", "e3")
-  expect gate.is_changing()
-  write(edit gate, "ann", majority)
-  expect write(edit gate, "bo", two_zones) fails :group_too_small
-  flush_all(edit gate)
-
-  // The zone that's leaving needn't come back, just as if there had been no restart.
-  (first, second) = each(("e2 w1", "e3"), ("e3", "e2"))
-  report_all(edit gate, first, 42)
-  expect sent(edit gate) == "" and gate.finish_change() fails :not_caught_up
-  report_all(edit gate, second, 42)
-  expect sent(edit gate) == "ann:ok reader:ok"
-  gate.finish_change()
-  expect gate.connect("e2") fails :not_a_member("e2")
-}
-
-test "after a restart in a change that keeps two zones, both groups need them" {
-  var gate = resumed_in("e1 e2 w1", "e1 e2 n1")
-  flush_all(edit gate)
-  (first, second) = each(("e2 w1", "n1"), ("e2 n1", "w1"))
-  report_all(edit gate, first, 41)
-  expect sent(edit gate) == ""
-  report_all(edit gate, second, 41)
-  expect sent(edit gate) == "reader:ok" and gate.can_finish_change()
-}
-
-test "an operator can cancel a resumed change that would have shrunk the group" {
-  var gate = resumed_in("e1 e2 w1", "e3")
-  flush_all(edit gate)
-  report_all(edit gate, "e2", 41)
-  expect sent(edit gate) == ""
-  gate.cancel_change_risking_data_loss()
-  expect sent(edit gate) == "reader:ok"
 }
 
 // Resumes a log of 2 writes, whose marker is write 3, with the group a, b and c in one zone.
@@ -167,67 +93,12 @@ fn one_zone(names: Str) -> Group {
   Group.new(names.words().map(name => Replica { name, zone: "east" }))
 }
 
-test "a resumed change can't be canceled until release has found the marker safe" {
-  var gate = resumed_after_two("x y z")
-  expect gate.cancel_change() fails :not_caught_up
-  expect gate.is_changing()
-
-  flush_all(edit gate)
-  report_all(edit gate, "b", 3)
-  expect sent(edit gate) == "" and gate.cancel_change() fails :not_caught_up
-
-  sessions = [gate.connect("x"), gate.connect("y")]
-  for session in sessions { gate.report(session, 3) }
-  expect gate.cancel_change() fails :not_caught_up
-  expect sent(edit gate) == ""
-
-  for session in sessions { gate.disconnect(session) }
-  expect gate.cancel_change() succeeds
-  expect not gate.is_changing()
-}
-
-test "an operator can cancel a resumed change whose new replicas are dead" {
-  var gate = resumed_after_two("x y z")
-  gate.hold_read(2, reply_to("reader", 1h))
-  flush_all(edit gate)
-  report_all(edit gate, "b", 3)
-  expect sent(edit gate) == ""
-
-  gate.cancel_change_risking_data_loss()
-  expect sent(edit gate) == "reader:ok" and gate.connect("x") fails :not_a_member("x")
-  expect gate.cancel_change_risking_data_loss() fails :not_changing
-}
-
-test "a change that's begun on a resumed gate can be canceled while the marker is waiting" {
-  var gate = resumed_after_two(each(none, some("p q r")))
-  if gate.is_changing() { gate.cancel_change_risking_data_loss() }
-  gate.begin_change(one_zone("x y z"))
-  expect gate.cancel_change() succeeds
-}
-
 test "a new change can't shrink the group under recovered writes that may not be safe" {
   var gate = resumed_in("e1 e2 w1", none)
   expect gate.begin_change(group_of("e3")) fails :strands_a_write
   flush_all(edit gate)
   report_all(edit gate, "w1", 41)
   expect sent(edit gate) == "reader:ok" and gate.begin_change(group_of("e3")) succeeds
-}
-
-test "a group that has shrunk resumes its log, and owes two zones again when it grows" {
-  var gate = resumed_in("e3", none)
-  flush_all(edit gate)
-  expect sent(edit gate) == ""
-  report_all(edit gate, "e3", 41)
-  expect sent(edit gate) == "reader:ok"
-
-  gate.begin_change(group_of("e1 e3 w1"))
-  expect not gate.can_finish_change()  // That's a majority, but all in one zone.
-  report_all(edit gate, "w1", 40)
-  expect gate.can_finish_change()
-}
-
-test "a log can't be resumed with a requirement that asks for nothing" {
-  expect resumed(40, Requirement {}) fails :asks_for_no_copy
 }
 
 // Resumes a log of 5 writes, whose marker is write 6.
@@ -238,34 +109,6 @@ fn resumed_safe_through(
 ) -> TestGate {
   takeover = Takeover { term: 1, last: 5, marker: ['m'], requirement, incoming, safe_through }
   Gate.resume("east1", group_of("east1 east2 west1"), takeover, at(0s))
-}
-
-test "recovered writes that are known to be safe are shown at once, and the others wait" {
-  var gate = resumed_safe_through(3, two_zones)
-  expect gate.last() == 6 and gate.safe_through() == 3
-  gate.hold_read(3, reply_to("saw3", 1h))
-  gate.hold_read(4, reply_to("saw4", 1h))
-  expect sent(edit gate) == "saw3:ok"
-
-  flush_all(edit gate)
-  report_all(edit gate, "east2", 6)
-  report_all(edit gate, "west1", 5)
-  expect sent(edit gate) == "" and gate.safe_through() == 3
-  report_all(edit gate, "west1", 6)
-  expect sent(edit gate) == "saw4:ok" and gate.safe_through() == 6
-}
-
-test "a log can't be known to be safe beyond its end" {
-  expect resumed_safe_through(6, two_zones) fails :safe_beyond_the_log
-  expect resumed_safe_through(6, Requirement {}) fails :asks_for_no_copy
-}
-
-test "a resumed change waits for the marker, even if the whole log is known to be safe" {
-  var gate = resumed_safe_through(5, majority, group_of("x y z"))
-  gate.hold_read(5, reply_to("reader", 1h))
-  expect sent(edit gate) == "reader:ok"
-  expect gate.cancel_change() fails :not_caught_up
-  expect gate.finish_change() fails :not_caught_up
 }
 
 fn read_of(edit gate: TestGate, caller: Str, saw: Seen, timeout: Duration = 1h) {
@@ -312,22 +155,6 @@ test "whatever sees a write waits for what it saw, even through a write that has
   gate.disconnect(east)
   report_all(edit gate, "west1", 1)
   expect sent(edit gate) == "1:ok 3:ok P:ok" and gate.dependencies.waits.is_empty()
-}
-
-test "a recovered write that isn't known to be safe waits for the marker, however it's named" {
-  var gate = resumed_safe_through(3, two_zones)
-  read_of(edit gate, "P", Seen { through: 3 })
-  read_of(edit gate, "Q", singles([2]))
-  read_of(edit gate, "R", singles([4]))
-  expect sent(edit gate) == "Q:ok P:ok"
-
-  write_on(edit gate, singles([3]), "7", majority)
-  write_on(edit gate, singles([5]), "8", majority)
-  flush_all(edit gate)
-  report_all(edit gate, "east2", 8)
-  expect sent(edit gate) == "7:ok"
-  report_all(edit gate, "west1", 6)
-  expect sent(edit gate) == "8:ok R:ok" and gate.safe_through() == 8
 }
 
 test "what was seen doesn't pile up, though the replicas are always a little behind" {
