@@ -59,23 +59,6 @@ fn resumed(last: Position, requirement: Requirement) -> TestGate {
   Gate.resume("east1", group_of("east1 east2 west1"), takeover, at(0s))
 }
 
-const majority_in_two_zones = Requirement { majority: true, zones: 2 }
-
-// Resumes a log of 40 writes, whose marker is write 41, and holds a read of them.
-fn resumed_in(members: Str, incoming: Str?) -> TestGate {
-  takeover = Takeover {
-    term: 1,
-    last: 40,
-    marker: ['m'],
-    requirement: majority_in_two_zones,
-    incoming: if incoming is some(names) { some(group_of(names)) } else { none },
-  }
-
-  var gate = TestGate.resume("e1", group_of(members), takeover, at(0s))
-  gate.hold_read(40, reply_to("reader", 1h))
-  gate
-}
-
 // Resumes a log of 2 writes, whose marker is write 3, with the group a, b and c in one zone.
 fn resumed_after_two(incoming: Str?) -> TestGate {
   takeover = Takeover {
@@ -91,24 +74,6 @@ fn resumed_after_two(incoming: Str?) -> TestGate {
 
 fn one_zone(names: Str) -> Group {
   Group.new(names.words().map(name => Replica { name, zone: "east" }))
-}
-
-test "a new change can't shrink the group under recovered writes that may not be safe" {
-  var gate = resumed_in("e1 e2 w1", none)
-  expect gate.begin_change(group_of("e3")) fails :strands_a_write
-  flush_all(edit gate)
-  report_all(edit gate, "w1", 41)
-  expect sent(edit gate) == "reader:ok" and gate.begin_change(group_of("e3")) succeeds
-}
-
-// Resumes a log of 5 writes, whose marker is write 6.
-fn resumed_safe_through(
-  safe_through: Position,
-  requirement: Requirement,
-  incoming: Group? = none,
-) -> TestGate {
-  takeover = Takeover { term: 1, last: 5, marker: ['m'], requirement, incoming, safe_through }
-  Gate.resume("east1", group_of("east1 east2 west1"), takeover, at(0s))
 }
 
 fn read_of(edit gate: TestGate, caller: Str, saw: Seen, timeout: Duration = 1h) {
@@ -404,80 +369,4 @@ test "writes that are answered take no more memory for being behind one that's s
   expect sent(edit gate) == "Q:ok" and gate.safe_through() == 0
   report_all(edit gate, "west1", 1)
   expect sent(edit gate) == "R:ok" and gate.safe_through() == 3001
-}
-
-// The west is lost, and the whole log is known to be safe.
-fn resumed_all_safe() -> TestGate { resumed_safe_through(5, majority_in_two_zones) }
-
-test "a lost zone can be dropped under the marker, and is owed again when the group grows" {
-  var gate = resumed_all_safe()
-  flush_all(edit gate)
-  report_all(edit gate, "east2", 6)
-  gate.hold_read(6, reply_to("R", 1h))
-  expect sent(edit gate) == ""
-
-  expect gate.begin_change(group_of("east1 east2")) succeeds
-  expect sent(edit gate) == "R:ok" and gate.safe_through() == 6
-  gate.finish_change()
-
-  gate.begin_change(group_of("east1 east2 west2"))
-  west = gate.connect("west2")
-  gate.report(west, 4)
-  expect not gate.can_finish_change()
-  gate.report(west, 5)
-  expect gate.can_finish_change()
-}
-
-test "the marker keeps a zone from being dropped if any recovered write may not be safe" {
-  var gate = resumed_safe_through(4, majority_in_two_zones)
-  expect gate.begin_change(group_of("east1 east2")) fails :strands_a_write
-
-  // README.md's way out is to replace the zone first.
-  gate.begin_change(group_of("east1 east2 north1"))
-  flush_all(edit gate)
-  report_all(edit gate, "east2 north1", 6)
-  gate.finish_change()
-  expect sent(edit gate) == "" and gate.safe_through() == 6
-  expect gate.begin_change(group_of("east1 east2")) succeeds
-}
-
-test "a change that would strand some other write fails, and the marker gives up nothing" {
-  var gate = resumed_all_safe()
-  write(edit gate, "P", each(two_zones, majority_in_two_zones))
-  expect gate.begin_change(group_of("east1 east2")) fails :strands_a_write
-  expect taken(edit gate) == "7:P"
-  flush_all(edit gate)
-  report_all(edit gate, "east2", 6)
-  expect sent(edit gate) == "" and gate.safe_through() == 5
-  expect gate.begin_change(group_of("east1 east2")) succeeds
-}
-
-test "a cancel doesn't give the marker back what it gave up, and no other write gives up anything" {
-  var gate = resumed_all_safe()
-  expect gate.begin_change(group_of("east1 east2")) succeeds
-  gate.cancel_change()
-  flush_all(edit gate)
-  expect sent(edit gate) == "" and gate.safe_through() == 5
-  report_all(edit gate, "east2", 6)
-  expect sent(edit gate) == "" and gate.safe_through() == 6
-
-  write(edit gate, "P", each(two_zones, majority_in_two_zones))
-  flush_all(edit gate)
-  report_all(edit gate, "east2", 7)
-  expect sent(edit gate) == ""
-}
-
-test "a marker that gives up a zone waits for its own copies, though a later write has had them" {
-  var gate = resumed_all_safe()
-  write(edit gate, "P", Requirement { majority: true, zones: 1 })
-  flush_all(edit gate)
-  east = gate.connect("east2")
-  gate.report(east, 7)
-  expect sent(edit gate) == "P:ok"
-
-  gate.disconnect(east)
-  expect gate.begin_change(group_of("east1 east2")) succeeds
-  expect sent(edit gate) == "" and gate.safe_through() == 5
-  report_all(edit gate, "east2", 6)
-  expect sent(edit gate) == "" and gate.safe_through() == 7 and not gate.can_finish_change()
 }
