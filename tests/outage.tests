@@ -1,8 +1,9 @@
 // Gives the same traffic to a healthy gate, and to one whose first writes are stuck because c is
 // down. None of that traffic needs c, so the outage shouldn't cost it a byte.
 
-import durable { Gate, Group, Position, Replica, Reply, Requirement, Seen, Session, Takeover }
+import durable { Gate, Position, Reply, Requirement, Seen, Session, Takeover }
 import sim
+import ./helpers { group_of, usual_members }
 
 table Stuck | requirement: Requirement {
   two_zones | Requirement { zones: 2 }
@@ -24,11 +25,7 @@ type Service { gate: Gate<Int, Int>, b: Session, previous: Position = 0 }
 fn now() -> MonotonicTime { MonotonicTime.distant_past() }
 
 fn Service.new(marker: Stuck?, first_writes: [Stuck], is_c_up: Bool) -> Service {
-  members = Group.new([("a", "east"), ("b", "east"), ("c", "west")].map(((name, zone)) => Replica {
-    name,
-    zone,
-  }))
-
+  members = group_of(usual_members)
   var gate = if marker is some(stuck) {
     takeover = Takeover { term: 1, last: 5, marker: [], requirement: stuck.requirement }
     Gate<Int, Int>.resume("a", members, takeover, now())
