@@ -22,32 +22,36 @@ data Saw { through: Back?, writes: List<Back> }
 const zone_of: List<Text> = ["east", "east", "west", "west", "north"]
 const longest_wait = 9  // In seconds. No timeout or delay is longer.
 
-// A Few that picks a position counts back from the end of the log.
+// A requirement whose counts are small.
+data Asks { local: Bool = false, majority: Bool = false, copies: Few = 0, zones: Few = 0 }
+
+fn Asks.requirement(self) -> Requirement {
+  Requirement { local: @local, majority: @majority, copies: @copies, zones: @zones }
+}
+
+// `back` counts back from the end of the log, and `ahead` goes beyond it.
 type Step =
-  // The requirement's four parts, the write's size, a reply's timeout and what it saw.
-  | append(Bool, Bool, Few, Few, Few, Few?, Saw?)
+  | append(asks: Asks, size: Few, timeout: Few?, saw: Saw?)  // With no timeout, it has no reply.
   | take_back
-  | hold_read(Few, Few)
-  | hold_read_of(Saw, Few)
+  | hold_read(back: Few, timeout: Few)
+  | hold_read_of(saw: Saw, timeout: Few)
   | start_flush
   | end_flush
   | fail_flush
-  | end_old_flush(Bool)  // Whether it's said to have succeeded.
+  | end_old_flush(succeeded: Bool)
   | connect(Node)
   | disconnect(Node)
-  | report(Node, Few)
-  | report_beyond_the_log(Node, Few)
-  | report_on_old_session(Few, Few)  // Which session, and how far beyond the log's end.
-  | begin_change([Bool; 5])
+  | report(node: Node, back: Few)
+  | report_beyond_the_log(node: Node, ahead: Few)
+  | report_on_old_session(age: Few, ahead: Few)  // An age of 0 is the session that ended last.
+  | begin_change(chosen: [Bool; 5])
   | finish_change
   | cancel_change
   | cancel_change_risking_data_loss
   | wait
   | release
   | stop
-  // A requirement's four parts, how many writes that aren't safe are lost, the next policy, and
-  // how far behind the saved `safe_through()` is, if there is one.
-  | restart(Bool, Bool, Few, Few, Few, Policy, Few?)
+  | restart(extra: Asks, lost: Few, policy: Policy, behind: Few?)
 
 // `rests_on` is every write that it saw, directly or through others.
 data Write { requirement: Requirement, rests_on: List<Int> = [], is_safe: Bool = false }
@@ -276,13 +280,18 @@ fn Pair.new(recovered: Few, policy: Policy) -> Pair {
     model: Model { policy },
   }
 
-  for _ in 0..recovered { pair.append(durable.majority, 0, none) }
-  if recovered > 0 { pair.restart(Requirement {}, 0, policy, none) }
+  for _ in 0..recovered { pair.append(durable.majority, size: 0, timeout: none) }
+  if recovered > 0 {
+    pair.restart(Requirement {}, lost: 0, policy: policy, behind: none)
+  }
+
   pair
 }
 
 // Crashes, and resumes the log as README.md says to. The takeover asks for `extra` too, as a caller
-// would who doesn't know just what the log's writes asked for.
+// would who doesn't know just what the log's writes asked for. Up to `lost` writes that aren't safe
+// are cut from the log's end, and the saved `safe_through()`, if there is one, is `behind` by so
+// many.
 fn Pair.restart(edit self, extra: Requirement, lost: Few, policy: Policy, behind: Few?) {
   var writes = copy @model.writes
   for _ in 0..lost {
@@ -487,8 +496,7 @@ fn Pair.release(edit self) {
 
 fn Pair.run(edit self, step: Step) {
   match step {
-    :append(local, majority, copies, zones, size, timeout, saw) =>
-      @append(Requirement { local, majority, copies, zones }, size, timeout, saw)
+    :append(asks, size, timeout, saw) => @append(asks.requirement(), size, timeout, saw)
     :take_back => @take_back()
     :hold_read(back, timeout) => {
       reply = @new_reply(@model.basis(Seen { through: @position(back) }), timeout)
@@ -529,7 +537,7 @@ fn Pair.run(edit self, step: Step) {
       expect @gate.report(session, @model.last() + 1 + ahead) fails NotAppended { .. }
       @end_session(node)
     }
-    :report_on_old_session(back, ahead) => if @old_sessions.get(@old_sessions.size - 1 - back)
+    :report_on_old_session(age, ahead) => if @old_sessions.get(@old_sessions.size - 1 - age)
         is some(session) {
       @gate.report(session, @position(0))
       @gate.report(session, @position(0) + ahead)
@@ -555,8 +563,7 @@ fn Pair.run(edit self, step: Step) {
       @gate.stop()
       @model.stop_reason = @model.stop_reason else :stopped
     }
-    :restart(local, majority, copies, zones, lost, policy, behind) =>
-      @restart(Requirement { local, majority, copies, zones }, lost, policy, behind)
+    :restart(extra, lost, policy, behind) => @restart(extra.requirement(), lost, policy, behind)
   }
 
   expect @gate.last() == @model.last()
@@ -600,23 +607,29 @@ fn likely_step(edit rng: random.Rng) -> Step {
   timeout = Few(rng.below(4))
   saw = if rng.below(2) == 0 { some(likely_saw(edit rng)) } else { none }
   match rng.below(35) {
-    0..=1 => :append(true, false, 0, 0, size, timeout, saw)
-    2..=3 => :append(few == 0, true, 0, 0, size, if few == 1 { none } else { timeout }, saw)
-    4 => :append(false, node == 0, few, Few(rng.below(4)), size, timeout, saw)
-    5..=7 => :hold_read(few, timeout)
+    0..=1 => :append(Asks { local: true }, size, timeout, saw)
+    2..=3 => {
+      asks = Asks { local: few == 0, majority: true }
+      :append(asks, size, timeout: if few == 1 { none } else { timeout }, saw: saw)
+    }
+    4 => {
+      asks = Asks { majority: node == 0, copies: few, zones: Few(rng.below(4)) }
+      :append(asks, size, timeout, saw)
+    }
+    5..=7 => :hold_read(back: few, timeout: timeout)
     8..=9 => :start_flush
     10..=11 => :end_flush
     12 => if few == 0 { :connect(node) } else { :disconnect(node) }
-    13..=20 => :report(node, few / 2)
-    21 => :report_on_old_session(few, size)
+    13..=20 => :report(node, back: few / 2)
+    21 => :report_on_old_session(age: few, ahead: size)
     22 => :begin_change(likely_members(edit rng))
     23 => match few {
       0 => if size == 0 { :cancel_change_risking_data_loss } else { :cancel_change }
       else => :finish_change
     }
     24 => :wait
-    25 => :end_old_flush(few < 2)
-    26 => :report_beyond_the_log(node, few)
+    25 => :end_old_flush(succeeded: few < 2)
+    26 => :report_beyond_the_log(node, ahead: few)
     27..=29 => :hold_read_of(likely_saw(edit rng), timeout)
     else => :release
   }
@@ -648,7 +661,8 @@ test "a gate agrees with the model through restarts" (policies: [Policy; 8], see
 
     for _ in 0..rng.below(5) { pair.run(likely_step(edit rng)) }
     behind = Few.of(rng.below(6))
-    pair.restart(Requirement {}, Few(rng.below(4)), policy, behind)
+    lost = Few(rng.below(4))
+    pair.restart(Requirement {}, lost, policy, behind)
   }
 }
 
@@ -658,7 +672,7 @@ fn stalled_step(edit rng: random.Rng) -> Step {
   step = likely_step(edit rng)
   match step {
     :end_flush if rng.below(2) == 0 => :wait
-    :report(node, _) if rng.below(6) > 0 => :report(node, 3)
+    :report(node, _) if rng.below(6) > 0 => :report(node, back: 3)
     else => step
   }
 }
@@ -671,7 +685,8 @@ test "a gate agrees with the model while it sheds writes" (policies: [Policy; 3]
     pair.run(if rng.below(2) == 0 { :fail_flush } else { :stop })
     for _ in 0..rng.below(6) { pair.run(:take_back) }
     pair.run(:release)
-    pair.restart(Requirement {}, Few(rng.below(4)), policy, Few.of(rng.below(6)))
+    lost = Few(rng.below(4))
+    pair.restart(Requirement {}, lost, policy, behind: Few.of(rng.below(6)))
   }
 }
 
@@ -698,11 +713,13 @@ test "a gate agrees with the model as its group shrinks and grows under a marker
   var rng = random.new(seed)
   for behind in [0, 0, 0, 1] {
     var pair = Pair(0, policy)
-    for _ in 0..rng.below(3) { pair.append(durable.two_zones, 0, none) }
-    for step in [Step.report(1, 0), :report(2, 0), :release] { pair.run(step) }
+    for _ in 0..rng.below(3) { pair.append(durable.two_zones, size: 0, timeout: none) }
+    for step in [Step.report(node: 1, back: 0), :report(node: 2, back: 0), :release] {
+      pair.run(step)
+    }
 
     extra = Requirement { majority: rng.below(2) == 0, copies: rng.below(4), zones: 2 }
-    pair.restart(extra, 0, policy, Few(behind))
+    pair.restart(extra, lost: 0, policy: policy, behind: Few(behind))
     for _ in 0..80 { pair.run(outage_step(edit rng)) }
   }
 }

@@ -1,9 +1,10 @@
 // A service whose callers, disk and replicas are tasks that run at the same time. It's judged by
 // what's really on the disks when each reply leaves, and not by what the gate was told.
 
-import durable { Flush, Gate, Group, Position, Replica, Reply, Requirement, Seen, Session }
+import durable { Flush, Gate, Position, Reply, Requirement, Seen, Session }
 import sim
 import tasks
+import ./helpers { group_of, usual_members }
 
 const names: List<Text> = ["a", "b", "c"]
 const requirements: List<Requirement> = [durable.local_flush, durable.majority, durable.two_zones]
@@ -38,10 +39,7 @@ shared port Leader = Service {
   totals,
 }
 
-fn Service.new() -> Service {
-  members = names.map(name => Replica { name, zone: if name == "c" { "west" } else { "east" } })
-  Service { gate: Gate.new("a", Group.new(members)) }
-}
+fn Service.new() -> Service { Service { gate: Gate.new("a", group_of(usual_members)) } }
 
 fn Service.put(
   edit self,
