@@ -226,4 +226,4 @@ Stopping and restarting:
 - That `cancel_change_risking_data_loss` loses none of those writes if no earlier gate finished the change.
 - That a promise made by one gate is handed over by a later one, through several restarts and changes.
 
-The tests run the gate beside a plain model, with varied flush policies, writes that are taken back, stops, failed flushes and restarts in the middle of changes. They also run it in a service whose callers, disk and replicas run at the same time. test/load.sh runs 1.2 million writes and as many reads. With three members, a write and a read of it took about 0.3 µs together, and about 3 µs in an outage that held millions of replies, at roughly 200 bytes each (bench/main.stet). test/chain.sh holds a chain of a million writes behind one that's stuck. Building it took about 0.8 s and 350 MB, 10,000 reads and releases behind it 3 ms, and freeing it all 0.7 s (bench/chain.stet). test/shed.sh queues a million writes behind a stalled flush. Appending them took about 0.3 s, and so did taking them all back (bench/shed.stet). test/outage.sh answers 30 million writes behind one that's stuck, which took about 3.5 s and 13 MB (bench/outage.stet).
+The tests run the gate beside a plain model, with varied flush policies, writes that are taken back, stops, failed flushes and restarts in the middle of changes. They also run it in a service whose callers, disk and replicas run at the same time. test/load.sh runs 1.2 million writes and as many reads. With three members, a write and a read of it took about 0.3 µs together, and about 3 µs in an outage that held millions of replies, at roughly 200 bytes each (bench/load.stet). test/chain.sh holds a chain of a million writes behind one that's stuck. Building it took about 0.8 s and 350 MB, 10,000 reads and releases behind it 3 ms, and freeing it all 0.7 s (bench/chain.stet). test/shed.sh queues a million writes behind a stalled flush. Appending them took about 0.3 s, and so did taking them all back (bench/shed.stet). test/outage.sh answers 30 million writes behind one that's stuck, which took about 3.5 s and 13 MB (bench/outage.stet).

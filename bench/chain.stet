@@ -1,80 +1,65 @@
 // Times a gate whose writes each saw the one before, in an outage and then in steady use.
 // Usage: chain WRITES
 
-import durable { Gate, Group, Position, Replica, Reply, Requirement, Seen, Session }
+import durable { Position, Reply, Requirement, Seen, Session }
+import ./harness { Bench }
 
 const reads_in_outage = 10_000
 const writes_per_flush = 64
 
-type Bench { gate: Gate<Int, Int>, b: Session, c: Session, now: MonotonicTime, safe: Int = 0 }
+fn latest_write(bench: Bench) -> Seen { Seen { writes: [bench.gate.last()] } }
 
-fn Bench.new() -> Bench {
-  members =
-    [("a", "east"), ("b", "east"), ("c", "west")].map(((name, zone)) => Replica { name, zone })
-  var gate = Gate<Int, Int>.new("a", Group.new(members))
-  b = gate.connect("b")
-  c = gate.connect("c")
-  Bench { gate, b, c, now: Clock.monotonic() }
+fn increment(edit bench: Bench, requirement: Requirement) {
+  saw = latest_write(bench)
+  _ = bench.gate.append([], requirement, Reply { caller: 0, answer: 0 }, bench.now, saw)
 }
 
-fn Bench.latest_write(self) -> Seen { Seen { writes: [@gate.last()] } }
-
-fn Bench.increment(edit self, requirement: Requirement) {
-  _ = @gate.append([], requirement, Reply { caller: 0, answer: 0 }, @now, @latest_write())
+fn get(edit bench: Bench) {
+  bench.gate.hold_read_of(latest_write(bench), Reply { caller: 0, answer: 0 })
 }
 
-fn Bench.get(edit self) {
-  @gate.hold_read_of(@latest_write(), Reply { caller: 0, answer: 0 })
+fn replicate(edit bench: Bench, replica: Session) {
+  bench.flush()
+  bench.gate.report(replica, bench.gate.last())
+  bench.release()
 }
 
-fn Bench.replicate(edit self) {
-  while @gate.start_flush(@now) is some(flush) { @gate.flush_succeeded(flush.id) }
-  @gate.report(@b, @gate.last())
-}
-
-fn Bench.release(edit self) {
-  @safe += @gate.release(@now).count(release => release.outcome is :safe(_))
-}
-
-// Prints the totals, and how long it has been since they were last printed.
-fn Bench.print(edit self, title: Str) {
-  Console.print("{title}: {@safe} safe, {@gate.held_replies()} held")
-  earlier = replace(edit @now, Clock.monotonic())
-  Log.line("{title}: {(@now - earlier).ms()} ms")
+fn print(edit bench: Bench, title: Str) {
+  Console.print("{title}: {bench.safe} safe, {bench.gate.held_replies()} held")
+  bench.log_lap(title)
 }
 
 // The whole chain rests on a write that's waiting for the west.
-fn outage(writes: Position) {
+fn stuck_chain(writes: Position) {
   var bench = Bench()
-  bench.increment(durable.two_zones)
-  for _ in 2..=writes { bench.increment(durable.majority) }
-  bench.replicate()
-  bench.release()
-  bench.print("chain")
+  b = bench.gate.connect("b")
+  c = bench.gate.connect("c")
+  increment(edit bench, durable.two_zones)
+  for _ in 2..=writes { increment(edit bench, durable.majority) }
+  replicate(edit bench, b)
+  print(edit bench, "chain")
 
   for _ in 0..reads_in_outage {
-    bench.get()
+    get(edit bench)
     bench.release()
   }
 
-  bench.print("reads")
-  bench.gate.report(bench.c, 1)
+  print(edit bench, "reads")
+  bench.gate.report(c, 1)
   bench.release()
-  bench.print("recovery")
+  print(edit bench, "recovery")
 }
 
-fn steady(writes: Position) {
+fn steady_chain(writes: Position) {
   var bench = Bench()
+  b = bench.gate.connect("b")
   for number in 1..=writes {
-    bench.increment(durable.majority)
-    bench.get()
-    if number % writes_per_flush == 0 or number == writes {
-      bench.replicate()
-      bench.release()
-    }
+    increment(edit bench, durable.majority)
+    get(edit bench)
+    if number % writes_per_flush == 0 or number == writes { replicate(edit bench, b) }
   }
 
-  bench.print("steady")
+  print(edit bench, "steady")
 }
 
 fn main() -> u8 {
@@ -84,7 +69,7 @@ fn main() -> u8 {
     return 2
   }
 
-  outage(writes)
-  steady(writes)
+  stuck_chain(writes)
+  steady_chain(writes)
   0
 }

@@ -4,8 +4,8 @@ set -e
 
 out=$(mktemp -d)
 trap 'rm -rf "$out"' EXIT
-stet build bench/main.stet -o "$out/bench"
-"$out/bench" 1200000 > "$out/printed"
+stet build bench/load.stet -o "$out/load"
+"$out/load" 1200000 > "$out/printed"
 
 # In the outage, half of the reads time out, and so do half of the writes that need a replica.
 diff - "$out/printed" <<'END'
