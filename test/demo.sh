@@ -1,12 +1,9 @@
 #!/bin/sh
 # Runs the demo, and compares all that it prints.
-set -e
+. test/common.sh
 
-out=$(mktemp -d)
-trap 'rm -rf "$out"' EXIT
-stet build demo/main.stet -o "$out/demo"
-"$out/demo" > "$out/printed"
-diff - "$out/printed" <<'END'
+build demo/main.stet
+expect_output "$program" <<'END'
 b connects
 c connects
 ann puts tea, for a local flush

@@ -1,18 +1,17 @@
 #!/bin/sh
 # Answers 30 million writes behind a stuck entry, a stuck marker, and one more entry in a thousand.
-set -e
+. test/common.sh
 
-out=$(mktemp -d)
-trap 'rm -rf "$out"' EXIT
-stet build bench/outage.stet -o "$out/outage"
+build bench/outage.stet
 
 # Each has to take under 10 seconds. That's CPU time, since other scripts run beside this one.
 # tests/outage.tests checks that memory doesn't grow.
 ulimit -t 10
-for stuck in entry marker entries; do
-  "$out/outage" $stuck 30000000
-done > "$out/printed"
-diff - "$out/printed" <<'END'
+run_each() {
+  for stuck in entry marker entries; do "$program" $stuck 30000000; done
+}
+
+expect_output run_each <<'END'
 behind the entry: 30000000 safe, 0 held, safe through 0
   two reads: 30000001 safe, 1 held, safe through 0
   recovery: 30000002 safe, 0 held, safe through 30000001

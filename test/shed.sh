@@ -1,14 +1,11 @@
 #!/bin/sh
 # Queues a million writes behind a stalled flush, and takes them all back.
-set -e
+. test/common.sh
 
-out=$(mktemp -d)
-trap 'rm -rf "$out"' EXIT
-stet build bench/shed.stet -o "$out/shed"
+build bench/shed.stet
 
 # That has to take under 10 seconds, and here the churn has to fit in them too.
-timeout 10 "$out/shed" 1000000 > "$out/printed"
-diff - "$out/printed" <<'END'
+expect_output timeout 10 "$program" 1000000 <<'END'
 backlog: 0 taken back, 999999 bytes, 1000000 held
 churn: 1000000 taken back, 999999 bytes, 1000000 held
 shed: 999999 taken back, 0 bytes, 1 held
