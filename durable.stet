@@ -478,15 +478,14 @@ pub fn Gate.resume(
   // Cutting a requirement down leaves one that the group can meet, and that still asks for a copy.
   prove marker_needs != Requirement {} and members.can_meet(marker_needs)
 
-  var queue = Batcher.new(policy, takeover.term, takeover.last)
-  queue.add(take takeover.marker, now)
-
   var gate = Gate<Caller, Answer> {
     cluster: Cluster.new(takeover.term, local, members),
-    batcher: queue,
-    ledger: Ledger.resume(takeover.last, takeover.safe_through, takeover.requirement, marker_needs),
+    batcher: Batcher.new(policy, takeover.term, takeover.last),
+    ledger: Ledger.resume(takeover.last, takeover.safe_through, takeover.requirement),
   }
 
+  prove gate.refusal(marker_needs) is none
+  _ = gate.append(take takeover.marker, marker_needs, none, now)
   if take takeover.incoming is some(incoming) { gate.start_change(incoming, is_resumed: true) }
   gate
 }

@@ -57,11 +57,7 @@ pub type Ledger {
   lane_of: Map<Int, Requirement> = Map(),
 }
   claim @known_safe <= @recovered <= @waiting_after <= @last
-  claim if @marker is some(marker) {
-    marker == @recovered + 1 and marker <= @last
-  } else {
-    @recovered == 0
-  }
+  claim if @marker is some(marker) { marker == @recovered + 1 } else { @recovered == 0 }
 
   claim every position: Position { @waiting_for(position) != Requirement {} }
 
@@ -88,22 +84,15 @@ pub type Ledger {
 
 pub fn Ledger.new() -> Ledger { Ledger {} }
 
-// A ledger for the recovered writes and their marker. A new group has to have those writes with the
-// copies of `owed`, even if the marker waits for less.
-pub fn Ledger.resume(
-  recovered: Position,
-  known_safe: Position,
-  owed: Requirement,
-  marker_needs: Requirement,
-) -> Ledger {
-  proved require known_safe <= recovered < Int.max_value() and marker_needs != Requirement {}
+// A ledger for the recovered writes, whose marker has to be added next. A new group has to have
+// those writes with the copies of `owed`, even if the marker waits for less.
+pub fn Ledger.resume(recovered: Position, known_safe: Position, owed: Requirement) -> Ledger {
+  proved require known_safe <= recovered < Int.max_value()
 
-  marker = recovered + 1
-  var lanes = Map<Requirement, Lane>(), lane_of = Map<Int, Requirement>()
+  var lanes = Map<Requirement, Lane>()
   lanes[owed] = Lane { promised: recovered, owed: recovered }
-  lanes.get_or_insert(marker_needs, Lane {}).waiting.push_back(marker)
-  lane_of[marker] = marker_needs
-  Ledger { recovered, known_safe, marker, last: marker, waiting_after: recovered, lanes, lane_of }
+  marker = recovered + 1
+  Ledger { recovered, known_safe, marker, last: recovered, waiting_after: recovered, lanes }
 }
 
 // Every write up to here is safe.
