@@ -37,6 +37,8 @@ pub fn Records.end_change(edit self) {
 
 // A write has been appended at this position.
 pub fn Records.add(edit self, position: Position) {
+  // This is nearly always so, and it saves `append` from rewriting both.
+  if not @beginning.is_awaited and not @end.is_awaited { return }
   @beginning.add(position)
   @end.add(position)
 }
